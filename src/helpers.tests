@@ -1,5 +1,7 @@
-// Builds the tests' tiles from text.
+// Builds the tests' tiles and panels from text.
 import ./face { Cell, Face }
+import ./panel { Panel, Place, Slot }
+import ./stock { Design, Dimensions }
 
 pub fn cells(letters: Str) -> List<Cell> {
   letters.char_list().map(letter => if letter == '?' { Cell.unknown } else { Cell.painted(letter) })
@@ -7,3 +9,30 @@ pub fn cells(letters: Str) -> List<Cell> {
 
 // The rows are separated by spaces, as in "ab cd".
 pub fn face_of(rows: Str) -> Face { Face { rows: rows.words().map(row => cells(row)) } }
+
+pub const usual_size = Dimensions { width: 140, height: 140 }
+
+pub fn design_of(name: Str, rows: Str, copies: Size = 1) -> Design {
+  Design { name, copies, dimensions: usual_size, glaze: "glossy", face: face_of(rows) }
+}
+
+// A panel of tiles that are two cells wide. Each is a face such as "ab cd", or "_" for a gap, and
+// commas separate those in a row.
+pub fn panel_of(rows: [Str]) -> Panel {
+  var slots = Map<Place, Slot>()
+  for row, line in rows {
+    for column, tile in line.split(',').map(each => each.trim()) {
+      slots[Place { row, column }] = if tile == "_" {
+        :gap(usual_size)
+      } else {
+        :survivor(Frozen.of(face_of(tile)), :upright)
+      }
+    }
+  }
+
+  columns = rows[0].count(",") + 1
+  Panel { title: "Stair", glaze: "glossy", rows: rows.size, columns, grid_size: 2, slots }
+}
+
+// Takes a name such as "B3".
+pub fn at(name: Str) -> Place { Place { row: Int(name[1]) - 49, column: Int(name[0]) - 65 } }

@@ -1,0 +1,156 @@
+// A panel, the stock, and the tiles that have been pinned in its gaps. Only this module can change
+// a pin, so the rules about pins hold whatever the rest of the program does.
+import ./face { Cell, Face, Side, Turn, opposite }
+import ./joint { Border, agreement, is_clash, meets }
+import ./panel { Panel, Place, is_beside }
+import ./stock { Design }
+
+// `design` is a position in the stock.
+pub data Pin { design: Size, turn: Turn }
+
+pub table Refusal | message: Str {
+  not_a_gap       | "there's no gap there"
+  none_left       | "every copy is pinned elsewhere"
+  clashes         | "it breaks a neighbor's lines"
+}
+
+// What shows on one edge of a place, given what's pinned there.
+spec fn shown(
+  panel: Panel,
+  stock: [Design],
+  pin: Pin?,
+  place: Place,
+  side: Side,
+  along: Size,
+) -> Cell {
+  if pin is some(pinned) {
+    if stock.get(pinned.design) is some(design) and along < design.face.size() {
+      return design.face.on_edge(pinned.turn, side, along)
+    }
+  } else if panel.slots.get(place) is some(:survivor(face, turn)) and along < face.size() {
+    return face.on_edge(turn, side, along)
+  }
+
+  :unknown
+}
+
+pub type Board {
+  pub readonly panel: Frozen<Panel>,
+  pub readonly stock: Frozen<List<Design>>,
+  pub readonly pins: Map<Place, Pin>,
+}
+  claim every design in @stock.value { design.face.size() == @panel.grid_size }
+  claim every place, pin in @pins { @panel.is_gap(place) and pin.design < @stock.value.size }
+  // No design is pinned more times than there are copies in stock.
+  claim every at, design in @stock.value {
+    @pins.values().count(pin => pin.design == at) <= design.copies
+  }
+  // No pinned tile breaks a line of the tile beside it, whichever of the two came first.
+  claim every place: Place, side: Side, other: Place, along: Size {
+    if @pins.has(place) and is_beside(place, side, other) and along < @panel.grid_size {
+      not is_clash(
+        shown(@panel.value, @stock.value, @pins.get(place), place, side, along),
+        shown(@panel.value, @stock.value, @pins.get(other), other, opposite(side), along),
+      )
+    }
+  }
+
+pub fn Board.new(take panel: Panel, take stock: List<Design>) -> Board {
+  require every design in stock { design.face.size() == panel.grid_size }
+
+  Board { panel: Frozen.of(panel), stock: Frozen.of(stock), pins: Map() }
+}
+
+pub data Laid { face: read Face, turn: Turn }
+
+// The tile that survived at this place, or is pinned there.
+pub fn Board.tile_at(self, place: Place) -> Laid? {
+  if @pins.get(place) is some(pin) {
+    return Laid { face: @stock.value[pin.design].face, turn: pin.turn }
+  }
+
+  :survivor(face, turn) = try @panel.slots.get(place) else return none
+  Laid { face: face.value, turn }
+}
+
+// An open gap shows only unknown cells, and so does a place that's off the panel.
+fn Board.on_edge(self, place: Place, side: Side, along: Size) -> Cell {
+  require along < @panel.grid_size
+  claim result == shown(@panel.value, @stock.value, @pins.get(place), place, side, along)
+
+  tile = @tile_at(place) else return :unknown
+  tile.face.on_edge(tile.turn, side, along)
+}
+
+fn Board.facing(self, place: Place, side: Side) -> List<Cell> {
+  other = place.neighbor(side) else return List.filled(@panel.grid_size, Cell.unknown)
+  List.filled_by(@panel.grid_size, along => @on_edge(other, opposite(side), along))
+}
+
+// The cells that a tile in this place has to meet.
+pub fn Board.border(self, place: Place) -> Border {
+  claim result.size() == @panel.grid_size
+  claim every side: Side, other: Place, along: Size {
+    if is_beside(place, side, other) and along < @panel.grid_size {
+      result.at(side, along)
+        == shown(@panel.value, @stock.value, @pins.get(other), other, opposite(side), along)
+    }
+  }
+
+  claim every side: Side, along: Size {
+    if place.neighbor(side) is none and along < @panel.grid_size {
+      result.at(side, along) is :unknown
+    }
+  }
+
+  Border {
+    top: @facing(place, :top),
+    right: @facing(place, :right),
+    bottom: @facing(place, :bottom),
+    left: @facing(place, :left),
+  }
+}
+
+// The copies that this gap could draw on. Its own pin would be given back, so that one is spare.
+pub fn Board.spare_copies(self, design: Size, gap: Place) -> Int {
+  require design < @stock.value.size
+
+  is_here = @pins.get(gap) is some(own) and own.design == design
+  pinned = @pins.values().count(pin => pin.design == design)
+  @stock.value[design].copies - pinned + if is_here { 1 } else { 0 }
+}
+
+pub spec fn Board.allows(self, gap: Place, pin: Pin) -> Bool {
+  pin.design < @stock.value.size
+    and @panel.is_gap(gap)
+    and @spare_copies(pin.design, gap) > 0
+    and meets(@stock.value[pin.design].face, pin.turn, @border(gap))
+}
+
+// Pins a tile in a gap, in place of any that was pinned there.
+pub fn Board.pin(edit self, gap: Place, pin: Pin) {
+  require pin.design < @stock.value.size
+  claim succeeds == (old self).allows(gap, pin)
+  claim if fails { identical(self, old self) }
+  claim if succeeds { @pins.get(gap) == pin }
+  claim every other: Place {
+    if other != gap { @pins.get(other) == (old @pins).get(other) }
+  }
+
+  if not @panel.is_gap(gap) { fail Refusal.not_a_gap }
+  if @spare_copies(pin.design, gap) <= 0 { fail Refusal.none_left }
+  if agreement(@stock.value[pin.design].face, pin.turn, @border(gap)) is none {
+    fail Refusal.clashes
+  }
+
+  @pins[gap] = pin
+}
+
+pub fn Board.unpin(edit self, gap: Place) {
+  claim not @pins.has(gap)
+  claim every other: Place {
+    if other != gap { @pins.get(other) == (old @pins).get(other) }
+  }
+
+  @pins.swap_remove(gap)
+}

@@ -1,0 +1,68 @@
+// The damaged panel, as it is on the wall.
+import ./face { Face, Side, Turn }
+import ./stock { Dimensions }
+
+// Rows and columns count from 0, at the top left.
+pub data Place { row: Size, column: Size }
+
+pub spec fn is_beside(place: Place, side: Side, other: Place) -> Bool {
+  match side {
+    :top => other.row == place.row - 1 and other.column == place.column
+    :right => other.row == place.row and other.column == place.column + 1
+    :bottom => other.row == place.row + 1 and other.column == place.column
+    :left => other.row == place.row and other.column == place.column - 1
+  }
+}
+
+pub fn Place.neighbor(self, side: Side) -> Place? {
+  claim every other: Place { (result == other) == is_beside(self, side, other) }
+
+  match side {
+    :top => Place { row: try Size.of(@row - 1), column: @column }
+    :right => Place { row: @row, column: try Size.of(@column + 1) }
+    :bottom => Place { row: try Size.of(@row + 1), column: @column }
+    :left => Place { row: @row, column: try Size.of(@column - 1) }
+  }
+}
+
+// Columns are lettered as in a spreadsheet: A to Z, and then AA.
+pub fn column_name(column: Size) -> Text {
+  letter = "{Char(u8(65 + column % 26))}"
+  if column < 26 { letter } else { column_name(column / 26 - 1) + letter }
+}
+
+pub fn Place.name(self) -> Text { "{column_name(@column)}{@row + 1}" }
+
+pub type Slot = survivor(Frozen<Face>, Turn) | gap(Dimensions)
+
+// A place with no slot was never tiled, as under a window or beside a stair.
+pub data Panel {
+  title: Text,
+  glaze: Text,
+  rows: Size,
+  columns: Size,
+  // The number of cells along each edge of a tile.
+  grid_size: Size,
+  slots: Map<Place, Slot>,
+}
+  where every _, slot in slots {
+    if slot is :survivor(face, _) { face.size() == grid_size }
+  }
+
+pub fn Panel.is_gap(self, place: Place) -> Bool { @slots.get(place) is some(:gap(_)) }
+
+// In reading order.
+pub fn Panel.gaps(self) -> List<Place> {
+  @slots
+    .filter_map((place, slot) => if slot is :gap(_) { place } else { none })
+    .sorted_by(place => (place.row, place.column))
+}
+
+pub fn Panel.gap_named(self, name: Str) -> Place? {
+  @slots.keys().first_where(place => @is_gap(place) and place.name() == name)
+}
+
+test "places are named as in a spreadsheet" {
+  expect Place { row: 2, column: 1 }.name() == "B3"
+  expect [25, 26, 51, 701, 702].map(column => column_name(column)) == ["Z", "AA", "AZ", "ZZ", "AAA"]
+}
