@@ -51,6 +51,13 @@ pub data Panel {
 
 pub fn Panel.is_gap(self, place: Place) -> Bool { @slots.get(place) is some(:gap(_)) }
 
+pub fn Panel.gap_size(self, gap: Place) -> Dimensions {
+  require @is_gap(gap)
+
+  :gap(dimensions) = @slots[gap] else panic("that place is a gap")
+  dimensions
+}
+
 // In reading order.
 pub fn Panel.gaps(self) -> List<Place> {
   @slots

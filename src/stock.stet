@@ -12,6 +12,11 @@ pub fn Dimensions.turned(self, turn: Turn) -> Dimensions {
   }
 }
 
+// How far this is from another size, with the two directions added up.
+pub fn Dimensions.distance(self, other: Dimensions) -> Int {
+  (@width - other.width).abs() + (@height - other.height).abs()
+}
+
 // The copies of a design are all alike, so one with a chip of its own is another design.
 pub data Design {
   name: Text,
@@ -21,4 +26,9 @@ pub data Design {
   // Where the copies are kept, such as "crate 4".
   location: Text = "",
   face: Face,
+}
+
+// Two turns are one choice if neither the painting nor the size tells them apart.
+pub fn Design.is_alike(self, first: Turn, second: Turn) -> Bool {
+  @dimensions.turned(first) == @dimensions.turned(second) and @face.looks_same(first, second)
 }

@@ -1,0 +1,134 @@
+// Finds the tiles that could fill a gap, and puts the best first.
+import ./board { Board, Pin }
+import ./face { Turn }
+import ./joint { Border, agreeing, agreement, meets }
+import ./panel { Place }
+import ./stock { Design }
+
+pub data Candidate {
+  pin: Pin,
+  // The number of edge cells that continue a neighbor's color.
+  agreement: Int,
+  millimeters_off: Int,
+  has_same_glaze: Bool,
+}
+
+data Fit { turn: Turn, agreement: Int }
+
+// Of several turns that are alike, only the first is returned.
+fn fits(design: Design, border: Border) -> List<Fit> {
+  require design.face.size() == border.size()
+  claim every fit in result {
+    meets(design.face, fit.turn, border)
+      and fit.agreement == agreeing(design.face, fit.turn, border)
+  }
+
+  claim every turn: Turn {
+    if meets(design.face, turn, border) {
+      any fit in result { fit.turn == turn or design.is_alike(fit.turn, turn) }
+    }
+  }
+
+  var found = List<Fit>()
+  for turn in Turn.all {
+    count = agreement(design.face, turn, border) else continue
+    if found.any(fit => design.is_alike(fit.turn, turn)) { continue }
+    found.push(Fit { turn, agreement: count })
+  }
+
+  found
+}
+
+spec fn is_scored(board: Board, gap: Place, candidate: Candidate) -> Bool {
+  design = board.stock.value.get(candidate.pin.design) else return false
+  turn = candidate.pin.turn
+  some(:gap(hole)) = board.panel.slots.get(gap) else return false
+  (width, height) = if turn.degrees % 180 == 0 {
+    (design.dimensions.width, design.dimensions.height)
+  } else {
+    (design.dimensions.height, design.dimensions.width)
+  }
+
+  candidate.agreement == agreeing(design.face, turn, board.border(gap))
+    and candidate.millimeters_off == (width - hole.width).abs() + (height - hole.height).abs()
+    and candidate.has_same_glaze == (design.glaze == board.panel.glaze)
+}
+
+// The candidates have this pin, or the same design at a turn that can't be told from it.
+spec fn offers(stock: [Design], candidates: [Candidate], at: Size, turn: Turn) -> Bool {
+  at < stock.size and any candidate in candidates {
+    candidate.pin.design == at
+      and (candidate.pin.turn == turn or stock[at].is_alike(candidate.pin.turn, turn))
+  }
+}
+
+// In the stock's order.
+fn unranked(board: Board, gap: Place) -> List<Candidate> {
+  require board.panel.is_gap(gap)
+  claim every candidate in result {
+    board.allows(gap, candidate.pin) and is_scored(board, gap, candidate)
+  }
+
+  claim every design: Size, turn: Turn {
+    if board.allows(gap, Pin { design, turn }) { offers(board.stock.value, result, design, turn) }
+  }
+
+  border = board.border(gap)
+  hole = board.panel.gap_size(gap)
+  var found = List<Candidate>()
+  for at, design in board.stock.value {
+    invariant every done in 0..at {
+      every turn: Turn {
+        if board.allows(gap, Pin { design: done, turn }) {
+          offers(board.stock.value, found, done, turn)
+        }
+      }
+    }
+
+    if board.spare_copies(at, gap) <= 0 { continue }
+    scored = fits(design, border).map(fit => Candidate {
+      pin: Pin { design: at, turn: fit.turn },
+      agreement: fit.agreement,
+      millimeters_off: design.dimensions.turned(fit.turn).distance(hole),
+      has_same_glaze: design.glaze == board.panel.glaze,
+    })
+
+    prove every turn: Turn {
+      if meets(design.face, turn, border) { offers(board.stock.value, scored, at, turn) }
+    }
+
+    found.append(scored)
+  }
+
+  found
+}
+
+spec fn is_better(first: Candidate, second: Candidate) -> Bool {
+  if first.agreement != second.agreement { return first.agreement > second.agreement }
+  if first.millimeters_off != second.millimeters_off {
+    return first.millimeters_off < second.millimeters_off
+  }
+
+  first.has_same_glaze and not second.has_same_glaze
+}
+
+// Every tile that may be pinned in the gap: by edge agreement, then size, then glaze. Ties stay in
+// the stock's order.
+pub fn candidates(board: Board, gap: Place) -> List<Candidate> {
+  require board.panel.is_gap(gap)
+  claim every candidate in result {
+    board.allows(gap, candidate.pin) and is_scored(board, gap, candidate)
+  }
+
+  claim every design: Size, turn: Turn {
+    if board.allows(gap, Pin { design, turn }) { offers(board.stock.value, result, design, turn) }
+  }
+
+  claim every later in 0..result.size {
+    every earlier in 0..later { not is_better(result[later], result[earlier]) }
+  }
+
+  var found = unranked(board, gap)
+  found.sort_by(each => (-each.agreement, each.millimeters_off, not each.has_same_glaze))
+  found
+}
