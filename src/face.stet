@@ -11,6 +11,10 @@ pub table Turn   | degrees: Int {
   three_quarters | 270
 }
 
+pub fn Turn.from_degrees(degrees: Int) -> Turn? {
+  Turn.all.first_where(turn => turn.degrees == degrees)
+}
+
 // These are in clockwise order.
 pub type Side = top | right | bottom | left
 

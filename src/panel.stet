@@ -65,9 +65,7 @@ pub fn Panel.gaps(self) -> List<Place> {
     .sorted_by(place => (place.row, place.column))
 }
 
-pub fn Panel.gap_named(self, name: Str) -> Place? {
-  @slots.keys().first_where(place => @is_gap(place) and place.name() == name)
-}
+pub fn Panel.gaps_by_name(self) -> Map<Text, Place> { Map.of(@gaps(), gap => (gap.name(), gap)) }
 
 test "places are named as in a spreadsheet" {
   expect Place { row: 2, column: 1 }.name() == "B3"
