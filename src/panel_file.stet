@@ -61,8 +61,8 @@ fn layout_rows(sections: [Section]) -> List<Line> {
 }
 
 // A line such as "gap B2 138 x 140" gives one gap a size of its own.
-fn measure_gaps(edit panel: Panel, headings: [Line]) {
-  var measured = Set<Place>()
+fn with_measured_gaps(panel: Panel, headings: [Line]) -> Panel {
+  var slots = copy panel.slots, measured = Set<Place>()
   gaps = panel.gaps_by_name()
   for line in headings {
     if line.keyword != "gap" { continue }
@@ -71,8 +71,10 @@ fn measure_gaps(edit panel: Panel, headings: [Line]) {
     place = gaps.get(name.upper_ascii()) else fail line.mistake("there's no gap at \"{name}\"")
     if measured.has(place) { fail line.mistake("this gap is measured twice") }
     measured.add(place)
-    panel.slots[place] = :gap(read_dimensions(line, size else ""))
+    slots[place] = :gap(read_dimensions(line, size else ""))
   }
+
+  Panel { ..panel, slots }
 }
 
 // `palette` starts as the stock's, and gains any colors that only the panel has.
@@ -105,7 +107,5 @@ pub fn read(text: Str, edit palette: Palette, grid_size: Size) -> Panel {
     }
   }
 
-  var panel = Panel { title, glaze, rows: rows.size, columns, grid_size, slots }
-  measure_gaps(edit panel, headings)
-  panel
+  with_measured_gaps(Panel { title, glaze, rows: rows.size, columns, grid_size, slots }, headings)
 }
