@@ -1,0 +1,48 @@
+import ./helpers { at, design_of, panel_of }
+import ./stock { Design }
+
+fn sample_board() -> Board {
+  stock: List<Design> = [
+    Design { ..design_of("blue", "bb bb", copies: 5), location: "crate 2" },
+    design_of("unused", "ww ww"),
+    Design {
+      ..design_of("bordadura", "b? b?"),
+      dimensions: Dimensions { width: 137, height: 142 },
+      glaze: "matte",
+      location: "crate 1",
+    },
+  ]
+  Board.new(panel_of(["bb bb, _, _, _, _"]), stock)
+}
+
+test "the list says what to pull, crate by crate, and how each tile is set" {
+  var board = sample_board()
+  board.pin(at("E1"), Pin { design: 2, turn: :quarter })
+  board.pin(at("C1"), Pin { design: 0, turn: :half })
+  board.pin(at("B1"), Pin { design: 0, turn: :upright })
+  expect text(board) == """
+    Pull list: Stair
+    3 of 4 gaps pinned
+
+         Pull  Design     From     Size (mm)  Glaze   Leaves
+    [ ]     1  bordadura  crate 1  137 x 142  matte        0
+    [ ]     2  blue       crate 2  140 x 140  glossy       3
+
+    Gap  Design     Turn  Note
+    B1   blue         0°
+    C1   blue       180°
+    E1   bordadura   90°  no edge confirms it, 2 mm too wide, 3 mm too short, matte glaze
+
+    Turns are clockwise, from the way that the tile is drawn in the stock file.
+
+    Still open: D1
+
+    """
+}
+
+test "a tile that was unpinned isn't pulled" {
+  var board = sample_board()
+  board.pin(at("B1"), Pin { design: 0, turn: :upright })
+  board.unpin(at("B1"))
+  expect text(board) == "Pull list: Stair\n0 of 4 gaps pinned\n\nStill open: B1, C1, D1, E1\n"
+}
