@@ -1,0 +1,121 @@
+// Draws the panel. The picture is a grid of dots: one for each cell of a tile, with a line of dots
+// for the joint on each side of it. Only the dots that are on the screen are looked at.
+import extra/tui { Color, Frame, Style }
+import ./board { Board }
+import ./face { Cell }
+import ./panel { Place, column_name }
+import ./stock_file { Palette }
+
+const grout = Color.rgb(0x58, 0x54, 0x4e)
+const mortar = Color.rgb(0x26, 0x22, 0x20)
+const cursor_color = Color.rgb(0xff, 0x45, 0x6a)
+const pin_color = Color.rgb(0x38, 0xd6, 0xd0)
+
+// A chip is checkered, so that it can't be taken for paint.
+const bare_clay = [Color.rgb(0xa8, 0x94, 0x80), Color.rgb(0x7c, 0x6c, 0x5e)]
+
+pub data Scene { board: read Board, palette: read Palette, cursor: Place }
+
+type Dot = blank | joint(Color) | open_gap | cell(Cell)
+
+// The distance from one tile to the next, in dots.
+fn Scene.pitch(self) -> Int { @board.panel.grid_size + 1 }
+
+// The places that a dot lies in or touches.
+fn Scene.places_at(self, x: Size, y: Size) -> List<Place> {
+  pitch = @pitch()
+  var places = List<Place>()
+  for row in max(y - 1, 0) / pitch..=y / pitch {
+    for column in max(x - 1, 0) / pitch..=x / pitch { places.push(Place { row, column }) }
+  }
+
+  places
+}
+
+fn Scene.joint_dot(self, x: Size, y: Size) -> Dot {
+  touching = @places_at(x, y)
+  if touching.has(@cursor) { return :joint(cursor_color) }
+  if touching.any(place => @board.pins.has(place)) { return :joint(pin_color) }
+  if touching.any(place => @board.panel.slots.has(place)) { :joint(grout) } else { :blank }
+}
+
+fn Scene.dot(self, x: Size, y: Size) -> Dot {
+  pitch = @pitch()
+  if x % pitch == 0 or y % pitch == 0 { return @joint_dot(x, y) }
+
+  place = Place { row: y / pitch, column: x / pitch }
+  tile = @board.tile_at(place)
+    else return if @board.panel.is_gap(place) { :open_gap } else { :blank }
+  :cell(tile.face.at(tile.turn, y % pitch - 1, x % pitch - 1))
+}
+
+fn Scene.paint(self, letter: Char) -> Color {
+  color = @palette[letter]
+  :rgb(color.red(), color.green(), color.blue())
+}
+
+fn Scene.color_at(self, x: Size, y: Size) -> Color {
+  match @dot(x, y) {
+    :blank => :usual
+    :joint(color) => color
+    :open_gap => mortar
+    :cell(:painted(letter)) => @paint(letter)
+    :cell(:unknown) => bare_clay[(x + y) % 2]
+  }
+}
+
+// A character is twice as tall as it's wide, so it holds two dots.
+fn Scene.draw_dots(self, edit frame: Frame, left: Size, top: Size) {
+  for row in 0..frame.rows {
+    for column in 0..frame.columns {
+      upper = @color_at(left + column, top + 2 * row)
+      lower = @color_at(left + column, top + 2 * row + 1)
+      if upper == lower {
+        frame.put(column, row, " ", Style { background: upper })
+      } else if upper is :usual {
+        frame.put(column, row, "▄", Style { color: lower })
+      } else {
+        frame.put(column, row, "▀", Style { color: upper, background: lower })
+      }
+    }
+  }
+}
+
+// The first dot to show in one direction. If there isn't room for all the tiles, the cursor's is as
+// near to the middle as the ends allow.
+fn first_dot(cursor: Size, tiles: Size, pitch: Int, room: Int) -> Size {
+  centered = cursor * pitch + (pitch + 1 - room) / 2
+  max(min(centered, tiles * pitch + 1 - room), 0)
+}
+
+fn heading_style(is_at_cursor: Bool) -> Style {
+  Style { bold: is_at_cursor, dim: not is_at_cursor }
+}
+
+// Draws the tiles around the cursor, with the columns' letters above and the rows' numbers beside.
+pub fn Scene.draw(self, edit frame: Frame) {
+  wall = @board.panel.value
+  pitch = @pitch()
+  margin = "{wall.rows} ".size
+  if frame.columns <= margin or frame.rows <= 1 { return }
+
+  var dots = Frame.new((frame.columns - margin, frame.rows - 1))
+  left = first_dot(@cursor.column, wall.columns, pitch, dots.columns)
+  top = first_dot(@cursor.row, wall.rows, pitch, 2 * dots.rows)
+  @draw_dots(edit dots, left, top)
+  frame.put_frame(margin, 1, dots)
+
+  for column in 0..wall.columns {
+    x = column * pitch + pitch / 2 - left
+    if x >= 0 {
+      frame.put(margin + x, 0, column_name(column), heading_style(column == @cursor.column))
+    }
+  }
+
+  for row in 0..wall.rows {
+    y = row * pitch + pitch / 2 - top
+    if y >= 0 {
+      frame.put(0, 1 + y / 2, "{row + 1}", heading_style(row == @cursor.row))
+    }
+  }
+}

@@ -1,0 +1,56 @@
+import colors
+import ./board { Pin }
+import ./helpers { at, design_of, panel_of }
+
+const palette = Map.of_pairs([('b', colors.rgb(0, 0, 255)), ('w', colors.rgb(255, 255, 255))])
+
+fn mark(color: Color) -> Str {
+  if color == :rgb(0, 0, 255) { return "b" }
+  if color == :rgb(255, 255, 255) { return "w" }
+  if color == cursor_color { return "@" }
+  if color == pin_color { return "*" }
+  if color == grout { return "+" }
+  if color == mortar { return "_" }
+  if bare_clay.has(color) { "?" } else { " " }
+}
+
+// Reads the colors back from the drawn characters, as a row of marks for each row of dots.
+fn dots(scene: Scene, size: (Int, Int)) -> List<Text> {
+  var frame = Frame.new(size), lines = List<Text>()
+  scene.draw(edit frame)
+  for runs in frame.runs()[1..] {
+    var upper = "", lower = ""
+    for run in runs {
+      for char in run.text.chars {
+        upper.add(mark(if char == '▀' { run.style.color } else { run.style.background }))
+        lower.add(mark(if char == '▄' { run.style.color } else { run.style.background }))
+      }
+    }
+
+    lines.push(upper.trim())
+    lines.push(lower.trim())
+  }
+
+  lines
+}
+
+test "tiles, chips, gaps, pins and the cursor can be told apart" {
+  var board = Board.new(panel_of(["bw ?w, _, _, _"]), [design_of("corner", "bw ww")])
+  board.pin(at("C1"), Pin { design: 0, turn: :quarter })
+  expect dots(Scene { board, palette, cursor: at("A1") }, (20, 3)) == [
+    "@@@@++****+++",
+    "@bw@__*wb*__+",
+    "@?w@__*ww*__+",
+    "@@@@++****+++",
+  ]
+}
+
+test "a panel that's too large for the screen scrolls to the cursor" {
+  board = Board.new(panel_of(["_, _, _, _", "_, _, _, _", "_, _, _, bw wb"]), [])
+  scene = Scene { board, palette, cursor: at("D3") }
+  expect dots(scene, (8, 3)) == ["++@@@@", "__@bw@", "__@wb@", "++@@@@"]
+
+  var frame = Frame.new((8, 3))
+  scene.draw(edit frame)
+  expect frame.text().lines()[0].trim() == "C  D" and frame.text().lines()[1].starts_with("3")
+}
