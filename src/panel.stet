@@ -25,6 +25,9 @@ pub fn Place.neighbor(self, side: Side) -> Place? {
   }
 }
 
+// In reading order.
+pub fn Place.is_before(self, other: Place) -> Bool { (@row, @column) < (other.row, other.column) }
+
 // Columns are lettered as in a spreadsheet: A to Z, and then AA.
 pub fn column_name(column: Size) -> Text {
   letter = "{Char(u8(65 + column % 26))}"

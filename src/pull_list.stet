@@ -3,7 +3,6 @@ import unicode
 import ./board { Board, Pin }
 import ./panel { Place }
 import ./joint
-import ./stock { Dimensions }
 
 pub data Pull { design: Size, count: Int }
 
@@ -39,8 +38,6 @@ pub fn pulls(board: Board) -> List<Pull> {
   found
 }
 
-fn size_text(size: Dimensions) -> Text { "{size.width} x {size.height}" }
-
 fn pull_table(board: Board) -> Text {
   var rows: List<List<Text>> = [["", "Pull", "Design", "From", "Size (mm)", "Glaze", "Leaves"]]
 
@@ -52,7 +49,7 @@ fn pull_table(board: Board) -> Text {
       "{pull.count}",
       design.name,
       design.location,
-      size_text(design.dimensions),
+      design.dimensions.text(),
       design.glaze,
       "{design.copies - pull.count}",
     ])

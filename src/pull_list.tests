@@ -1,5 +1,5 @@
 import ./helpers { at, design_of, panel_of }
-import ./stock { Design }
+import ./stock { Design, Dimensions }
 
 fn sample_board() -> Board {
   stock: List<Design> = [

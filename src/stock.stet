@@ -5,6 +5,8 @@ pub type Millimeters = Size where it >= 1
 
 pub data Dimensions { width: Millimeters, height: Millimeters }
 
+pub fn Dimensions.text(self) -> Text { "{@width} x {@height}" }
+
 pub fn Dimensions.turned(self, turn: Turn) -> Dimensions {
   match turn {
     :upright | :half => self
