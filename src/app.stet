@@ -3,7 +3,14 @@
 import ./board { Board }
 import ./face { Side }
 import ./panel { Place }
+import ./ranking { Candidate }
 import ./stock_file { Palette }
+
+// The candidates for the gap at the cursor. No pin changes while they're shown, so they can't go
+// out of date.
+pub data Choice { candidates: Frozen<List<Candidate>>, selected: Size }
+
+pub type Mode = browsing | choosing(Choice)
 
 // The whole state is copied for each key, so what's large in it is frozen.
 pub type App {
@@ -12,6 +19,7 @@ pub type App {
   // In reading order.
   pub readonly gaps: Frozen<List<Place>>,
   pub readonly cursor: Place,
+  pub readonly mode: Mode = :browsing,
   // What the last key did, or why it did nothing.
   pub readonly notice: Text = "",
 }
@@ -43,5 +51,45 @@ pub fn App.go_to_next_open_gap(edit self) {
     @notice.clear()
   } else {
     @notice = "No gap is still open."
+  }
+}
+
+// Starts at the tile that's pinned there, if there is one, and otherwise at the best.
+pub fn App.open_gap(edit self) {
+  if not @board.panel.is_gap(@cursor) {
+    @notice = "There's no gap at {@cursor.name()}."
+    return
+  }
+
+  candidates = ranking.candidates(@board, @cursor)
+  pinned = @board.pins.get(@cursor)
+  selected = candidates.find_where(candidate => candidate.pin == pinned) else 0
+  @mode = :choosing(Choice { candidates: Frozen.of(candidates), selected })
+  @notice.clear()
+}
+
+pub fn App.select(edit self, row: Size) {
+  if edit @mode is :choosing(choice) { choice.selected = row }
+}
+
+pub fn App.selected_candidate(self) -> Candidate? {
+  :choosing(choice) = @mode else return none
+  choice.candidates.value.get(choice.selected)
+}
+
+pub fn App.go_back(edit self) { @mode = :browsing }
+
+pub fn App.pin_selected(edit self) {
+  candidate = @selected_candidate() else return
+  @board.pin(@cursor, candidate.pin) catch _ { panic("every candidate can be pinned") }
+  @mode = :browsing
+}
+
+pub fn App.unpin(edit self) {
+  if @board.pins.get(@cursor) is some(pin) {
+    @notice = "Put {@board.stock.value[pin.design].name} back in stock."
+    @board.unpin(@cursor)
+  } else {
+    @notice = "Nothing is pinned at {@cursor.name()}."
   }
 }

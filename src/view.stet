@@ -3,6 +3,7 @@
 import extra/term_ui as ui
 import extra/tui { Color, Style }
 import ./app { App }
+import ./chooser
 import ./panel { Place }
 import ./picture { Scene }
 import ./pull_list
@@ -13,11 +14,14 @@ const gap_list_width = 27
 pub fn show(edit app: App) {
   ui.row(height: :fill, () => {
     wall(app)
-    gap_list(app)
+    match app.mode {
+      :browsing => gap_list(app)
+      :choosing(choice) => chooser.show(edit app, choice)
+    }
   })
 
   ui.label(if app.notice.is_empty() { describe_cursor(app) } else { app.notice })
-  browsing_keys(edit app)
+  if app.mode is :browsing { browsing_keys(edit app) }
   if ui.is_pressed(:char('q'), help: "print and quit") { ui.quit() }
   ui.key_help()
 }
@@ -73,5 +77,7 @@ fn browsing_keys(edit app: App) {
   if ui.is_pressed(:right) { app.move(:right) }
   if ui.is_pressed(:down) { app.move(:bottom) }
   if ui.is_pressed(:left) { app.move(:left) }
+  if ui.is_pressed(:enter, help: "open") { app.open_gap() }
+  if ui.is_pressed(:char('u'), help: "unpin") { app.unpin() }
   if ui.is_pressed(:char('n'), help: "next gap") { app.go_to_next_open_gap() }
 }

@@ -10,6 +10,7 @@ const up = "\x1b[A"
 const down = "\x1b[B"
 const right = "\x1b[C"
 const left = "\x1b[D"
+const escape = "\x1b"
 
 fn app_of(stock_text: Str, panel_text: Str) -> App {
   salvage = stock_file.read(stock_text)
@@ -52,4 +53,56 @@ test "n goes from gap to gap, and around again" {
 test "a long list of gaps follows the cursor" {
   screen = screen_after(down.repeat(49), panel_with(" _\n".repeat(50)))
   expect screen.contains("│A50 ") and not screen.contains("│A1 ")
+}
+
+// The candidates on the screen, each with its spaces squeezed.
+fn listed(screen: Str) -> List<Text> {
+  screen.lines()
+    .filter(line => line.contains("°") and line.contains("│"))
+    .map(line => line.split_text("│").list()[3].words().list().join(" "))
+}
+
+test "an open gap lists its candidates, best first, with the selected one's details" {
+  expect listed(screen_after("\r")) == [
+    "estrela 0° 16 exact same",
+    "estrela verde 0° 16 exact other",
+    "folha 90° 16 4mm same",
+    "estrela do Porto 180° 16 5mm same",
+    "estrela lascada 270° 10 exact same",
+  ]
+
+  screen = screen_after("\r" + down + down)
+  expect screen.contains("142 x 142 mm, glossy") and screen.contains("1 of 1 free, crate 2")
+  expect screen.contains("16 edge cells agree, 16 unknown")
+}
+
+test "Enter pins the selected tile, which narrows the gaps beside it" {
+  screen = screen_after("\r" + down + "\r")
+  expect screen.contains("B2 is pinned: estrela verde, turned 0°.")
+  expect screen.contains("C2  1 choice ") and screen.contains("B3  1 choice ")
+  expect screen.contains("C3  5 choices") and screen.contains("1 of 5 gaps pinned")
+}
+
+test "a pinned gap opens at its pin, and Escape leaves that as it was" {
+  expect screen_after("\r" + down + "\r\r").contains("140 x 140 mm, matte")
+  expect screen_after("\r" + down + "\r\r" + down + escape).contains("pinned: estrela verde")
+}
+
+test "u unpins, and the choices come back" {
+  screen = screen_after("\r" + down + "\ru")
+  expect screen.contains("Put estrela verde back in stock.") and screen.contains("C2  5 choices")
+  expect screen_after("u").contains("Nothing is pinned at B2.")
+  expect screen_after(up + "\r").contains("There's no gap at B1.")
+}
+
+test "a design is no longer offered once its copies are pinned" {
+  expect listed(screen_after("\r\rn\r\rn\r")).map(row => row.cut_text("°").0)
+    == ["estrela do Porto 90", "estrela lascada 180"]
+}
+
+test "a gap that nothing fits says so, and Enter pins nothing" {
+  keys = "\r" + down + down + "\rn\r\r"
+  expect screen_after(keys).contains("Nothing in stock")
+    and screen_after(keys).contains("C2 is open")
+  expect screen_after(keys + escape).contains("C2  nothing fits")
 }

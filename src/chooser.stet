@@ -1,0 +1,75 @@
+// The side of the screen while a gap is open: its candidates, and the details of the selected one.
+import extra/term_ui as ui
+import extra/tui { Style }
+import ./app { App, Choice }
+import ./ranking { Candidate }
+
+const width = 42
+
+const columns = [
+  ui.TableColumn { title: "Design" },
+  ui.TableColumn { title: "Turn", width: :fixed(4), align: :right },
+  ui.TableColumn { title: "Edge", width: :fixed(4), align: :right },
+  ui.TableColumn { title: "Size", width: :fixed(5), align: :right },
+  ui.TableColumn { title: "Glaze", width: :fixed(5) },
+]
+
+const caution = Style { color: :yellow }
+
+pub fn show(edit app: App, choice: Choice) {
+  candidates = choice.candidates.value
+  title = "{app.cursor.name()}: {candidates.size.with_noun("choice", "choices")}"
+  ui.panel(title, width: :fixed(width), () => {
+    if candidates.is_empty() {
+      ui.text(
+        "Nothing in stock meets this gap's neighbors. Unpinning a tile may make room for one."
+      )
+    } else {
+      app.select(
+        ui.table_list("candidates", columns, candidates.size, choice.selected, (row, column) => {
+          cell(app, candidates[row], column)
+        })
+      )
+    }
+
+    if app.selected_candidate() is some(candidate) {
+      ui.separator()
+      details(app, candidate)
+      if ui.is_pressed(:enter, help: "pin") { app.pin_selected() }
+    }
+
+    if ui.is_pressed(:escape, help: "back") { app.go_back() }
+  })
+}
+
+fn cell(app: App, candidate: Candidate, column: Size) {
+  (text, is_doubtful) = match column {
+    0 => (app.board.stock.value[candidate.pin.design].name, false)
+    1 => ("{candidate.pin.turn.degrees}°", false)
+    2 => ("{candidate.agreement}", candidate.agreement == 0)
+    3 if candidate.millimeters_off == 0 => ("exact", false)
+    3 => ("{candidate.millimeters_off}mm", true)
+    _ if candidate.has_same_glaze => ("same", false)
+    else => ("other", true)
+  }
+
+  ui.label(text, style: if is_doubtful { caution } else { Style {} }, align: columns[column].align)
+}
+
+fn details(app: App, candidate: Candidate) {
+  design = app.board.stock.value[candidate.pin.design]
+  ui.label(design.name, style: Style { bold: true })
+  ui.label("{design.dimensions.turned(candidate.pin.turn).text()} mm, {design.glaze}")
+
+  spare = app.board.spare_copies(candidate.pin.design, app.cursor)
+  location = if design.location.is_empty() { "" } else { ", {design.location}" }
+  ui.label("{spare} of {design.copies} free{location}")
+
+  // A candidate has no clashes, so each of its other edge cells is unknown.
+  if candidate.agreement == 0 {
+    ui.label("No edge confirms it: all are unknown", style: caution)
+  } else {
+    agreeing = candidate.agreement.with_noun("edge cell agrees", "edge cells agree")
+    ui.label("{agreeing}, {4 * design.face.size() - candidate.agreement} unknown")
+  }
+}
