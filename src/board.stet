@@ -63,11 +63,15 @@ pub fn Board.new(take panel: Panel, take stock: List<Design>) -> Board {
 
 pub data Laid { face: read Face, turn: Turn }
 
+pub fn Board.laid(self, pin: Pin) -> Laid {
+  require pin.design < @stock.value.size
+
+  Laid { face: @stock.value[pin.design].face, turn: pin.turn }
+}
+
 // The tile that survived at this place, or is pinned there.
 pub fn Board.tile_at(self, place: Place) -> Laid? {
-  if @pins.get(place) is some(pin) {
-    return Laid { face: @stock.value[pin.design].face, turn: pin.turn }
-  }
+  if @pins.get(place) is some(pin) { return @laid(pin) }
 
   :survivor(face, turn) = try @panel.slots.get(place) else return none
   Laid { face: face.value, turn }

@@ -1,22 +1,33 @@
 // Draws the panel. The picture is a grid of dots: one for each cell of a tile, with a line of dots
 // for the joint on each side of it. Only the dots that are on the screen are looked at.
 import extra/tui { Color, Frame, Style }
-import ./board { Board }
-import ./face { Cell }
+import ./board { Board, Laid, Pin }
+import ./face { Cell, Side }
+import ./joint { Border, Verdict }
 import ./panel { Place, column_name }
 import ./stock_file { Palette }
 
-const grout = Color.rgb(0x58, 0x54, 0x4e)
+const grout = Color.rgb(0xb4, 0xae, 0xa2)
 const mortar = Color.rgb(0x26, 0x22, 0x20)
-const cursor_color = Color.rgb(0xff, 0x45, 0x6a)
-const pin_color = Color.rgb(0x38, 0xd6, 0xd0)
+const cursor_color = Color.rgb(0xe0, 0x48, 0xf0)
+const pin_color = Color.rgb(0x20, 0xb8, 0xc8)
+
+table verdict_color(verdict: Verdict) -> Color {
+  :agrees  => Color.rgb(0x30, 0xe0, 0x50)
+  :clashes => Color.rgb(0xff, 0x30, 0x30)
+  :unknown => cursor_color
+}
 
 // A chip is checkered, so that it can't be taken for paint.
-const bare_clay = [Color.rgb(0xa8, 0x94, 0x80), Color.rgb(0x7c, 0x6c, 0x5e)]
+const bare_clay = [Color.rgb(0x94, 0x74, 0x5c), Color.rgb(0x5c, 0x48, 0x3a)]
 
-pub data Scene { board: read Board, palette: read Palette, cursor: Place }
+// A tile that's being tried at the cursor, and the cells that it has to meet there.
+pub data Preview { pin: Pin, border: Border }
 
-type Dot = blank | joint(Color) | open_gap | cell(Cell)
+pub data Scene { board: read Board, palette: read Palette, cursor: Place, preview: Preview? = none }
+
+// A `checked` dot is in the joint between a cell of the preview and the cell that it touches.
+type Dot = blank | joint(Color) | checked(Verdict) | open_gap | cell(Cell)
 
 // The distance from one tile to the next, in dots.
 fn Scene.pitch(self) -> Int { @board.panel.grid_size + 1 }
@@ -32,7 +43,29 @@ fn Scene.places_at(self, x: Size, y: Size) -> List<Place> {
   places
 }
 
+fn Scene.tile_at(self, place: Place) -> Laid? {
+  if place == @cursor and @preview is some(preview) { return @board.laid(preview.pin) }
+  @board.tile_at(place)
+}
+
+// Which side of the cursor's place a dot lies on, and how far along it.
+fn Scene.beside_cursor(self, x: Size, y: Size) -> (Side, Size)? {
+  pitch = @pitch()
+  (across, down) = (x - @cursor.column * pitch, y - @cursor.row * pitch)
+  if 0 < across < pitch and down == 0 { return (:top, across - 1) }
+  if 0 < across < pitch and down == pitch { return (:bottom, across - 1) }
+  if 0 < down < pitch and across == 0 { return (:left, down - 1) }
+  if 0 < down < pitch and across == pitch { return (:right, down - 1) }
+  none
+}
+
 fn Scene.joint_dot(self, x: Size, y: Size) -> Dot {
+  if @preview is some(preview) and @beside_cursor(x, y) is some((side, along)) {
+    tile = @board.laid(preview.pin)
+    ours = tile.face.on_edge(tile.turn, side, along)
+    return :checked(joint.verdict(ours, preview.border.at(side, along)))
+  }
+
   touching = @places_at(x, y)
   if touching.has(@cursor) { return :joint(cursor_color) }
   if touching.any(place => @board.pins.has(place)) { return :joint(pin_color) }
@@ -44,8 +77,7 @@ fn Scene.dot(self, x: Size, y: Size) -> Dot {
   if x % pitch == 0 or y % pitch == 0 { return @joint_dot(x, y) }
 
   place = Place { row: y / pitch, column: x / pitch }
-  tile = @board.tile_at(place)
-    else return if @board.panel.is_gap(place) { :open_gap } else { :blank }
+  tile = @tile_at(place) else return if @board.panel.is_gap(place) { :open_gap } else { :blank }
   :cell(tile.face.at(tile.turn, y % pitch - 1, x % pitch - 1))
 }
 
@@ -58,6 +90,7 @@ fn Scene.color_at(self, x: Size, y: Size) -> Color {
   match @dot(x, y) {
     :blank => :usual
     :joint(color) => color
+    :checked(verdict) => verdict_color(verdict)
     :open_gap => mortar
     :cell(:painted(letter)) => @paint(letter)
     :cell(:unknown) => bare_clay[(x + y) % 2]

@@ -8,6 +8,7 @@ fn mark(color: Color) -> Str {
   if color == :rgb(0, 0, 255) { return "b" }
   if color == :rgb(255, 255, 255) { return "w" }
   if color == cursor_color { return "@" }
+  if color == verdict_color(:agrees) { return "=" }
   if color == pin_color { return "*" }
   if color == grout { return "+" }
   if color == mortar { return "_" }
@@ -53,4 +54,15 @@ test "a panel that's too large for the screen scrolls to the cursor" {
   var frame = Frame.new((8, 3))
   scene.draw(edit frame)
   expect frame.text().lines()[0].trim() == "C  D" and frame.text().lines()[1].starts_with("3")
+}
+
+test "a preview is drawn in its gap, and only the joints that agree are marked" {
+  board = Board.new(panel_of(["wb w?, _, wb bb"]), [design_of("corner", "wb bb")])
+  preview = Preview { pin: Pin { design: 0, turn: :quarter }, border: board.border(at("B1")) }
+  expect dots(Scene { board, palette, cursor: at("B1"), preview }, (20, 3)) == [
+    "+++@@@@+++",
+    "+wb=bw=wb+",
+    "+w?@bb=bb+",
+    "+++@@@@+++",
+  ]
 }

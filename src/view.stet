@@ -5,7 +5,7 @@ import extra/tui { Color, Style }
 import ./app { App }
 import ./chooser
 import ./panel { Place }
-import ./picture { Scene }
+import ./picture { Preview, Scene }
 import ./pull_list
 import ./ranking
 
@@ -20,19 +20,27 @@ pub fn show(edit app: App) {
     }
   })
 
-  ui.label(if app.notice.is_empty() { describe_cursor(app) } else { app.notice })
+  ui.label(status(app))
   if app.mode is :browsing { browsing_keys(edit app) }
   if ui.is_pressed(:char('q'), help: "print and quit") { ui.quit() }
   ui.key_help()
 }
 
 fn wall(app: App) {
-  scene = Scene { board: app.board, palette: app.palette.value, cursor: app.cursor }
+  preview = app.selected_candidate()
+    .map(candidate => Preview { pin: candidate.pin, border: app.board.border(app.cursor) })
+  scene = Scene { board: app.board, palette: app.palette.value, cursor: app.cursor, preview }
   ui.panel(
     app.board.panel.title,
     width: :fill,
     () => ui.canvas((edit frame) => scene.draw(edit frame)),
   )
+}
+
+fn status(app: App) -> Text {
+  if not app.notice.is_empty() { return app.notice }
+  legend = if app.selected_candidate() is none { "" } else { " Green joints agree." }
+  describe_cursor(app) + legend
 }
 
 fn describe_cursor(app: App) -> Text {

@@ -106,3 +106,18 @@ test "a gap that nothing fits says so, and Enter pins nothing" {
     and screen_after(keys).contains("C2 is open")
   expect screen_after(keys + escape).contains("C2  nothing fits")
 }
+
+// The left of the screen, with its colors.
+fn picture_after(keys: Str) -> List<List<tui.Run>> {
+  var app = app_of(sample_stock, sample_panel), session = ui.Session.new((80, 24))
+  session.send_keys(keys)
+  frame = session.render((edit provider) => with ui.View = edit provider { show(edit app) })
+  var part = tui.Frame.new((36, 20))
+  part.put_frame(0, 0, frame)
+  part.runs()
+}
+
+test "the picture follows the selected candidate" {
+  expect picture_after("\r" + down) != picture_after("\r")
+  expect picture_after("\r" + down + up) == picture_after("\r")
+}
