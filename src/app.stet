@@ -3,6 +3,7 @@
 import ./board { Board }
 import ./face { Side }
 import ./panel { Place }
+import ./picture { Zoom }
 import ./ranking { Candidate }
 import ./stock_file { Palette }
 
@@ -20,6 +21,7 @@ pub type App {
   pub readonly gaps: Frozen<List<Place>>,
   pub readonly cursor: Place,
   pub readonly mode: Mode = :browsing,
+  pub zoom: Zoom = :overview,
   // What the last key did, or why it did nothing.
   pub readonly notice: Text = "",
 }
@@ -29,6 +31,13 @@ pub fn App.new(take board: Board, take palette: Palette) -> App {
   gaps = board.panel.gaps()
   cursor = gaps.first_where(gap => not board.pins.has(gap)) else Place { row: 0, column: 0 }
   App { board, palette: Frozen.of(palette), gaps: Frozen.of(gaps), cursor }
+}
+
+pub fn App.toggle_zoom(edit self) {
+  @zoom = match @zoom {
+    :overview => :close_up
+    :close_up => :overview
+  }
 }
 
 pub fn App.move(edit self, side: Side) {

@@ -54,6 +54,9 @@ const time_to_stop = 5s
 fn run_on_screen(edit app: App) -> ui.Ending {
   (ending, received) = terminal.take_over_output(() => {
     terminal.full_screen(time_to_stop, screen => with ScreenIo = screen.io() {
+      // The overview is nothing but color, and needs more than the basic 16.
+      if terminal.palette(:output) is :plain | :no_color | :ansi16 { app.zoom = :close_up }
+
       // With the mouse left alone, text can be selected. Nothing uses Alt, so a key that follows
       // Esc quickly is still itself.
       options = ui.Options { uses_mouse: false, uses_alt: false }

@@ -21,6 +21,19 @@ table verdict_color(verdict: Verdict) -> Color {
 // A chip is checkered, so that it can't be taken for paint.
 const bare_clay = [Color.rgb(0x94, 0x74, 0x5c), Color.rgb(0x5c, 0x48, 0x3a)]
 
+table verdict_mark(verdict: Verdict) -> Str {
+  :agrees  => "="
+  :clashes => "!"
+  :unknown => "?"
+}
+
+// A character is twice as tall as it's wide. So a dot is half of one in the overview, and two of
+// them in the close-up, which has room for letters and so needs no color.
+pub table Zoom | columns_per_dot: Int | dots_per_row: Int {
+  overview     | 1                    | 2
+  close_up     | 2                    | 1
+}
+
 // A tile that's being tried at the cursor, and the cells that it has to meet there.
 pub data Preview { pin: Pin, border: Border }
 
@@ -97,8 +110,7 @@ fn Scene.color_at(self, x: Size, y: Size) -> Color {
   }
 }
 
-// A character is twice as tall as it's wide, so it holds two dots.
-fn Scene.draw_dots(self, edit frame: Frame, left: Size, top: Size) {
+fn Scene.draw_overview(self, edit frame: Frame, left: Size, top: Size) {
   for row in 0..frame.rows {
     for column in 0..frame.columns {
       upper = @color_at(left + column, top + 2 * row)
@@ -110,6 +122,34 @@ fn Scene.draw_dots(self, edit frame: Frame, left: Size, top: Size) {
       } else {
         frame.put(column, row, "▀", Style { color: upper, background: lower })
       }
+    }
+  }
+}
+
+// Black or white, whichever can be read on this color.
+fn ink_on(background: Color) -> Color {
+  :rgb(red, green, blue) = background else return :usual
+  brightness = (3 * Int(red) + 6 * Int(green) + blue) / 10
+  if brightness > 128 { :rgb(0, 0, 0) } else { :rgb(255, 255, 255) }
+}
+
+fn label(dot: Dot) -> Text {
+  match dot {
+    :joint(color) if color == cursor_color => "::"
+    :blank | :joint(_) => "  "
+    :checked(verdict) => verdict_mark(verdict).repeat(2)
+    :open_gap => "· "
+    :cell(:painted(letter)) => "{letter} "
+    :cell(:unknown) => "? "
+  }
+}
+
+fn Scene.draw_close_up(self, edit frame: Frame, left: Size, top: Size) {
+  for row in 0..frame.rows {
+    for across in 0..frame.columns / 2 {
+      background = @color_at(left + across, top + row)
+      style = Style { color: ink_on(background), background }
+      frame.put(2 * across, row, label(@dot(left + across, top + row)), style)
     }
   }
 }
@@ -126,20 +166,24 @@ fn heading_style(is_at_cursor: Bool) -> Style {
 }
 
 // Draws the tiles around the cursor, with the columns' letters above and the rows' numbers beside.
-pub fn Scene.draw(self, edit frame: Frame) {
+pub fn Scene.draw(self, edit frame: Frame, zoom: Zoom) {
   wall = @board.panel.value
   pitch = @pitch()
   margin = "{wall.rows} ".size
   if frame.columns <= margin or frame.rows <= 1 { return }
 
   var dots = Frame.new((frame.columns - margin, frame.rows - 1))
-  left = first_dot(@cursor.column, wall.columns, pitch, dots.columns)
-  top = first_dot(@cursor.row, wall.rows, pitch, 2 * dots.rows)
-  @draw_dots(edit dots, left, top)
+  left = first_dot(@cursor.column, wall.columns, pitch, dots.columns / zoom.columns_per_dot)
+  top = first_dot(@cursor.row, wall.rows, pitch, dots.rows * zoom.dots_per_row)
+  match zoom {
+    :overview => @draw_overview(edit dots, left, top)
+    :close_up => @draw_close_up(edit dots, left, top)
+  }
+
   frame.put_frame(margin, 1, dots)
 
   for column in 0..wall.columns {
-    x = column * pitch + pitch / 2 - left
+    x = (column * pitch + pitch / 2 - left) * zoom.columns_per_dot
     if x >= 0 {
       frame.put(margin + x, 0, column_name(column), heading_style(column == @cursor.column))
     }
@@ -148,7 +192,7 @@ pub fn Scene.draw(self, edit frame: Frame) {
   for row in 0..wall.rows {
     y = row * pitch + pitch / 2 - top
     if y >= 0 {
-      frame.put(0, 1 + y / 2, "{row + 1}", heading_style(row == @cursor.row))
+      frame.put(0, 1 + y / zoom.dots_per_row, "{row + 1}", heading_style(row == @cursor.row))
     }
   }
 }

@@ -18,7 +18,7 @@ fn mark(color: Color) -> Str {
 // Reads the colors back from the drawn characters, as a row of marks for each row of dots.
 fn dots(scene: Scene, size: (Int, Int)) -> List<Text> {
   var frame = Frame.new(size), lines = List<Text>()
-  scene.draw(edit frame)
+  scene.draw(edit frame, :overview)
   for runs in frame.runs()[1..] {
     var upper = "", lower = ""
     for run in runs {
@@ -52,7 +52,7 @@ test "a panel that's too large for the screen scrolls to the cursor" {
   expect dots(scene, (8, 3)) == ["++@@@@", "__@bw@", "__@wb@", "++@@@@"]
 
   var frame = Frame.new((8, 3))
-  scene.draw(edit frame)
+  scene.draw(edit frame, :overview)
   expect frame.text().lines()[0].trim() == "C  D" and frame.text().lines()[1].starts_with("3")
 }
 
@@ -64,5 +64,19 @@ test "a preview is drawn in its gap, and only the joints that agree are marked" 
     "+wb=bw=wb+",
     "+w?@bb=bb+",
     "+++@@@@+++",
+  ]
+}
+
+test "the close-up can be read with no color" {
+  board = Board.new(panel_of(["wb w?, _, _"]), [design_of("corner", "wb bb")])
+  preview = Preview { pin: Pin { design: 0, turn: :quarter }, border: board.border(at("B1")) }
+  var frame = Frame.new((22, 5))
+  Scene { board, palette, cursor: at("B1"), preview }.draw(edit frame, :close_up)
+  expect frame.text().lines().map(line => line.trim_end()) == [
+    "    A     B     C",
+    "        ::????::",
+    "1   w b ==b w ??· ·",
+    "    w ? ??b b ??· ·",
+    "        ::????::",
   ]
 }

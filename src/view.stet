@@ -22,6 +22,7 @@ pub fn show(edit app: App) {
 
   ui.label(status(app))
   if app.mode is :browsing { browsing_keys(edit app) }
+  if ui.is_pressed(:char('z'), help: "zoom") { app.toggle_zoom() }
   if ui.is_pressed(:char('q'), help: "print and quit") { ui.quit() }
   ui.key_help()
 }
@@ -33,7 +34,7 @@ fn wall(app: App) {
   ui.panel(
     app.board.panel.title,
     width: :fill,
-    () => ui.canvas((edit frame) => scene.draw(edit frame)),
+    () => ui.canvas((edit frame) => scene.draw(edit frame, app.zoom)),
   )
 }
 

@@ -121,3 +121,8 @@ test "the picture follows the selected candidate" {
   expect picture_after("\r" + down) != picture_after("\r")
   expect picture_after("\r" + down + up) == picture_after("\r")
 }
+
+test "z zooms in and out, whether or not a gap is open" {
+  expect screen_after(each("z\r", "\rz")).contains("==y y o b w w l b ??")
+  expect screen_after("\rzz") == screen_after("\r")
+}
