@@ -32,9 +32,11 @@ pub fn show(edit app: App, choice: Choice) {
       )
     }
 
+    used_up_note(app)
     if app.selected_candidate() is some(candidate) {
       ui.separator()
       details(app, candidate)
+      consequences(app, candidate)
       if ui.is_pressed(:enter, help: "pin") { app.pin_selected() }
     }
 
@@ -56,6 +58,13 @@ fn cell(app: App, candidate: Candidate, column: Size) {
   ui.label(text, style: if is_doubtful { caution } else { Style {} }, align: columns[column].align)
 }
 
+fn used_up_note(app: App) {
+  count = ranking.used_up_count(app.board, app.cursor)
+  if count == 0 { return }
+  designs = count.with_noun("design that fits is", "designs that fit are")
+  ui.text("{designs} pinned elsewhere.", style: Style { dim: true })
+}
+
 fn details(app: App, candidate: Candidate) {
   design = app.board.stock.value[candidate.pin.design]
   ui.label(design.name, style: Style { bold: true })
@@ -71,5 +80,13 @@ fn details(app: App, candidate: Candidate) {
   } else {
     agreeing = candidate.agreement.with_noun("edge cell agrees", "edge cells agree")
     ui.label("{agreeing}, {4 * design.face.size() - candidate.agreement} unknown")
+  }
+}
+
+fn consequences(app: App, candidate: Candidate) {
+  for each in ranking.narrowing(app.board, app.cursor, candidate) {
+    ui.label("Choices at {each.gap.name()}: {each.before} → {each.after}", style: Style {
+      color: if each.after == 0 { :red } else { :usual },
+    })
   }
 }

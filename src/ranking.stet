@@ -1,6 +1,6 @@
 // Finds the tiles that could fill a gap, and puts the best first.
 import ./board { Board, Pin }
-import ./face { Turn }
+import ./face { Side, Turn }
 import ./joint { Border, agreeing, agreement, meets }
 import ./panel { Place }
 import ./stock { Design }
@@ -131,4 +131,35 @@ pub fn candidates(board: Board, gap: Place) -> List<Candidate> {
   var found = unranked(board, gap)
   found.sort_by(each => (-each.agreement, each.millimeters_off, not each.has_same_glaze))
   found
+}
+
+// The number of candidates that an open gap has, before and after a tile is pinned beside it.
+pub data Narrowing { gap: Place, before: Size, after: Size }
+
+// What this pin would leave for each open gap beside it.
+pub fn narrowing(board: Board, gap: Place, candidate: Candidate) -> List<Narrowing> {
+  var tried = copy board
+  tried.pin(gap, candidate.pin) catch _ { panic("every candidate can be pinned") }
+  Side.all
+    .filter_map(side => gap.neighbor(side))
+    .filter(other => board.panel.is_gap(other) and not board.pins.has(other))
+    .map(other => Narrowing {
+      gap: other,
+      before: choice_count(board, other),
+      after: choice_count(tried, other),
+    })
+}
+
+pub fn choice_count(board: Board, gap: Place) -> Size { unranked(board, gap).size }
+
+// The number of designs that would fit, but whose copies are all pinned in other gaps.
+pub fn used_up_count(board: Board, gap: Place) -> Int {
+  border = board.border(gap)
+  var count = 0
+  for at, design in board.stock.value {
+    is_used_up = design.copies > 0 and board.spare_copies(at, gap) == 0
+    if is_used_up and not fits(design, border).is_empty() { count += 1 }
+  }
+
+  count
 }

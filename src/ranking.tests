@@ -50,3 +50,18 @@ test "a pin narrows the gap beside it, and its last copy is then offered only wh
   expect offered(board, "B1") == ["half 0"]
   expect not offered(board, "C1").has("blue 0") and offered(board, "A1").has("blue 0")
 }
+
+test "what a pin would leave counts both its edges and the copy that it takes" {
+  stock: List<Design> = [design_of("blue", "bb bb"), design_of("half", "bw bw")]
+  var board = Board.new(panel_of(["_, _, _", "_, ?? ??, _"]), stock)
+  blue = candidates(board, at("B1"))[0]
+  expect narrowing(board, at("B1"), blue) == [
+    Narrowing { gap: at("C1"), before: 5, after: 1 },
+    Narrowing { gap: at("A1"), before: 5, after: 1 },
+  ]
+
+  board.pin(at("B1"), blue.pin)
+  expect used_up_count(board, at("A1")) == 1 and used_up_count(board, at("B1")) == 0
+  expect narrowing(board, at("A1"), candidates(board, at("A1"))[0])
+    == [Narrowing { gap: at("A2"), before: 4, after: 0 }]
+}

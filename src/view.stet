@@ -61,7 +61,7 @@ fn gap_row(app: App, gap: Place) {
   (summary, color) = if app.board.pins.get(gap) is some(pin) {
     ("✓ {app.board.stock.value[pin.design].name}", Color.cyan)
   } else {
-    match ranking.candidates(app.board, gap).size {
+    match ranking.choice_count(app.board, gap) {
       0 => ("nothing fits", Color.red)
       count => (count.with_noun("choice", "choices"), Color.usual)
     }

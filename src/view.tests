@@ -126,3 +126,9 @@ test "z zooms in and out, whether or not a gap is open" {
   expect screen_after(each("z\r", "\rz")).contains("==y y o b w w l b ??")
   expect screen_after("\rzz") == screen_after("\r")
 }
+
+test "before a pin, it shows what that would leave, and what's been used up" {
+  expect screen_after("\r").contains("Choices at C2: 5 → 3")
+  expect screen_after("\r" + down + down).contains("Choices at B3: 5 → 0")
+  expect screen_after("\r\rn\r\rn\r").contains("1 design that fits is pinned elsewhere.")
+}
