@@ -4,6 +4,7 @@ import ./board { Board }
 import ./face { Side }
 import ./panel { Place }
 import ./picture { Zoom }
+import ./pull_list
 import ./ranking { Candidate }
 import ./stock_file { Palette }
 
@@ -11,7 +12,7 @@ import ./stock_file { Palette }
 // out of date.
 pub data Choice { candidates: Frozen<List<Candidate>>, selected: Size }
 
-pub type Mode = browsing | choosing(Choice)
+pub type Mode = browsing | choosing(Choice) | reading_pull_list(Frozen<List<Text>>)
 
 // The whole state is copied for each key, so what's large in it is frozen.
 pub type App {
@@ -84,6 +85,10 @@ pub fn App.select(edit self, row: Size) {
 pub fn App.selected_candidate(self) -> Candidate? {
   :choosing(choice) = @mode else return none
   choice.candidates.value.get(choice.selected)
+}
+
+pub fn App.show_pull_list(edit self) {
+  @mode = :reading_pull_list(Frozen.of(pull_list.text(@board).lines().map(line => Text(line))))
 }
 
 pub fn App.go_back(edit self) { @mode = :browsing }

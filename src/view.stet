@@ -12,19 +12,35 @@ import ./ranking
 const gap_list_width = 27
 
 pub fn show(edit app: App) {
+  mode = app.mode
+  match mode {
+    :browsing => {
+      beside_wall(edit app, (edit current) => gap_list(current))
+      browsing_keys(edit app)
+    }
+    :choosing(choice) => beside_wall(edit app, (edit current) => chooser.show(edit current, choice))
+    :reading_pull_list(lines) => pull_list_page(edit app, lines.value)
+  }
+
+  if ui.is_pressed(:char('q'), help: "print and quit") { ui.quit() }
+  ui.key_help()
+}
+
+fn beside_wall(edit app: App, side: fn(edit App)) {
   ui.row(height: :fill, () => {
     wall(app)
-    match app.mode {
-      :browsing => gap_list(app)
-      :choosing(choice) => chooser.show(edit app, choice)
-    }
+    side(edit app)
   })
 
   ui.label(status(app))
-  if app.mode is :browsing { browsing_keys(edit app) }
   if ui.is_pressed(:char('z'), help: "zoom") { app.toggle_zoom() }
-  if ui.is_pressed(:char('q'), help: "print and quit") { ui.quit() }
-  ui.key_help()
+}
+
+fn pull_list_page(edit app: App, lines: [Text]) {
+  ui.panel("As it will be printed", padding: (1, 0), () => {
+    ui.scroll_list("pull list", lines.size, row => ui.text(lines[row]))
+    if ui.is_pressed(:escape, help: "back") or ui.is_pressed(:char('p')) { app.go_back() }
+  })
 }
 
 fn wall(app: App) {
@@ -89,4 +105,5 @@ fn browsing_keys(edit app: App) {
   if ui.is_pressed(:enter, help: "open") { app.open_gap() }
   if ui.is_pressed(:char('u'), help: "unpin") { app.unpin() }
   if ui.is_pressed(:char('n'), help: "next gap") { app.go_to_next_open_gap() }
+  if ui.is_pressed(:char('p'), help: "pull list") { app.show_pull_list() }
 }

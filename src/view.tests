@@ -132,3 +132,23 @@ test "before a pin, it shows what that would leave, and what's been used up" {
   expect screen_after("\r" + down + down).contains("Choices at B3: 5 → 0")
   expect screen_after("\r\rn\r\rn\r").contains("1 design that fits is pinned elsewhere.")
 }
+
+test "p shows the pull list, until Escape or another p" {
+  expect screen_after("\r\rp").contains("[ ]     1  estrela  crate 1")
+  expect screen_after("\r\rp").contains("Still open: C2, B3, C3, E3")
+  expect screen_after("\r\rp" + each("p", escape + "zz")) == screen_after("\r\r")
+}
+
+// Any size of terminal is allowed, down to one that has no room for anything.
+test "no keys break the screen, or leave the panel" (choices: List<u8>, columns: u8, rows: u8) {
+  keys = [up, down, left, right, "\r", "\r", escape, "n", "n", "u", "p", "z", "\x1b[F"]
+  var app = app_of(sample_stock, sample_panel), session = ui.Session.new((columns % 100, rows % 30))
+  for choice in choices.first_items(30) {
+    session.send_keys(keys[choice % keys.size], uses_alt: false)
+    _ = render(edit session, edit app)
+    expect app.cursor.row < 4 and app.cursor.column < 5
+    if app.mode is :choosing(shown) {
+      expect shown.candidates.value == ranking.candidates(app.board, app.cursor)
+    }
+  }
+}
