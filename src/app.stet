@@ -64,6 +64,13 @@ pub fn App.go_to_next_open_gap(edit self) {
   }
 }
 
+// A pin from a file may have a turn that's listed as another one, which looks the same.
+fn App.is_pinned_here(self, candidate: Candidate) -> Bool {
+  pin = @board.pins.get(@cursor) else return false
+  pin.design == candidate.pin.design
+    and @board.stock.value[pin.design].is_alike(pin.turn, candidate.pin.turn)
+}
+
 // Starts at the tile that's pinned there, if there is one, and otherwise at the best.
 pub fn App.open_gap(edit self) {
   if not @board.panel.is_gap(@cursor) {
@@ -72,8 +79,7 @@ pub fn App.open_gap(edit self) {
   }
 
   candidates = ranking.candidates(@board, @cursor)
-  pinned = @board.pins.get(@cursor)
-  selected = candidates.find_where(candidate => candidate.pin == pinned) else 0
+  selected = candidates.find_where(candidate => @is_pinned_here(candidate)) else 0
   @mode = :choosing(Choice { candidates: Frozen.of(candidates), selected })
   @notice.clear()
 }

@@ -11,7 +11,8 @@ pub table Turn   | degrees: Int {
   three_quarters | 270
 }
 
-pub fn Turn.from_degrees(degrees: Int) -> Turn? {
+pub fn Turn.from_degrees(written: Str) -> Turn? {
+  degrees = try written.to_int()
   Turn.all.first_where(turn => turn.degrees == degrees)
 }
 

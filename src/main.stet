@@ -1,4 +1,4 @@
-// tilegap STOCK PANEL
+// tilegap STOCK PANEL [--pins FILE]
 //
 // Shows a damaged panel on the terminal, offers salvaged tiles for its gaps, and prints a pull list
 // of those that were pinned.
@@ -8,10 +8,12 @@ import screen_io { ScreenIo }
 import system
 import terminal
 import extra/term_ui as ui
+import extra/tui { Style }
 import ./app { App }
 import ./board { Board }
 import ./outline { Mistake }
 import ./panel_file
+import ./pins_file { ChangedElsewhere, PinsFile }
 import ./pull_list
 import ./stock_file
 import ./view
@@ -20,11 +22,16 @@ import ./view
 data Options {
   stock: cli.File,  // the salvaged tiles
   panel: cli.File,  // the damaged panel
+  pins: cli.File?,  // keep the pins in this file, and carry on from it
 }
 
 Options is cli.Cli { stock as "STOCK", panel as "PANEL" }
 
 type Failure { message: Text }
+
+type State { app: App, pins: PinsFile?, save_failure: Failure? = none }
+
+const save_interval = 250ms
 
 fn in_file(file: cli.File, mistake: Mistake) -> Failure {
   line = if mistake.line_number is some(number) { ":{number}" } else { "" }
@@ -35,7 +42,16 @@ fn read_text(file: cli.File) -> Text {
   io.read_text(file.path()) catch e { fail Failure { message: "{e.unquoted()}" } }
 }
 
-fn load(options: Options) -> App {
+fn open_pins(file: cli.File, edit board: Board) -> PinsFile {
+  PinsFile.open(file.path(), edit board) catch e {
+    fail match e {
+      Mistake(mistake) => in_file(file, mistake)
+      io.Error(problem) => Failure { message: "{problem.unquoted()}" }
+    }
+  }
+}
+
+fn load(options: Options) -> State {
   (stock_text, panel_text) = (read_text(options.stock), read_text(options.panel))
   salvage = stock_file.read(stock_text) catch mistake { fail in_file(options.stock, mistake) }
   var palette = salvage.palette
@@ -43,7 +59,32 @@ fn load(options: Options) -> App {
     fail in_file(options.panel, mistake)
   }
 
-  App.new(Board.new(wall, salvage.designs), palette)
+  var board = Board.new(wall, salvage.designs)
+  pins = if options.pins is some(file) { open_pins(file, edit board) } else { none }
+  State { app: App.new(board, palette), pins }
+}
+
+fn State.save(edit self) {
+  edit file = @pins else return
+  @save_failure = none
+  file.save(@app.board) catch e {
+    reason = match e {
+      ChangedElsewhere(_) => "another program has changed their file"
+      io.Error(problem) => "{problem.unquoted()}"
+    }
+
+    @save_failure = Failure { message: "can't save the pins: {reason}" }
+  }
+}
+
+// The work goes on after a save fails, since the pull list can still be printed, and the save is
+// tried again.
+fn autosave(edit state: State) {
+  is_behind = state.pins is some(file) and file.is_behind(state.app.board)
+  if is_behind and ui.every("save", save_interval) { state.save() }
+  if state.save_failure is some(failure) {
+    ui.label(failure.message, style: Style { color: :red, bold: true })
+  }
 }
 
 // How long the program has to finish after a signal such as SIGTERM.
@@ -51,17 +92,18 @@ const time_to_stop = 5s
 
 // Takes over the terminal, runs the view until it ends, and then puts the terminal back. The
 // screen is shown even if standard output is redirected, which then gets only the pull list.
-fn run_on_screen(edit app: App) -> ui.Ending {
+fn run_on_screen(edit state: State) -> ui.Ending {
   (ending, received) = terminal.take_over_output(() => {
     terminal.full_screen(time_to_stop, screen => with ScreenIo = screen.io() {
       // The overview is nothing but color, and needs more than the basic 16.
-      if terminal.palette(:output) is :plain | :no_color | :ansi16 { app.zoom = :close_up }
+      if terminal.palette(:output) is :plain | :no_color | :ansi16 { state.app.zoom = :close_up }
 
       // With the mouse left alone, text can be selected. Nothing uses Alt, so a key that follows
       // Esc quickly is still itself.
       options = ui.Options { uses_mouse: false, uses_alt: false }
-      ui.run(edit app, options, (edit draft, edit provider) => with ui.View = edit provider {
-        view.show(edit draft)
+      ui.run(edit state, options, (edit draft, edit provider) => with ui.View = edit provider {
+        view.show(edit draft.app)
+        autosave(edit draft)
       })
     })
   })
@@ -72,18 +114,25 @@ fn run_on_screen(edit app: App) -> ui.Ending {
 }
 
 fn run(options: Options) -> u8 {
-  var app = load(options)
-  ending = run_on_screen(edit app) catch e {
+  var state = load(options)
+  ending = run_on_screen(edit state) catch e {
     fail Failure { message: "can't use the terminal: {e}" }
   }
 
-  // The output may go to a printer, so there's none after Ctrl-C. A shell reports that as 130.
-  if ending is :interrupted { return 130 }
-  io.write_stdout(pull_list.text(app.board)) catch e {
-    fail Failure { message: "can't print the pull list: {e}" }
+  state.save()
+
+  // The output may go to a printer, so there's none after Ctrl-C.
+  if ending is :quit {
+    io.write_stdout(pull_list.text(state.app.board)) catch e {
+      fail Failure { message: "can't print the pull list: {e}" }
+    }
   }
 
-  0
+  if state.save_failure is some(failure) { fail failure }
+  match ending {
+    :quit => 0
+    :interrupted => 130  // as a shell reports Ctrl-C
+  }
 }
 
 fn main() -> u8 {

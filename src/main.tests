@@ -1,6 +1,8 @@
 // These tests run the real main on a simulated machine, with the files in samples/.
 import extra/tui
-import server/scenarios { HostProcess, becomes_true, run_command, start_command, write_file }
+import server/scenarios {
+  HostProcess, becomes_true, main_host, read_file, run_command, start_command, write_file,
+}
 
 const sample_stock: [u8] = embed "../samples/stock.txt"
 const sample_panel: [u8] = embed "../samples/panel.txt"
@@ -65,5 +67,56 @@ test "it says what keeps it from starting" with scenarios {
     expect complaint("stock.txt empty.txt") == "tilegap: empty.txt: the panel needs \"title\"\n"
     expect complaint("stock.txt lost.txt") == "tilegap: lost.txt: no such file or folder\n"
     expect complaint("stock.txt panel.txt").starts_with("tilegap: can't use the terminal")
+  })
+}
+
+const with_pins = "stock.txt panel.txt --pins stair.pins"
+const one_pin = "panel Stair at Rua das Flores\npin B2 0 estrela\n"
+
+test "pins are saved as they're made, so even a killed run can be carried on" with scenarios {
+  with_samples(() => {
+    first = start(with_pins)
+    first.type_text("\r\r")
+    expect becomes_true(1s, () => read_file("stair.pins") == one_pin)
+    first.signal(:kill)
+
+    second = start(with_pins)
+    press(second, "", "C2 is open")
+    second.type_text("\r\r" + each("q", "\x03"))
+    _ = second.wait_for_exit(1s)
+    expect read_file("stair.pins") == one_pin + "pin C2 90 estrela\n"
+  })
+}
+
+test "of two runs on one file, the second doesn't erase the first's pins" with scenarios {
+  with_samples(() => {
+    (first, second) = (start(with_pins), start(with_pins))
+    first.type_text("\r\r")
+    expect becomes_true(1s, () => read_file("stair.pins") == one_pin)
+    press(second, "n\r\r", "can't save the pins: another program has changed their file")
+    second.type_text("q")
+    expect second.wait_for_exit(1s) == 1 and second.stdout().contains("C2   estrela")
+    expect read_file("stair.pins") == one_pin
+  })
+}
+
+test "a full disk is reported, and the pins are saved once there's room" with scenarios {
+  with_samples(() => {
+    program = start(with_pins)
+    main_host().edit_disk(disk => disk.free_bytes = 0)
+    press(program, "\r\r", "can't save the pins")
+    main_host().edit_disk(disk => disk.free_bytes = 1 << 20)
+    expect becomes_true(1s, () => not screen(program).contains("can't save"))
+    expect read_file("stair.pins") == one_pin
+  })
+}
+
+test "a pins file that no longer holds is reported, and left alone" with scenarios {
+  with_samples(() => {
+    saved = one_pin + "pin C2 90 estrela\npin B3 270 estrela\n"
+    write_file("stair.pins", saved)
+    expect complaint(with_pins)
+      == "tilegap: stair.pins:4: this can't be pinned: every copy is pinned elsewhere\n"
+    expect read_file("stair.pins") == saved
   })
 }

@@ -40,12 +40,9 @@ fn read_slot(line: Line, word: Str, survivors: Survivors, gap_size: Dimensions) 
 
   (name, degrees) = word.cut('/')
   face = survivors.get(name) else fail line.mistake("this panel has no tile named \"{name}\"")
-  number = (degrees else "0").to_int() else fail bad_turn(line, word)
-  :survivor(face, Turn.from_degrees(number) else fail bad_turn(line, word))
-}
-
-fn bad_turn(line: Line, word: Str) -> Mistake {
-  line.mistake("in \"{word}\", the turn has to be 0, 90, 180 or 270")
+  turn = Turn.from_degrees(degrees else "0")
+    else fail line.mistake("in \"{word}\", the turn has to be 0, 90, 180 or 270")
+  :survivor(face, turn)
 }
 
 fn layout_rows(sections: [Section]) -> List<Line> {

@@ -1,0 +1,89 @@
+// Keeps the pins between runs, in a file that the restorer can read and edit:
+//
+//     panel Stair at Rua das Flores
+//     pin B2 90 estrela do Porto
+import io
+import ./board { Board, Pin }
+import ./face { Turn }
+import ./outline { Line, Mistake }
+import ./panel { Place }
+
+pub fn text(board: Board) -> Text {
+  var written = "panel {board.panel.title}\n"
+  for gap in board.panel.gaps() {
+    pin = board.pins.get(gap) else continue
+    written.add("pin {gap.name()} {pin.turn.degrees} {board.stock.value[pin.design].name}\n")
+  }
+
+  written
+}
+
+fn read_pin(line: Line, gaps: Map<Text, Place>, board: Board) -> (Place, Pin) {
+  (gap_name, after_gap) = line.rest.cut(' ')
+  (degrees, some(name)) = (after_gap else "").trim().cut(' ')
+    else fail line.mistake("expected a gap, a turn and a design, as in: pin B2 90 estrela")
+  gap = gaps.get(gap_name.upper_ascii()) else fail line.mistake("there's no gap at \"{gap_name}\"")
+  turn = Turn.from_degrees(degrees) else fail line.mistake("the turn has to be 0, 90, 180 or 270")
+  design = board.stock.value.find_where(each => each.name == name.trim())
+    else fail line.mistake("the stock has no \"{name.trim()}\"")
+  (gap, Pin { design, turn })
+}
+
+// The stock or the panel may have changed since, so each pin has to pass the rules again.
+pub fn restore(saved: Str, edit board: Board) {
+  sections = outline.sections(saved)
+  outline.check_sections(sections, ["panel", "pin"], [])
+  lines = sections.map(section => section.heading)
+  if outline.setting(lines, "panel") is some(title) and title.rest != board.panel.title {
+    fail title.mistake("these pins are for another panel")
+  }
+
+  gaps = board.panel.gaps_by_name()
+  for line in lines {
+    if line.keyword != "pin" { continue }
+
+    (gap, pin) = read_pin(line, gaps, board)
+    if board.pins.has(gap) { fail line.mistake("this gap is pinned twice") }
+    board.pin(gap, pin) catch refusal {
+      fail line.mistake("this can't be pinned: {refusal.message}")
+    }
+  }
+}
+
+pub data ChangedElsewhere {}
+
+pub type PinsFile {
+  path: Path,
+  // The pins that were last read or saved.
+  saved: Map<Place, Pin>,
+  // What the file may hold if nobody else has written to it. A save that fails may still have
+  // replaced it, so there can be several.
+  versions: List<Text>,
+}
+
+// Puts the file's pins on the board. A missing file has none.
+pub fn PinsFile.open(take path: Path, edit board: Board) -> PinsFile {
+  contents = io.read_text(path) catch io.Error { reason: :missing, .. } { "" }
+  restore(contents, edit board)
+  PinsFile { path, saved: board.pins, versions: [contents] }
+}
+
+pub fn PinsFile.is_behind(self, board: Board) -> Bool { @saved != board.pins or @versions.size > 1 }
+
+// Refuses to replace what another run, or an editor, has put in the file.
+pub fn PinsFile.save(edit self, board: Board) {
+  if not @is_behind(board) { return }
+
+  latest = text(board)
+  @versions.push_unique(latest)
+  io.update(@path, wait: 1s, held => {
+    if held is some(bytes) and not @versions.any(version => version.bytes == bytes) {
+      fail ChangedElsewhere {}
+    }
+
+    copy latest.bytes
+  })
+
+  @saved = board.pins
+  @versions = [latest]
+}
