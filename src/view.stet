@@ -9,7 +9,7 @@ import ./picture { Preview, Scene }
 import ./pull_list
 import ./ranking
 
-const gap_list_width = 27
+const gap_list_width = 30
 
 pub fn show(edit app: App) {
   mode = app.mode

@@ -1,0 +1,94 @@
+#!/usr/bin/env python3
+"""Runs the built program, $PROGRAM, on a warehouse of tiles and a whole wall, with its output
+redirected, and checks the pull list. It prints how long each step takes."""
+import fcntl
+import os
+import pty
+import random
+import select
+import struct
+import subprocess
+import termios
+import time
+
+DESIGNS, GRID, SIDE, COPIES = 5000, 12, 60, 3
+random.seed(1)
+
+
+def grid():
+    """Every tile has a white rim, so that every design fits every gap at all four turns."""
+    inner = ["w" + "".join(random.choices("wby", k=GRID - 2)) + "w" for _ in range(GRID - 2)]
+    return "".join(f"  {row}\n" for row in ["w" * GRID, *inner, "w" * GRID])
+
+
+def write_files():
+    """Half of the wall is missing, and the gaps in its lower half are pinned already."""
+    with open("stock.txt", "w") as file:
+        file.write("color w white\ncolor b navy\ncolor y gold\n")
+        for design in range(DESIGNS):
+            file.write(f"tile d{design}\n  copies {COPIES}\n  size 140 x 140\n  glaze glossy\n{grid()}")
+
+    with open("panel.txt", "w") as file:
+        file.write(f"title Cloister\nsize 140 x 140\nglaze glossy\ntile t\n{grid()}layout\n")
+        file.write(("  " + "_ _ t t " * (SIDE // 4) + "\n") * SIDE)
+
+    letters = [chr(65 + n) for n in range(26)]
+    columns = (letters + [first + second for first in letters for second in letters])[:SIDE]
+    gaps = [
+        f"{column}{row + 1}"
+        for row in range(SIDE // 2, SIDE)
+        for at, column in enumerate(columns)
+        if at % 4 < 2
+    ]
+    with open("wall.pins", "w") as file:
+        file.writelines(f"pin {gap} 0 d{DESIGNS - 1 - at}\n" for at, gap in enumerate(gaps))
+    return len(gaps)
+
+
+def press(keys, expected):
+    began, seen = time.monotonic(), b""
+    os.write(keyboard, keys.encode())
+    while expected.encode() not in seen:
+        assert select.select([keyboard], [], [], 30)[0], f"{keys!r} didn't show {expected!r}"
+        seen += os.read(keyboard, 1 << 16)
+    print(f"{keys!r}: {time.monotonic() - began:.2f} s")
+
+
+def own_the_terminal():
+    os.setsid()
+    fcntl.ioctl(0, termios.TIOCSCTTY, 0)
+
+
+already_pinned = write_files()
+keyboard, terminal = pty.openpty()
+fcntl.ioctl(terminal, termios.TIOCSWINSZ, struct.pack("4H", 50, 160, 0, 0))
+with open("list.txt", "w") as output:
+    program = subprocess.Popen(
+        [os.environ["PROGRAM"], "stock.txt", "panel.txt", "--pins", "wall.pins"],
+        stdin=terminal,
+        stdout=output,
+        preexec_fn=own_the_terminal,
+    )
+os.close(terminal)
+
+try:
+    press("", f"A1  {4 * DESIGNS:,} choices")
+    for count in range(1, COPIES + 2):
+        press("\r", "Glaze")
+        press("\rn", f"{already_pinned + count} of")
+    press("p", "Leaves")
+    os.write(keyboard, b"q")
+    try:
+        while os.read(keyboard, 1 << 16):
+            pass
+    except OSError:
+        pass  # On Linux, this is how a read says that the program has closed the terminal.
+    assert program.wait() == 0
+finally:
+    program.kill()
+
+# The best design was pinned until it ran out, and then the next.
+with open("list.txt") as file:
+    pulls = [line.split()[2:4] for line in file if line.startswith("[ ]")]
+assert pulls[:2] == [[str(COPIES), "d0"], ["1", "d1"]], pulls[:2]
+assert len(pulls) == already_pinned + 2
