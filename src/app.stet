@@ -5,12 +5,19 @@ import ./face { Side }
 import ./panel { Place }
 import ./picture { Zoom }
 import ./pull_list
-import ./ranking { Candidate }
+import ./ranking { Candidate, Narrowing }
 import ./stock_file { Palette }
 
 // The candidates for the gap at the cursor. No pin changes while they're shown, so they can't go
 // out of date.
-pub data Choice { candidates: Frozen<List<Candidate>>, selected: Size }
+pub data Choice {
+  candidates: Frozen<List<Candidate>>,
+  // Designs that would fit, but have no copy left.
+  used_up_count: Int,
+  selected: Size,
+  // What the selected candidate would leave for the gaps beside it.
+  narrowing: List<Narrowing>,
+}
 
 pub type Mode = browsing | choosing(Choice) | reading_pull_list(Frozen<List<Text>>)
 
@@ -25,6 +32,8 @@ pub type App {
   pub zoom: Zoom = :overview,
   // What the last key did, or why it did nothing.
   pub readonly notice: Text = "",
+  // The counts that have been worked out since a pin last changed.
+  choice_counts: Map<Place, Size> = Map(),
 }
 
 // Starts at the first gap that's still open.
@@ -45,6 +54,14 @@ pub fn App.move(edit self, side: Side) {
   @notice.clear()
   next = @cursor.neighbor(side) else return
   if next.row < @board.panel.rows and next.column < @board.panel.columns { @cursor = next }
+}
+
+// This is asked for each listed gap in every frame, which is too often to search a large stock.
+pub fn App.choice_count(edit self, gap: Place) -> Size {
+  if @choice_counts.get(gap) is some(known) { return known }
+  count = ranking.choice_count(@board, gap)
+  @choice_counts[gap] = count
+  count
 }
 
 // How many gaps come before the cursor in reading order.
@@ -71,6 +88,10 @@ fn App.is_pinned_here(self, candidate: Candidate) -> Bool {
     and @board.stock.value[pin.design].is_alike(pin.turn, candidate.pin.turn)
 }
 
+fn narrowing_by(board: Board, gap: Place, selected: Candidate?) -> List<Narrowing> {
+  if selected is some(candidate) { ranking.narrowing(board, gap, candidate) } else { [] }
+}
+
 // Starts at the tile that's pinned there, if there is one, and otherwise at the best.
 pub fn App.open_gap(edit self) {
   if not @board.panel.is_gap(@cursor) {
@@ -80,12 +101,18 @@ pub fn App.open_gap(edit self) {
 
   candidates = ranking.candidates(@board, @cursor)
   selected = candidates.find_where(candidate => @is_pinned_here(candidate)) else 0
-  @mode = :choosing(Choice { candidates: Frozen.of(candidates), selected })
+  narrowing = narrowing_by(@board, @cursor, candidates.get(selected))
+  used_up_count = ranking.used_up_count(@board, @cursor)
+  @mode =
+    :choosing(Choice { candidates: Frozen.of(candidates), used_up_count, selected, narrowing })
   @notice.clear()
 }
 
 pub fn App.select(edit self, row: Size) {
-  if edit @mode is :choosing(choice) { choice.selected = row }
+  if edit @mode is :choosing(choice) and choice.selected != row {
+    choice.selected = row
+    choice.narrowing = narrowing_by(@board, @cursor, choice.candidates.value.get(row))
+  }
 }
 
 pub fn App.selected_candidate(self) -> Candidate? {
@@ -102,6 +129,7 @@ pub fn App.go_back(edit self) { @mode = :browsing }
 pub fn App.pin_selected(edit self) {
   candidate = @selected_candidate() else return
   @board.pin(@cursor, candidate.pin) catch _ { panic("every candidate can be pinned") }
+  @choice_counts.clear()
   @mode = :browsing
 }
 
@@ -109,6 +137,7 @@ pub fn App.unpin(edit self) {
   if @board.pins.get(@cursor) is some(pin) {
     @notice = "Put {@board.stock.value[pin.design].name} back in stock."
     @board.unpin(@cursor)
+    @choice_counts.clear()
   } else {
     @notice = "Nothing is pinned at {@cursor.name()}."
   }

@@ -38,7 +38,11 @@ pub type Board {
   pub readonly panel: Frozen<Panel>,
   pub readonly stock: Frozen<List<Design>>,
   pub readonly pins: Map<Place, Pin>,
+  // How often each design is pinned, since ranking asks that for the whole stock.
+  pin_counts: List<Int>,
 }
+  claim @pin_counts.size == @stock.value.size
+  claim every at, count in @pin_counts { count == @pins.values().count(pin => pin.design == at) }
   claim every design in @stock.value { design.face.size() == @panel.grid_size }
   claim every place, pin in @pins { @panel.is_gap(place) and pin.design < @stock.value.size }
   // No design is pinned more times than there are copies in stock.
@@ -58,7 +62,8 @@ pub type Board {
 pub fn Board.new(take panel: Panel, take stock: List<Design>) -> Board {
   require every design in stock { design.face.size() == panel.grid_size }
 
-  Board { panel: Frozen.of(panel), stock: Frozen.of(stock), pins: Map() }
+  pin_counts = List.filled(stock.size, 0)
+  Board { panel: Frozen.of(panel), stock: Frozen.of(stock), pins: Map(), pin_counts }
 }
 
 pub data Laid { face: read Face, turn: Turn }
@@ -120,8 +125,7 @@ pub fn Board.spare_copies(self, design: Size, gap: Place) -> Int {
   require design < @stock.value.size
 
   is_here = @pins.get(gap) is some(own) and own.design == design
-  pinned = @pins.values().count(pin => pin.design == design)
-  @stock.value[design].copies - pinned + if is_here { 1 } else { 0 }
+  @stock.value[design].copies - @pin_counts[design] + if is_here { 1 } else { 0 }
 }
 
 pub spec fn Board.allows(self, gap: Place, pin: Pin) -> Bool {
@@ -147,7 +151,8 @@ pub fn Board.pin(edit self, gap: Place, pin: Pin) {
     fail Refusal.clashes
   }
 
-  @pins[gap] = pin
+  if @pins.put(gap, pin) is some(replaced) { @pin_counts[replaced.design] -= 1 }
+  @pin_counts[pin.design] += 1
 }
 
 pub fn Board.unpin(edit self, gap: Place) {
@@ -156,5 +161,5 @@ pub fn Board.unpin(edit self, gap: Place) {
     if other != gap { @pins.get(other) == (old @pins).get(other) }
   }
 
-  @pins.swap_remove(gap)
+  if @pins.swap_remove(gap) is some(removed) { @pin_counts[removed.design] -= 1 }
 }

@@ -2,7 +2,7 @@
 import extra/term_ui as ui
 import extra/tui { Style }
 import ./app { App, Choice }
-import ./ranking { Candidate }
+import ./ranking { Candidate, Narrowing }
 
 const width = 42
 
@@ -32,11 +32,11 @@ pub fn show(edit app: App, choice: Choice) {
       )
     }
 
-    used_up_note(app)
+    used_up_note(choice.used_up_count)
     if app.selected_candidate() is some(candidate) {
       ui.separator()
       details(app, candidate)
-      consequences(app, candidate)
+      consequences(choice.narrowing)
       if ui.is_pressed(:enter, help: "pin") { app.pin_selected() }
     }
 
@@ -58,8 +58,7 @@ fn cell(app: App, candidate: Candidate, column: Size) {
   ui.label(text, style: if is_doubtful { caution } else { Style {} }, align: columns[column].align)
 }
 
-fn used_up_note(app: App) {
-  count = ranking.used_up_count(app.board, app.cursor)
+fn used_up_note(count: Int) {
   if count == 0 { return }
   designs = count.with_noun("design that fits is", "designs that fit are")
   ui.text("{designs} pinned elsewhere.", style: Style { dim: true })
@@ -83,8 +82,8 @@ fn details(app: App, candidate: Candidate) {
   }
 }
 
-fn consequences(app: App, candidate: Candidate) {
-  for each in ranking.narrowing(app.board, app.cursor, candidate) {
+fn consequences(narrowing: [Narrowing]) {
+  for each in narrowing {
     ui.label("Choices at {each.gap.name()}: {each.before} → {each.after}", style: Style {
       color: if each.after == 0 { :red } else { :usual },
     })

@@ -7,7 +7,6 @@ import ./chooser
 import ./panel { Place }
 import ./picture { Preview, Scene }
 import ./pull_list
-import ./ranking
 
 const gap_list_width = 30
 
@@ -15,7 +14,7 @@ pub fn show(edit app: App) {
   mode = app.mode
   match mode {
     :browsing => {
-      beside_wall(edit app, (edit current) => gap_list(current))
+      beside_wall(edit app, (edit current) => gap_list(edit current))
       browsing_keys(edit app)
     }
     :choosing(choice) => beside_wall(edit app, (edit current) => chooser.show(edit current, choice))
@@ -73,11 +72,11 @@ fn describe_cursor(app: App) -> Text {
   }
 }
 
-fn gap_row(app: App, gap: Place) {
+fn gap_row(edit app: App, gap: Place) {
   (summary, color) = if app.board.pins.get(gap) is some(pin) {
     ("✓ {app.board.stock.value[pin.design].name}", Color.cyan)
   } else {
-    match ranking.choice_count(app.board, gap) {
+    match app.choice_count(gap) {
       0 => ("nothing fits", Color.red)
       count => (count.with_noun("choice", "choices"), Color.usual)
     }
@@ -87,12 +86,12 @@ fn gap_row(app: App, gap: Place) {
 }
 
 // The arrows move over the panel, so this list only follows the cursor, and takes no keys.
-fn gap_list(app: App) {
-  gaps = app.gaps.value
+fn gap_list(edit app: App) {
+  gaps = app.gaps
   ui.panel(pull_list.progress(app.board), width: :fixed(gap_list_width), () => {
     ui.with_size((_, rows) => {
-      first = max(min(app.gaps_before_cursor() - rows / 2, gaps.size - rows), 0)
-      for gap in gaps[first..].first_items(rows) { gap_row(app, gap) }
+      first = max(min(app.gaps_before_cursor() - rows / 2, gaps.value.size - rows), 0)
+      for gap in gaps.value[first..].first_items(rows) { gap_row(edit app, gap) }
     })
   })
 }

@@ -1,6 +1,7 @@
 // A Session runs the view with no terminal, on the files in samples/.
 import ./board { Board }
 import ./panel_file
+import ./ranking
 import ./stock_file
 
 const sample_stock: Str = embed "../samples/stock.txt"
@@ -147,8 +148,17 @@ test "no keys break the screen, or leave the panel" (choices: List<u8>, columns:
     session.send_keys(keys[choice % keys.size], uses_alt: false)
     _ = render(edit session, edit app)
     expect app.cursor.row < 4 and app.cursor.column < 5
+
+    // Nothing that the app remembers is out of date.
+    for gap in app.board.panel.gaps() {
+      expect app.choice_count(gap) == ranking.candidates(app.board, gap).size
+    }
+
     if app.mode is :choosing(shown) {
       expect shown.candidates.value == ranking.candidates(app.board, app.cursor)
+      if app.selected_candidate() is some(candidate) {
+        expect shown.narrowing == ranking.narrowing(app.board, app.cursor, candidate)
+      }
     }
   }
 }
