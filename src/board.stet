@@ -123,6 +123,9 @@ pub fn Board.border(self, place: Place) -> Border {
 // The copies that this gap could draw on. Its own pin would be given back, so that one is spare.
 pub fn Board.spare_copies(self, design: Size, gap: Place) -> Int {
   require design < @stock.value.size
+  claim result
+    == @stock.value[design].copies
+      - @pins.count((place, pin) => place != gap and pin.design == design)
 
   is_here = @pins.get(gap) is some(own) and own.design == design
   @stock.value[design].copies - @pin_counts[design] + if is_here { 1 } else { 0 }

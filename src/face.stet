@@ -84,6 +84,16 @@ pub proof fn turns_are_quarter_turns(face: Face, turn: Turn, next: Turn, row: Si
   claim face.at(next, column, face.size() - 1 - row) == face.at(turn, row, column)
 }
 
+// An upright tile's edges are its outer rows and columns.
+pub proof fn edges_are_outermost(face: Face, along: Size) {
+  require along < face.size()
+
+  claim face.on_edge(:upright, :top, along) == face.rows[0][along]
+  claim face.on_edge(:upright, :bottom, along) == face.rows[face.size() - 1][along]
+  claim face.on_edge(:upright, :left, along) == face.rows[along][0]
+  claim face.on_edge(:upright, :right, along) == face.rows[along][face.size() - 1]
+}
+
 // The cell that's `step` cells into one side, for someone who walks clockwise around the tile.
 spec fn on_walk(face: Face, turn: Turn, side: Side, step: Size) -> Cell {
   face.on_edge(turn, side, if side is :top | :right { step } else { face.size() - 1 - step })

@@ -1,5 +1,5 @@
 // The damaged panel, as it is on the wall.
-import ./face { Face, Side, Turn }
+import ./face { Face, Side, Turn, opposite }
 import ./stock { Dimensions }
 
 // Rows and columns count from 0, at the top left.
@@ -12,6 +12,11 @@ pub spec fn is_beside(place: Place, side: Side, other: Place) -> Bool {
     :bottom => other.row == place.row + 1 and other.column == place.column
     :left => other.row == place.row and other.column == place.column - 1
   }
+}
+
+// Two tiles that touch do so with opposite sides.
+pub proof fn neighbors_face_each_other(place: Place, side: Side, other: Place) {
+  claim is_beside(place, side, other) == is_beside(other, opposite(side), place)
 }
 
 pub fn Place.neighbor(self, side: Side) -> Place? {
