@@ -15,6 +15,11 @@ pub data Candidate {
 
 data Fit { turn: Turn, agreement: Int }
 
+// The listed turn is this one, or a smaller one that can't be told from it.
+spec fn stands_for(design: Design, listed: Turn, turn: Turn) -> Bool {
+  listed == turn or (listed.degrees < turn.degrees and design.is_alike(listed, turn))
+}
+
 // Of several turns that are alike, only the first is returned.
 fn fits(design: Design, border: Border) -> List<Fit> {
   require design.face.size() == border.size()
@@ -25,7 +30,14 @@ fn fits(design: Design, border: Border) -> List<Fit> {
 
   claim every turn: Turn {
     if meets(design.face, turn, border) {
-      any fit in result { fit.turn == turn or design.is_alike(fit.turn, turn) }
+      any fit in result { stands_for(design, fit.turn, turn) }
+    }
+  }
+
+  claim every later in 0..result.size {
+    every earlier in 0..later {
+      result[earlier].turn.degrees < result[later].turn.degrees
+        and not design.is_alike(result[earlier].turn, result[later].turn)
     }
   }
 
@@ -54,15 +66,34 @@ spec fn is_scored(board: Board, gap: Place, candidate: Candidate) -> Bool {
     and candidate.has_same_glaze == (design.glaze == board.panel.glaze)
 }
 
-// The candidates have this pin, or the same design at a turn that can't be told from it.
+// The candidates have this pin, or the same design at a turn that stands for it.
 spec fn offers(stock: [Design], candidates: [Candidate], at: Size, turn: Turn) -> Bool {
   at < stock.size and any candidate in candidates {
-    candidate.pin.design == at
-      and (candidate.pin.turn == turn or stock[at].is_alike(candidate.pin.turn, turn))
+    candidate.pin.design == at and stands_for(stock[at], candidate.pin.turn, turn)
   }
 }
 
-// In the stock's order.
+// One design, at one turn or at two that can't be told apart.
+spec fn is_same_choice(stock: [Design], first: Pin, second: Pin) -> Bool {
+  first.design == second.design
+    and first.design < stock.size
+    and (first.turn == second.turn or stock[first.design].is_alike(first.turn, second.turn))
+}
+
+spec fn is_earlier_in_stock(first: Pin, second: Pin) -> Bool {
+  first.design < second.design
+    or (first.design == second.design and first.turn.degrees < second.turn.degrees)
+}
+
+spec fn is_each_once_in_stock_order(stock: [Design], candidates: [Candidate]) -> Bool {
+  every later in 0..candidates.size {
+    every earlier in 0..later {
+      is_earlier_in_stock(candidates[earlier].pin, candidates[later].pin)
+        and not is_same_choice(stock, candidates[earlier].pin, candidates[later].pin)
+    }
+  }
+}
+
 fn unranked(board: Board, gap: Place) -> List<Candidate> {
   require board.panel.is_gap(gap)
   claim every candidate in result {
@@ -73,10 +104,14 @@ fn unranked(board: Board, gap: Place) -> List<Candidate> {
     if board.allows(gap, Pin { design, turn }) { offers(board.stock.value, result, design, turn) }
   }
 
+  claim is_each_once_in_stock_order(board.stock.value, result)
+
   border = board.border(gap)
   hole = board.panel.gap_size(gap)
   var found = List<Candidate>()
   for at, design in board.stock.value {
+    invariant every candidate in found { candidate.pin.design < at }
+    invariant is_each_once_in_stock_order(board.stock.value, found)
     invariant every done in 0..at {
       every turn: Turn {
         if board.allows(gap, Pin { design: done, turn }) {
@@ -97,6 +132,8 @@ fn unranked(board: Board, gap: Place) -> List<Candidate> {
       if meets(design.face, turn, border) { offers(board.stock.value, scored, at, turn) }
     }
 
+    prove is_each_once_in_stock_order(board.stock.value, scored)
+    prove every candidate in scored { candidate.pin.design == at }
     found.append(scored)
   }
 
@@ -128,6 +165,21 @@ pub fn candidates(board: Board, gap: Place) -> List<Candidate> {
     every earlier in 0..later { not is_better(result[later], result[earlier]) }
   }
 
+  // Of two that tie, the one that's earlier in the stock comes first, and then the smaller turn.
+  claim every later in 0..result.size {
+    every earlier in 0..later {
+      is_better(result[earlier], result[later])
+        or is_earlier_in_stock(result[earlier].pin, result[later].pin)
+    }
+  }
+
+  // No choice is listed twice.
+  claim every later in 0..result.size {
+    every earlier in 0..later {
+      not is_same_choice(board.stock.value, result[earlier].pin, result[later].pin)
+    }
+  }
+
   var found = unranked(board, gap)
   found.sort_by(each => (-each.agreement, each.millimeters_off, not each.has_same_glaze))
   found
@@ -150,7 +202,12 @@ pub fn narrowing(board: Board, gap: Place, candidate: Candidate) -> List<Narrowi
     })
 }
 
-pub fn choice_count(board: Board, gap: Place) -> Size { unranked(board, gap).size }
+pub fn choice_count(board: Board, gap: Place) -> Size {
+  require board.panel.is_gap(gap)
+  claim result == candidates(board, gap).size
+
+  unranked(board, gap).size
+}
 
 // The number of designs that would fit, but whose copies are all pinned in other gaps.
 pub fn used_up_count(board: Board, gap: Place) -> Int {

@@ -37,6 +37,12 @@ test "turns that look alike are offered once, unless the tile's size tells them 
     == ["plain 0", "plain 90"]
 }
 
+test "ties go by the stock's order and then by turn, and each is listed once" {
+  stock: List<Design> = [design_of("zigzag", "ab ba"), design_of("arrow", "ab bb")]
+  expect offered(Board.new(panel_of(["_"]), stock), "A1")
+    == ["zigzag 0", "zigzag 90", "arrow 0", "arrow 90", "arrow 180", "arrow 270"]
+}
+
 test "a pin narrows the gap beside it, and its last copy is then offered only where it is" {
   stock: List<Design> = [
     design_of("blue", "bb bb"),

@@ -32,10 +32,9 @@ pub data Design {
 
 // Two turns are one choice if neither the painting nor the size tells them apart.
 pub fn Design.is_alike(self, first: Turn, second: Turn) -> Bool {
-  claim if result {
-    (@dimensions.width == @dimensions.height or first.degrees % 180 == second.degrees % 180)
-      and @face.looks_same(first, second)
-  }
+  claim result
+    == ((@dimensions.width == @dimensions.height or first.degrees % 180 == second.degrees % 180)
+      and @face.looks_same(first, second))
 
   @dimensions.turned(first) == @dimensions.turned(second) and @face.looks_same(first, second)
 }
