@@ -61,6 +61,8 @@ pub type Board {
 
 pub fn Board.new(take panel: Panel, take stock: List<Design>) -> Board {
   require every design in stock { design.face.size() == panel.grid_size }
+  claim result.pins.is_empty()
+  claim identical(result.panel.value, old panel) and identical(result.stock.value, old stock)
 
   pin_counts = List.filled(stock.size, 0)
   Board { panel: Frozen.of(panel), stock: Frozen.of(stock), pins: Map(), pin_counts }
@@ -138,11 +140,18 @@ pub spec fn Board.allows(self, gap: Place, pin: Pin) -> Bool {
     and meets(@stock.value[pin.design].face, pin.turn, @border(gap))
 }
 
+// The same panel and stock, whatever is pinned. Without this, a change could keep the rules by
+// adding a copy to the stock, or by repainting the wall.
+pub spec fn Board.is_same_job(self, other: Board) -> Bool {
+  identical(@panel, other.panel) and identical(@stock, other.stock)
+}
+
 // Pins a tile in a gap, in place of any that was pinned there.
 pub fn Board.pin(edit self, gap: Place, pin: Pin) {
   require pin.design < @stock.value.size
   claim succeeds == (old self).allows(gap, pin)
   claim if fails { identical(self, old self) }
+  claim @is_same_job(old self)
   claim if succeeds { @pins.get(gap) == pin }
   claim every other: Place {
     if other != gap { @pins.get(other) == (old @pins).get(other) }
@@ -159,6 +168,7 @@ pub fn Board.pin(edit self, gap: Place, pin: Pin) {
 }
 
 pub fn Board.unpin(edit self, gap: Place) {
+  claim @is_same_job(old self)
   claim not @pins.has(gap)
   claim every other: Place {
     if other != gap { @pins.get(other) == (old @pins).get(other) }

@@ -30,8 +30,16 @@ pub fn Place.neighbor(self, side: Side) -> Place? {
   }
 }
 
+pub spec fn reads_before(first: Place, second: Place) -> Bool {
+  first.row < second.row or (first.row == second.row and first.column < second.column)
+}
+
 // In reading order.
-pub fn Place.is_before(self, other: Place) -> Bool { (@row, @column) < (other.row, other.column) }
+pub fn Place.is_before(self, other: Place) -> Bool {
+  claim result == reads_before(self, other)
+
+  (@row, @column) < (other.row, other.column)
+}
 
 // Columns are lettered as in a spreadsheet: A to Z, and then AA.
 pub fn column_name(column: Size) -> Text {
@@ -57,10 +65,15 @@ pub data Panel {
     if slot is :survivor(face, _) { face.size() == grid_size }
   }
 
-pub fn Panel.is_gap(self, place: Place) -> Bool { @slots.get(place) is some(:gap(_)) }
+pub fn Panel.is_gap(self, place: Place) -> Bool {
+  claim result == (@slots.has(place) and @slots[place] is not :survivor(_, _))
+
+  @slots.get(place) is some(:gap(_))
+}
 
 pub fn Panel.gap_size(self, gap: Place) -> Dimensions {
   require @is_gap(gap)
+  claim @slots[gap] is :gap(measured) and result == measured
 
   :gap(dimensions) = @slots[gap] else panic("that place is a gap")
   dimensions
@@ -68,6 +81,11 @@ pub fn Panel.gap_size(self, gap: Place) -> Dimensions {
 
 // In reading order.
 pub fn Panel.gaps(self) -> List<Place> {
+  claim every place: Place { result.has(place) == @is_gap(place) }
+  claim every later in 0..result.size {
+    every earlier in 0..later { reads_before(result[earlier], result[later]) }
+  }
+
   @slots
     .filter_map((place, slot) => if slot is :gap(_) { place } else { none })
     .sorted_by(place => (place.row, place.column))
