@@ -1,8 +1,8 @@
 // A panel, the stock, and the tiles that have been pinned in its gaps. Only this module can change
 // a pin, so the rules about pins hold whatever the rest of the program does.
 import ./face { Cell, Face, Side, Turn, opposite }
-import ./joint { Border, agreement, is_clash, meets }
-import ./panel { Panel, Place, is_beside }
+import ./joint { Border, agreement, is_clash, meets, meets_on }
+import ./panel { Panel, Place, is_beside, reads_before }
 import ./stock { Design }
 
 // `design` is a position in the stock.
@@ -68,6 +68,22 @@ pub fn Board.new(take panel: Panel, take stock: List<Design>) -> Board {
   Board { panel: Frozen.of(panel), stock: Frozen.of(stock), pins: Map(), pin_counts }
 }
 
+pub data PinnedGap { gap: Place, pin: Pin }
+
+// Every pin once, in reading order.
+pub fn Board.pinned_gaps(self) -> List<PinnedGap> {
+  claim every each in result { @pins.get(each.gap) == each.pin }
+  claim every gap, _ in @pins {
+    any each in result { each.gap == gap }
+  }
+
+  claim every later in 0..result.size {
+    every earlier in 0..later { reads_before(result[earlier].gap, result[later].gap) }
+  }
+
+  @panel.gaps().filter(gap => @pins.has(gap)).map(gap => PinnedGap { gap, pin: @pins[gap] })
+}
+
 pub data Laid { face: read Face, turn: Turn }
 
 pub fn Board.laid(self, pin: Pin) -> Laid {
@@ -119,6 +135,20 @@ pub fn Board.border(self, place: Place) -> Border {
     right: @facing(place, :right),
     bottom: @facing(place, :bottom),
     left: @facing(place, :left),
+  }
+}
+
+pub proof fn pins_meet_their_borders(board: Board, gap: Place, pin: Pin, side: Side) {
+  require board.pins.get(gap) == pin
+
+  claim meets_on(board.stock.value[pin.design].face, pin.turn, board.border(gap), side)
+
+  if gap.neighbor(side) is some(other) {
+    prove is_beside(gap, side, other)
+    prove every along in 0..board.panel.grid_size {
+      shown(board.panel.value, board.stock.value, board.pins.get(gap), gap, side, along)
+        == board.stock.value[pin.design].face.on_edge(pin.turn, side, along)
+    }
   }
 }
 

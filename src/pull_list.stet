@@ -1,8 +1,8 @@
 // The list that's taken to the store room: what to pull, and where each tile goes.
 import unicode
-import ./board { Board, Pin }
+import ./board { Board, Pin, pins_meet_their_borders }
 import ./panel { Place }
-import ./joint
+import ./joint { agreeing, agreement }
 
 pub data Pull { design: Size, count: Int }
 
@@ -58,36 +58,77 @@ fn pull_table(board: Board) -> Text {
   unicode.format_table(rows, [:left, :right, :left, :left, :left, :left, :right])
 }
 
-fn misfit(tile: Int, hole: Int, too_much: Str, too_little: Str) -> Text? {
-  if tile == hole { return none }
-  "{(tile - hole).abs()} mm {if tile > hole { too_much } else { too_little }}"
-}
+// What the setter should know about a tile before it goes in. The extra millimeters are negative if
+// the tile is smaller than its gap.
+data Cautions { is_unconfirmed: Bool, extra_width: Int, extra_height: Int, other_glaze: Text? }
 
-// What the setter should know about a tile before it goes in.
-fn cautions(board: Board, gap: Place, pin: Pin) -> Text {
+fn cautions(board: Board, gap: Place, pin: Pin) -> Cautions {
+  require board.pins.get(gap) == pin
+  spec tile = board.stock.value[pin.design]
+  claim result.is_unconfirmed == (agreeing(tile.face, pin.turn, board.border(gap)) == 0)
+  claim result.other_glaze == if tile.glaze == board.panel.glaze { none } else { tile.glaze }
+
+  // Enlarging the gap by the extra millimeters would make it the size of the tile as it's set.
+  claim board.panel.slots[gap] is :gap(space)
+    and if pin.turn.degrees % 180 == 0 {
+      space.width + result.extra_width == tile.dimensions.width
+        and space.height + result.extra_height == tile.dimensions.height
+    } else {
+      space.width + result.extra_width == tile.dimensions.height
+        and space.height + result.extra_height == tile.dimensions.width
+    }
+
+  proof pins_meet_their_borders(board, gap, pin, :top)
+  proof pins_meet_their_borders(board, gap, pin, :right)
+  proof pins_meet_their_borders(board, gap, pin, :bottom)
+  proof pins_meet_their_borders(board, gap, pin, :left)
+
   design = board.stock.value[pin.design]
   size = design.dimensions.turned(pin.turn)
   hole = board.panel.gap_size(gap)
-  var notes = List<Text>()
-  if joint.agreement(design.face, pin.turn, board.border(gap)) == 0 {
-    notes.push("no edge confirms it")
+  Cautions {
+    is_unconfirmed: agreement(design.face, pin.turn, board.border(gap)) == 0,
+    extra_width: size.width - hole.width,
+    extra_height: size.height - hole.height,
+    other_glaze: if design.glaze == board.panel.glaze { none } else { design.glaze },
   }
+}
 
-  if misfit(size.width, hole.width, "too wide", "too narrow") is some(note) { notes.push(note) }
-  if misfit(size.height, hole.height, "too tall", "too short") is some(note) { notes.push(note) }
-  if design.glaze != board.panel.glaze { notes.push("{design.glaze} glaze") }
+fn misfit(extra: Int, too_much: Str, too_little: Str) -> Text? {
+  if extra == 0 { return none }
+  "{extra.abs()} mm {if extra > 0 { too_much } else { too_little }}"
+}
+
+fn Cautions.text(self) -> Text {
+  var notes = List<Text>()
+  if @is_unconfirmed { notes.push("no edge confirms it") }
+  if misfit(@extra_width, "too wide", "too narrow") is some(note) { notes.push(note) }
+  if misfit(@extra_height, "too tall", "too short") is some(note) { notes.push(note) }
+  if @other_glaze is some(glaze) { notes.push("{glaze} glaze") }
   notes.join(", ")
 }
 
-fn setting_table(board: Board) -> Text {
-  var rows: List<List<Text>> = [["Gap", "Design", "Turn", "Note"]]
-  for gap in board.panel.gaps() {
-    pin = board.pins.get(gap) else continue
-    name = board.stock.value[pin.design].name
-    rows.push([gap.name(), name, "{pin.turn.degrees}°", cautions(board, gap, pin)])
+// A row for each pin, which begins with its gap, its design and its turn.
+fn setting_rows(board: Board) -> List<List<Text>> {
+  claim result.size == board.pinned_gaps().size
+  claim every at, each in board.pinned_gaps() {
+    result[at].size == 4
+      and result[at][0] == each.gap.name()
+      and result[at][1] == board.stock.value[each.pin.design].name
+      and result[at][2] == "{each.pin.turn.degrees}°"
   }
 
-  unicode.format_table(rows, [:left, :left, :right, :left])
+  board.pinned_gaps().map(each => [
+    each.gap.name(),
+    board.stock.value[each.pin.design].name,
+    "{each.pin.turn.degrees}°",
+    cautions(board, each.gap, each.pin).text(),
+  ])
+}
+
+fn setting_table(board: Board) -> Text {
+  headings: List<List<Text>> = [["Gap", "Design", "Turn", "Note"]]
+  unicode.format_table(headings + setting_rows(board), [:left, :left, :right, :left])
 }
 
 pub fn progress(board: Board) -> Text {

@@ -1,3 +1,4 @@
+import ./face { Turn }
 import ./helpers { at, design_of, panel_of }
 import ./stock { Design, Dimensions }
 
@@ -38,6 +39,27 @@ test "the list says what to pull, crate by crate, and how each tile is set" {
     Still open: D1
 
     """
+}
+
+// The note for a tile of this size, in a gap that's 150 wide and 100 tall.
+fn note_for(width: Int, height: Int, turn: Turn) -> Text {
+  var wall = panel_of(["bb bb, _"])
+  wall.slots[at("B1")] = :gap(Dimensions { width: 150, height: 100 })
+  tile = Design { ..design_of("blue", "bb bb"), dimensions: Dimensions { width, height } }
+  var board = Board.new(wall, [tile])
+  board.pin(at("B1"), Pin { design: 0, turn })
+  row = text(board).lines().first_where(line => line.starts_with("B1")) else panic("B1 is pinned")
+  (row.cut_text("°").1 else "").trim()
+}
+
+test note_for {
+  150, 100, :upright        => ""
+  100, 150, :quarter        => ""
+  150, 103, :half           => "3 mm too tall"
+  150, 96, :upright         => "4 mm too short"
+  151, 100, :upright        => "1 mm too wide"
+  100, 148, :three_quarters => "2 mm too narrow"
+  150, 100, :quarter        => "50 mm too narrow, 50 mm too tall"
 }
 
 test "a tile that was unpinned isn't pulled" {
