@@ -12,6 +12,8 @@ pub table Turn   | degrees: Int {
 }
 
 pub fn Turn.from_degrees(written: Str) -> Turn? {
+  claim every turn: Turn { (result == turn) == (written.to_int() == turn.degrees) }
+
   degrees = try written.to_int()
   Turn.all.first_where(turn => turn.degrees == degrees)
 }

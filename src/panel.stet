@@ -97,3 +97,8 @@ test "places are named as in a spreadsheet" {
   expect Place { row: 2, column: 1 }.name() == "B3"
   expect [25, 26, 51, 701, 702].map(column => column_name(column)) == ["Z", "AA", "AZ", "ZZ", "AAA"]
 }
+
+test "no two places share a name" {
+  names = Set.of(List.filled_by(750 * 12, at => Place { row: at % 12, column: at / 12 }.name()))
+  expect names.size == 750 * 12
+}

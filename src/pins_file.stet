@@ -8,15 +8,20 @@ import ./face { Turn }
 import ./outline { Line, Mistake }
 import ./panel { Place }
 
-pub fn text(board: Board) -> Text {
-  var written = "panel {board.panel.title}\n"
-  for gap in board.panel.gaps() {
-    pin = board.pins.get(gap) else continue
-    written.add("pin {gap.name()} {pin.turn.degrees} {board.stock.value[pin.design].name}\n")
+fn pin_lines(board: Board) -> List<Text> {
+  claim result.size == board.pinned_gaps().size
+  claim every at, each in board.pinned_gaps() {
+    result[at]
+      == "pin {each.gap.name()} {each.pin.turn.degrees} {board.stock.value[each.pin.design].name}\n"
   }
 
-  written
+  board.pinned_gaps().map(each => {
+    name = board.stock.value[each.pin.design].name
+    "pin {each.gap.name()} {each.pin.turn.degrees} {name}\n"
+  })
 }
+
+pub fn text(board: Board) -> Text { "panel {board.panel.title}\n" + pin_lines(board).join("") }
 
 fn read_pin(line: Line, gaps: Map<Text, Place>, board: Board) -> (Place, Pin) {
   (gap_name, after_gap) = line.rest.cut(' ')

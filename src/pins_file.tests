@@ -22,6 +22,38 @@ test "pins read back as they were written" {
   expect restored.pins == board.pins
 }
 
+// A stock's names can have spaces, accents and words that mean something in a pins file.
+const awkward_names: List<Text> = [
+  "estrela", "estrela do  Porto", "90", "pin A1 0 estrela", "#1 coração",
+]
+
+test "any pins read back, whatever their turns, gaps and names" (tries: List<(u8, u8, Turn)>) {
+  stock = awkward_names.map(name => design_of(name, "?? ??", copies: 99))
+  row = "_, ".repeat(27) + "_"  // This goes past Z, to AB.
+  var board = Board.new(panel_of([row, row]), stock)
+  var restored = copy board
+  for (spot, design, turn) in tries.first_items(50) {
+    gap = Place { row: spot % 2, column: spot / 2 % 28 }
+    board.pin(gap, Pin { design: design % stock.size, turn })
+  }
+
+  restore(text(board), edit restored)
+  expect restored.pins == board.pins
+}
+
+test "each turn is written clockwise, in degrees" {
+  var board = Board.new(panel_of(["_, _, _, _"]), [design_of("chip", "?? ??", copies: 4)])
+  for column, turn in Turn.all { board.pin(Place { row: 0, column }, Pin { design: 0, turn }) }
+  expect text(board)
+    == "panel Stair\npin A1 0 chip\npin B1 90 chip\npin C1 180 chip\npin D1 270 chip\n"
+}
+
+test "a file that was edited by hand is read" {
+  var board = sample_board()
+  restore("# Monday\r\n\r\npin  b1\t270   blue \r\n", edit board)
+  expect board.pins == Map.of_pairs([(at("B1"), Pin { design: 1, turn: :three_quarters })])
+}
+
 test "a file can't get a pin past the rules" {
   expect mistake_in("pin B1 0 blue\npin C1 0 blue")
     == "2: this can't be pinned: every copy is pinned elsewhere"
