@@ -35,6 +35,14 @@ pub type App {
   // The counts that have been worked out since a pin last changed.
   choice_counts: Map<Place, Size> = Map(),
 }
+  // Nothing that's remembered is out of date.
+  claim every gap, count in @choice_counts {
+    @board.panel.is_gap(gap) and count == ranking.choice_count(@board, gap)
+  }
+  claim if @mode is :choosing(choice) {
+    @board.panel.is_gap(@cursor) and choice.candidates.value == ranking.candidates(@board, @cursor)
+  }
+  claim every method { @board.is_same_job(old @board) }
 
 // Starts at the first gap that's still open.
 pub fn App.new(take board: Board, take palette: Palette) -> App {
@@ -51,6 +59,8 @@ pub fn App.toggle_zoom(edit self) {
 }
 
 pub fn App.move(edit self, side: Side) {
+  require @mode is :browsing
+
   @notice.clear()
   next = @cursor.neighbor(side) else return
   if next.row < @board.panel.rows and next.column < @board.panel.columns { @cursor = next }
@@ -58,6 +68,9 @@ pub fn App.move(edit self, side: Side) {
 
 // This is asked for each listed gap in every frame, which is too often to search a large stock.
 pub fn App.choice_count(edit self, gap: Place) -> Size {
+  require @board.panel.is_gap(gap)
+  claim result == ranking.choice_count(@board, gap)
+
   if @choice_counts.get(gap) is some(known) { return known }
   count = ranking.choice_count(@board, gap)
   @choice_counts[gap] = count
@@ -71,6 +84,8 @@ pub fn App.gaps_before_cursor(self) -> Size {
 
 // Goes on in reading order, and starts again from the top after the last.
 pub fn App.go_to_next_open_gap(edit self) {
+  require @mode is :browsing
+
   open = @gaps.value.filter(gap => not @board.pins.has(gap))
   next = open.first_where(gap => @cursor.is_before(gap)) else open.first()
   if next is some(gap) {
@@ -81,26 +96,30 @@ pub fn App.go_to_next_open_gap(edit self) {
   }
 }
 
-// A pin from a file may have a turn that's listed as another one, which looks the same.
-fn App.is_pinned_here(self, candidate: Candidate) -> Bool {
-  pin = @board.pins.get(@cursor) else return false
-  pin.design == candidate.pin.design
-    and @board.stock.value[pin.design].is_alike(pin.turn, candidate.pin.turn)
-}
-
 fn narrowing_by(board: Board, gap: Place, selected: Candidate?) -> List<Narrowing> {
   if selected is some(candidate) { ranking.narrowing(board, gap, candidate) } else { [] }
 }
 
 // Starts at the tile that's pinned there, if there is one, and otherwise at the best.
 pub fn App.open_gap(edit self) {
+  claim identical(@board, old @board) and @cursor == old @cursor
+  claim (@mode is :choosing(_)) == @board.panel.is_gap(@cursor)
+  claim if @mode is :choosing(choice) and not @board.pins.has(@cursor) { choice.selected == 0 }
+
+  // Opening a pinned gap and pressing Enter never swaps or visibly turns its tile.
+  claim if @board.pins.get(@cursor) is some(pin) {
+    @selected_candidate() is some(selected)
+      and selected.pin.design == pin.design
+      and @board.stock.value[pin.design].is_alike(selected.pin.turn, pin.turn)
+  }
+
   if not @board.panel.is_gap(@cursor) {
     @notice = "There's no gap at {@cursor.name()}."
     return
   }
 
   candidates = ranking.candidates(@board, @cursor)
-  selected = candidates.find_where(candidate => @is_pinned_here(candidate)) else 0
+  selected = ranking.row_of_pin(@board, @cursor, candidates) else 0
   narrowing = narrowing_by(@board, @cursor, candidates.get(selected))
   used_up_count = ranking.used_up_count(@board, @cursor)
   @mode =
@@ -127,6 +146,16 @@ pub fn App.show_pull_list(edit self) {
 pub fn App.go_back(edit self) { @mode = :browsing }
 
 pub fn App.pin_selected(edit self) {
+  claim if (old self).selected_candidate() is some(selected) {
+    @board.pins.get(old @cursor) == selected.pin
+  } else {
+    identical(self, old self)
+  }
+
+  claim every other: Place {
+    if other != old @cursor { @board.pins.get(other) == (old @board).pins.get(other) }
+  }
+
   candidate = @selected_candidate() else return
   @board.pin(@cursor, candidate.pin) catch _ { panic("every candidate can be pinned") }
   @choice_counts.clear()
@@ -134,6 +163,12 @@ pub fn App.pin_selected(edit self) {
 }
 
 pub fn App.unpin(edit self) {
+  require @mode is :browsing
+  claim not @board.pins.has(old @cursor)
+  claim every other: Place {
+    if other != old @cursor { @board.pins.get(other) == (old @board).pins.get(other) }
+  }
+
   if @board.pins.get(@cursor) is some(pin) {
     @notice = "Put {@board.stock.value[pin.design].name} back in stock."
     @board.unpin(@cursor)

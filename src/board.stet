@@ -138,7 +138,7 @@ pub fn Board.border(self, place: Place) -> Border {
   }
 }
 
-pub proof fn pins_meet_their_borders(board: Board, gap: Place, pin: Pin, side: Side) {
+proof fn pins_meet_their_borders(board: Board, gap: Place, pin: Pin, side: Side) {
   require board.pins.get(gap) == pin
 
   claim meets_on(board.stock.value[pin.design].face, pin.turn, board.border(gap), side)
@@ -168,6 +168,18 @@ pub spec fn Board.allows(self, gap: Place, pin: Pin) -> Bool {
     and @panel.is_gap(gap)
     and @spare_copies(pin.design, gap) > 0
     and meets(@stock.value[pin.design].face, pin.turn, @border(gap))
+}
+
+// Whatever has been pinned since, each pin could be made again where it is.
+pub proof fn pins_stay_allowed(board: Board, gap: Place, pin: Pin) {
+  require board.pins.get(gap) == pin
+
+  claim board.allows(gap, pin)
+
+  pins_meet_their_borders(board, gap, pin, :top)
+  pins_meet_their_borders(board, gap, pin, :right)
+  pins_meet_their_borders(board, gap, pin, :bottom)
+  pins_meet_their_borders(board, gap, pin, :left)
 }
 
 // The same panel and stock, whatever is pinned. Without this, a change could keep the rules by

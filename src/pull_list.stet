@@ -1,6 +1,6 @@
 // The list that's taken to the store room: what to pull, and where each tile goes.
 import unicode
-import ./board { Board, Pin, pins_meet_their_borders }
+import ./board { Board, Pin, pins_stay_allowed }
 import ./panel { Place }
 import ./joint { agreeing, agreement }
 
@@ -78,11 +78,7 @@ fn cautions(board: Board, gap: Place, pin: Pin) -> Cautions {
         and space.height + result.extra_height == tile.dimensions.width
     }
 
-  proof pins_meet_their_borders(board, gap, pin, :top)
-  proof pins_meet_their_borders(board, gap, pin, :right)
-  proof pins_meet_their_borders(board, gap, pin, :bottom)
-  proof pins_meet_their_borders(board, gap, pin, :left)
-
+  proof pins_stay_allowed(board, gap, pin)
   design = board.stock.value[pin.design]
   size = design.dimensions.turned(pin.turn)
   hole = board.panel.gap_size(gap)

@@ -1,5 +1,5 @@
 // Finds the tiles that could fill a gap, and puts the best first.
-import ./board { Board, Pin }
+import ./board { Board, Pin, pins_stay_allowed }
 import ./face { Side, Turn }
 import ./joint { Border, agreeing, agreement, meets }
 import ./panel { Place }
@@ -73,6 +73,11 @@ spec fn offers(stock: [Design], candidates: [Candidate], at: Size, turn: Turn) -
   }
 }
 
+spec fn offers_own_pin(board: Board, gap: Place, candidates: [Candidate]) -> Bool {
+  pin = board.pins.get(gap) else return true
+  offers(board.stock.value, candidates, pin.design, pin.turn)
+}
+
 // One design, at one turn or at two that can't be told apart.
 spec fn is_same_choice(stock: [Design], first: Pin, second: Pin) -> Bool {
   first.design == second.design
@@ -105,6 +110,12 @@ fn unranked(board: Board, gap: Place) -> List<Candidate> {
   }
 
   claim is_each_once_in_stock_order(board.stock.value, result)
+  claim offers_own_pin(board, gap, result) by {
+    if board.pins.get(gap) is some(pin) {
+      pins_stay_allowed(board, gap, pin)
+      prove board.allows(gap, Pin { design: pin.design, turn: pin.turn })
+    }
+  }
 
   border = board.border(gap)
   hole = board.panel.gap_size(gap)
@@ -180,9 +191,29 @@ pub fn candidates(board: Board, gap: Place) -> List<Candidate> {
     }
   }
 
+  claim offers_own_pin(board, gap, result)
+
   var found = unranked(board, gap)
   found.sort_by(each => (-each.agreement, each.millimeters_off, not each.has_same_glaze))
   found
+}
+
+// Where the tile that's pinned in this gap is among its candidates. A pin from a file may have a
+// turn that's listed as another one, which looks the same.
+pub fn row_of_pin(board: Board, gap: Place, listed: [Candidate]) -> Size? {
+  proved require offers_own_pin(board, gap, listed)
+  claim (result is none) == not board.pins.has(gap)
+  claim if result is some(row) and board.pins.get(gap) is some(pin) {
+    row < listed.size
+      and listed[row].pin.design == pin.design
+      and board.stock.value[pin.design].is_alike(listed[row].pin.turn, pin.turn)
+  }
+
+  pin = try board.pins.get(gap)
+  design = board.stock.value[pin.design]
+  listed.find_where(
+    each => each.pin.design == pin.design and design.is_alike(each.pin.turn, pin.turn)
+  )
 }
 
 // The number of candidates that an open gap has, before and after a tile is pinned beside it.

@@ -43,6 +43,13 @@ test "ties go by the stock's order and then by turn, and each is listed once" {
     == ["zigzag 0", "zigzag 90", "arrow 0", "arrow 90", "arrow 180", "arrow 270"]
 }
 
+test "a pin at a turn that isn't listed is found at the turn that looks the same" {
+  var board = Board.new(panel_of(["_"]), [design_of("zigzag", "ab ba")])
+  board.pin(at("A1"), Pin { design: 0, turn: :three_quarters })
+  expect offered(board, "A1") == ["zigzag 0", "zigzag 90"]
+  expect row_of_pin(board, at("A1"), candidates(board, at("A1"))) == 1
+}
+
 test "a pin narrows the gap beside it, and its last copy is then offered only where it is" {
   stock: List<Design> = [
     design_of("blue", "bb bb"),

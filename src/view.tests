@@ -89,6 +89,14 @@ test "a pinned gap opens at its pin, and Escape leaves that as it was" {
   expect screen_after("\r" + down + "\r\r" + down + escape).contains("pinned: estrela verde")
 }
 
+// With no neighbors, the first four candidates are one design at each of its turns.
+test "a gap opens at its pin's own turn, so Enter doesn't turn the tile" {
+  turns = each(0..4)
+  pin = "\r" + down.repeat(turns) + "\r"
+  expect screen_after(pin + each("", "\r\r"), panel_with(" _"))
+    .contains("A1 is pinned: estrela, turned {90 * turns}°.")
+}
+
 test "u unpins, and the choices come back" {
   screen = screen_after("\r" + down + "\ru")
   expect screen.contains("Put estrela verde back in stock.") and screen.contains("C2  5 choices")
