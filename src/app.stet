@@ -42,6 +42,10 @@ pub type App {
   claim if @mode is :choosing(choice) {
     @board.panel.is_gap(@cursor) and choice.candidates.value == ranking.candidates(@board, @cursor)
   }
+  claim if @mode is :choosing(choice) {
+    choice.narrowing == narrowing_by(@board, @cursor, choice.candidates.value.get(choice.selected))
+      and choice.used_up_count == ranking.used_up_count(@board, @cursor)
+  }
   claim every method { @board.is_same_job(old @board) }
 
 // Starts at the first gap that's still open.

@@ -2,7 +2,7 @@
 import ./board { Board, Pin, pins_stay_allowed }
 import ./face { Side, Turn }
 import ./joint { Border, agreeing, agreement, meets }
-import ./panel { Place }
+import ./panel { Place, is_beside }
 import ./stock { Design }
 
 pub data Candidate {
@@ -219,10 +219,32 @@ pub fn row_of_pin(board: Board, gap: Place, listed: [Candidate]) -> Size? {
 // The number of candidates that an open gap has, before and after a tile is pinned beside it.
 pub data Narrowing { gap: Place, before: Size, after: Size }
 
+fn with_pin(board: Board, gap: Place, pin: Pin) -> Board {
+  claim result.is_same_job(board)
+  claim every place: Place {
+    result.pins.get(place) == if place == gap { pin } else { board.pins.get(place) }
+  }
+
+  var tried = copy board
+  tried.pin(gap, pin) catch _ { panic("every candidate can be pinned") }
+  tried
+}
+
 // What this pin would leave for each open gap beside it.
 pub fn narrowing(board: Board, gap: Place, candidate: Candidate) -> List<Narrowing> {
-  var tried = copy board
-  tried.pin(gap, candidate.pin) catch _ { panic("every candidate can be pinned") }
+  claim every other: Place {
+    result.any(each => each.gap == other)
+      == (Side.all.any(side => is_beside(gap, side, other))
+        and board.panel.is_gap(other)
+        and not board.pins.has(other))
+  }
+
+  claim every each in result {
+    each.before == choice_count(board, each.gap)
+      and each.after == choice_count(with_pin(board, gap, candidate.pin), each.gap)
+  }
+
+  tried = with_pin(board, gap, candidate.pin)
   Side.all
     .filter_map(side => gap.neighbor(side))
     .filter(other => board.panel.is_gap(other) and not board.pins.has(other))
@@ -240,11 +262,26 @@ pub fn choice_count(board: Board, gap: Place) -> Size {
   unranked(board, gap).size
 }
 
+spec fn fits_but_is_taken(board: Board, gap: Place, border: Border, at: Int) -> Bool {
+  design = board.stock.value.get(at) else return false
+  elsewhere = board.pins.count((place, pin) => place != gap and pin.design == at)
+  elsewhere > 0
+    and elsewhere == design.copies
+    and any turn: Turn { meets(design.face, turn, border) }
+}
+
 // The number of designs that would fit, but whose copies are all pinned in other gaps.
 pub fn used_up_count(board: Board, gap: Place) -> Int {
+  claim if board.border(gap) returns around {
+    result == range_list(0, board.stock.value.size)
+      .count(at => fits_but_is_taken(board, gap, around, at))
+  }
+
   border = board.border(gap)
   var count = 0
   for at, design in board.stock.value {
+    invariant count == range_list(0, at).count(done => fits_but_is_taken(board, gap, border, done))
+
     is_used_up = design.copies > 0 and board.spare_copies(at, gap) == 0
     if is_used_up and not fits(design, border).is_empty() { count += 1 }
   }
