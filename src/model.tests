@@ -4,6 +4,7 @@ import ./board { Board, Pin }
 import ./face { Turn }
 import ./panel { Place }
 import ./panel_file
+import ./pins_file
 import ./pull_list
 import ./ranking
 import ./stock_file
@@ -18,8 +19,17 @@ table Paint   | letter: Str {
 
 type Small = Int where 0 <= it <= 3
 type Grid = List<List<Text>>
-data Salvaged { paint: [Paint; 9], copies: Small, extra_width: Small, is_matte: Bool }
-type Spot = gap | another_gap | untiled | survivor([Paint; 9], Small)
+
+data Salvaged {
+  paint: [Paint; 9],
+  copies: Small,
+  extra_width: Small,
+  extra_height: Small,
+  is_matte: Bool,
+  crate: Small,
+}
+
+type Spot = gap | measured_gap | untiled | survivor([Paint; 9], Small)
 type Step = pin(u8, u8, Small) | unpin(u8)
 
 // The panel is two rows of three.
@@ -64,28 +74,105 @@ fn Model.score(self, spot: Int, design: Int, turns: Int) -> Int? {
   if pairs.all(pair => pair.0 == pair.1) { pairs.size } else { none }
 }
 
-// Each is a design, its quarter turns and its agreement. The gaps are 141 wide and 140 tall.
-fn Model.ranked(self, spot: Int) -> List<(Int, Int, Int)> {
-  var rows = List<(Int, Int, Bool, Int, Int)>()
-  for design, tile in @stock {
-    var seen = Set<(Grid, Int, Int)>()
-    for turns in 0..4 {
-      (width, height) = if turns % 2 == 0 {
-        (140 + tile.extra_width, 140)
-      } else {
-        (140, 140 + tile.extra_width)
-      }
+fn Salvaged.size(self, turns: Int) -> (Int, Int) {
+  (width, height) = (140 + @extra_width, 140 + @extra_height)
+  if turns % 2 == 0 { (width, height) } else { (height, width) }
+}
 
-      look = (grid(tile.paint, turns), width, height)
-      if not seen.has(look) and @score(spot, design, turns) is some(score) {
-        rows.push((-score, (width - 141).abs() + height - 140, tile.is_matte, design, turns))
+fn Salvaged.size_text(self, turns: Int) -> Text { "{@size(turns).0} x {@size(turns).1}" }
+
+fn Salvaged.glaze(self) -> Str {
+  if @is_matte { "matte" } else { "glossy" }
+}
+
+fn Salvaged.location(self) -> Text {
+  if @crate == 0 { "" } else { "crate {@crate}" }
+}
+
+fn Model.gaps(self) -> List<Int> {
+  List.filled_by(6, spot => Int(spot)).filter(spot => @spots[spot] is :gap | :measured_gap)
+}
+
+// No gap is square, or a width could be taken for a height.
+fn Model.gap_size(self, spot: Int) -> (Int, Int) {
+  if @spots[spot] is :measured_gap { (140, 142) } else { (141, 140) }
+}
+
+// How much wider and taller the tile is than the gap.
+fn Model.excess(self, spot: Int, design: Int, turns: Int) -> (Int, Int) {
+  (tile, gap) = (@stock[design].size(turns), @gap_size(spot))
+  (tile.0 - gap.0, tile.1 - gap.1)
+}
+
+data Offer { design: Int, turns: Int, agreement: Int, off: Int, is_matte: Bool }
+
+fn Model.ranked(self, spot: Int) -> List<Offer> {
+  var offers = List<Offer>()
+  for design, tile in @stock {
+    var seen = Set<(Grid, (Int, Int))>()
+    for turns in 0..4 {
+      look = (grid(tile.paint, turns), tile.size(turns))
+      if not seen.has(look) and @score(spot, design, turns) is some(agreement) {
+        (wider, taller) = @excess(spot, design, turns)
+        off = wider.abs() + taller.abs()
+        offers.push(Offer { design, turns, agreement, off, is_matte: tile.is_matte })
       }
 
       seen.add(look)
     }
   }
 
-  rows.sorted().map(row => (row.3, row.4, -row.0))
+  offers.sorted_by(each => (-each.agreement, each.off, each.is_matte, (each.design, each.turns)))
+}
+
+fn name_of(spot: Int) -> Text { "{["A", "B", "C"][spot % 3]}{spot / 3 + 1}" }
+
+fn Model.notes(self, spot: Int, design: Int, turns: Int) -> Text {
+  (wider, taller) = @excess(spot, design, turns)
+  var notes = List<Text>()
+  if @score(spot, design, turns) == 0 { notes.push("no edge confirms it") }
+  if wider > 0 { notes.push("{wider} mm too wide") }
+  if wider < 0 { notes.push("{-wider} mm too narrow") }
+  if taller > 0 { notes.push("{taller} mm too tall") }
+  if taller < 0 { notes.push("{-taller} mm too short") }
+  if @stock[design].is_matte { notes.push("matte glaze") }
+  notes.join(", ")
+}
+
+fn Model.progress(self) -> Text {
+  "{@pins.size} of {@gaps().size} {if @gaps().size == 1 { "gap" } else { "gaps" }} pinned"
+}
+
+// Leaves out blank lines, and the spaces that line up columns.
+fn squeezed(text: Str) -> List<Text> {
+  text.lines().map(line => line.words().list().join(" ")).filter(line => not line.is_empty())
+}
+
+fn Model.pull_list(self) -> List<Text> {
+  var lines: List<Text> = ["Pull list: Model", @progress()]
+  if not @pins.is_empty() {
+    lines.push("Pull Design From Size (mm) Glaze Leaves")
+    for crate in 0..4 {
+      for design, tile in @stock {
+        count = @pins.count((_, pin) => pin.0 == design)
+        if tile.crate != crate or count == 0 { continue }
+        details = "{tile.location()} {tile.size_text(0)} {tile.glaze()}"
+        lines.push("[ ] {count} d{design} {details} {tile.copies - count}")
+      }
+    }
+
+    lines.push("Gap Design Turn Note")
+    for spot in @gaps() {
+      (design, turns) = @pins.get(spot) else continue
+      lines.push("{name_of(spot)} d{design} {90 * turns}° {@notes(spot, design, turns)}")
+    }
+
+    lines.push("Turns are clockwise, from the way that the tile is drawn in the stock file.")
+  }
+
+  open = @gaps().filter(spot => not @pins.has(spot)).map(spot => name_of(spot))
+  if not open.is_empty() { lines.push("Still open: {open.join(", ")}") }
+  squeezed(lines.join("\n"))
 }
 
 fn grid_text(paint: [Paint; 9]) -> Text { grid(paint, 0).map(row => " {row.join("")}\n").join("") }
@@ -93,17 +180,20 @@ fn grid_text(paint: [Paint; 9]) -> Text { grid(paint, 0).map(row => " {row.join(
 fn Model.load(self) -> Board {
   var stock_text = "color w white\ncolor b blue\n"
   for design, tile in @stock {
-    stock_text.add("tile d{design}\n copies {tile.copies}\n size {140 + tile.extra_width} x 140\n")
-    stock_text.add(
-      " glaze {if tile.is_matte { "matte" } else { "glossy" }}\n{grid_text(tile.paint)}"
-    )
+    stock_text.add("tile d{design}\n copies {tile.copies}\n size {tile.size_text(0)}\n")
+    if tile.crate > 0 { stock_text.add(" location {tile.location()}\n") }
+    stock_text.add(" glaze {tile.glaze()}\n{grid_text(tile.paint)}")
   }
 
   var panel_text = "title Model\nsize 141 x 140\nglaze glossy\n", layout = "layout"
   for at, spot in @spots {
     if at % 3 == 0 { layout.add("\n") }
     match spot {
-      :gap | :another_gap => layout.add(" _")
+      :gap => layout.add(" _")
+      :measured_gap => {
+        panel_text.add("gap {name_of(at)} 140 x 142\n")
+        layout.add(" _")
+      }
       :untiled => layout.add(" .")
       :survivor(paint, turns) => {
         panel_text.add("tile t{at}\n{grid_text(paint)}")
@@ -141,22 +231,6 @@ fn Model.take_step(edit self, edit board: Board, step: Step) {
   }
 }
 
-fn Model.expect_pull_list(self, printed: Str) {
-  rows = printed.lines().map(line => line.words().list().join(" ") + " ")
-  for design in 0..4 {
-    count = @pins.count((_, pin) => pin.0 == design)
-    pulled = rows.filter(row => row.starts_with("[ ]") and row.contains(" d{design} "))
-    expect pulled.size == min(count, 1) and pulled.all(row => row.starts_with("[ ] {count} "))
-  }
-
-  for spot, (design, turns) in @pins {
-    name = "{["A", "B", "C"][spot % 3]}{spot / 3 + 1}"
-    expect rows.any(row => row.starts_with("{name} d{design} {90 * turns}° "))
-  }
-
-  expect rows.count(row => row.contains("°")) == @pins.size
-}
-
 test "pins, candidates and the pull list agree with the model" (
   stock: [Salvaged; 4],
   spots: [Spot; 6],
@@ -166,12 +240,22 @@ test "pins, candidates and the pull list agree with the model" (
   var board = model.load()
   for step in steps { model.take_step(edit board, step) }
 
-  for spot in 0..6 {
-    if spots[spot] is :untiled | :survivor(_, _) { continue }
-    found = ranking.candidates(board, place_of(spot))
-    expect found.map(each => (Int(each.pin.design), each.pin.turn.degrees / 90, each.agreement))
-      == model.ranked(spot)
+  for spot in model.gaps() {
+    found = ranking.candidates(board, place_of(spot)).map(each => Offer {
+      design: each.pin.design,
+      turns: each.pin.turn.degrees / 90,
+      agreement: each.agreement,
+      off: each.millimeters_off,
+      is_matte: not each.has_same_glaze,
+    })
+
+    expect found == model.ranked(spot)
   }
 
-  model.expect_pull_list(pull_list.text(board))
+  expect squeezed(pull_list.text(board)) == model.pull_list()
+
+  // The next run gets the same pins back.
+  var restored = model.load()
+  pins_file.restore(pins_file.text(board), edit restored)
+  expect restored.pins == board.pins
 }
