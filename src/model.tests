@@ -10,17 +10,17 @@ import ./ranking
 import ./stock_file
 
 // Mostly one color, so that tiles often fit.
-table Paint   | letter: Str {
-  white       | "w"
-  white_again | "w"
-  blue        | "b"
-  chip        | "?"
+pub table Paint | letter: Str {
+  white         | "w"
+  white_again   | "w"
+  blue          | "b"
+  chip          | "?"
 }
 
-type Small = Int where 0 <= it <= 3
-type Grid = List<List<Text>>
+pub type Small = Int where 0 <= it <= 3
+pub type Grid = List<List<Text>>
 
-data Salvaged {
+pub data Salvaged {
   paint: [Paint; 9],
   copies: Small,
   extra_width: Small,
@@ -29,13 +29,13 @@ data Salvaged {
   crate: Small,
 }
 
-type Spot = gap | measured_gap | untiled | survivor([Paint; 9], Small)
+pub type Spot = gap | measured_gap | untiled | survivor([Paint; 9], Small)
 type Step = pin(u8, u8, Small) | unpin(u8)
 
 // The panel is two rows of three.
-data Model { stock: [Salvaged; 4], spots: [Spot; 6], pins: Map<Int, (Int, Int)> = Map() }
+pub data Model { stock: [Salvaged; 4], spots: [Spot; 6], pins: Map<Int, (Int, Int)> = Map() }
 
-fn grid(paint: [Paint; 9], turns: Int) -> Grid {
+pub fn grid(paint: [Paint; 9], turns: Int) -> Grid {
   var rows: Grid = paint.chunks(3).map(row => row.map(cell => Text(cell.letter)))
   for _ in 0..turns {
     rows = List.filled_by(3, column => rows.reversed().map(row => row[column]))
@@ -44,7 +44,7 @@ fn grid(paint: [Paint; 9], turns: Int) -> Grid {
   rows
 }
 
-fn Model.grid_at(self, row: Int, column: Int) -> Grid {
+pub fn Model.grid_at(self, row: Int, column: Int) -> Grid {
   if 0 <= row < 2 and 0 <= column < 3 {
     spot = 3 * row + column
     if @pins.get(spot) is some((design, turns)) { return grid(@stock[design].paint, turns) }
@@ -61,6 +61,11 @@ fn Model.score(self, spot: Int, design: Int, turns: Int) -> Int? {
     return none
   }
 
+  @edge_score(spot, design, turns)
+}
+
+// The same, however many copies there are.
+pub fn Model.edge_score(self, spot: Int, design: Int, turns: Int) -> Int? {
   (row, column, tile) = (spot / 3, spot % 3, grid(@stock[design].paint, turns))
   var pairs = List<(Text, Text)>()
   for i in 0..3 {
@@ -79,22 +84,22 @@ fn Salvaged.size(self, turns: Int) -> (Int, Int) {
   if turns % 2 == 0 { (width, height) } else { (height, width) }
 }
 
-fn Salvaged.size_text(self, turns: Int) -> Text { "{@size(turns).0} x {@size(turns).1}" }
+pub fn Salvaged.size_text(self, turns: Int) -> Text { "{@size(turns).0} x {@size(turns).1}" }
 
-fn Salvaged.glaze(self) -> Str {
+pub fn Salvaged.glaze(self) -> Str {
   if @is_matte { "matte" } else { "glossy" }
 }
 
-fn Salvaged.location(self) -> Text {
+pub fn Salvaged.location(self) -> Text {
   if @crate == 0 { "" } else { "crate {@crate}" }
 }
 
-fn Model.gaps(self) -> List<Int> {
+pub fn Model.gaps(self) -> List<Int> {
   List.filled_by(6, spot => Int(spot)).filter(spot => @spots[spot] is :gap | :measured_gap)
 }
 
 // No gap is square, or a width could be taken for a height.
-fn Model.gap_size(self, spot: Int) -> (Int, Int) {
+pub fn Model.gap_size(self, spot: Int) -> (Int, Int) {
   if @spots[spot] is :measured_gap { (140, 142) } else { (141, 140) }
 }
 
@@ -104,9 +109,9 @@ fn Model.excess(self, spot: Int, design: Int, turns: Int) -> (Int, Int) {
   (tile.0 - gap.0, tile.1 - gap.1)
 }
 
-data Offer { design: Int, turns: Int, agreement: Int, off: Int, is_matte: Bool }
+pub data Offer { design: Int, turns: Int, agreement: Int, off: Int, is_matte: Bool }
 
-fn Model.ranked(self, spot: Int) -> List<Offer> {
+pub fn Model.ranked(self, spot: Int) -> List<Offer> {
   var offers = List<Offer>()
   for design, tile in @stock {
     var seen = Set<(Grid, (Int, Int))>()
@@ -125,7 +130,7 @@ fn Model.ranked(self, spot: Int) -> List<Offer> {
   offers.sorted_by(each => (-each.agreement, each.off, each.is_matte, (each.design, each.turns)))
 }
 
-fn name_of(spot: Int) -> Text { "{["A", "B", "C"][spot % 3]}{spot / 3 + 1}" }
+pub fn name_of(spot: Int) -> Text { "{["A", "B", "C"][spot % 3]}{spot / 3 + 1}" }
 
 fn Model.notes(self, spot: Int, design: Int, turns: Int) -> Text {
   (wider, taller) = @excess(spot, design, turns)
@@ -139,16 +144,16 @@ fn Model.notes(self, spot: Int, design: Int, turns: Int) -> Text {
   notes.join(", ")
 }
 
-fn Model.progress(self) -> Text {
+pub fn Model.progress(self) -> Text {
   "{@pins.size} of {@gaps().size} {if @gaps().size == 1 { "gap" } else { "gaps" }} pinned"
 }
 
 // Leaves out blank lines, and the spaces that line up columns.
-fn squeezed(text: Str) -> List<Text> {
+pub fn squeezed(text: Str) -> List<Text> {
   text.lines().map(line => line.words().list().join(" ")).filter(line => not line.is_empty())
 }
 
-fn Model.pull_list(self) -> List<Text> {
+pub fn Model.pull_list(self) -> List<Text> {
   var lines: List<Text> = ["Pull list: Model", @progress()]
   if not @pins.is_empty() {
     lines.push("Pull Design From Size (mm) Glaze Leaves")
@@ -177,7 +182,7 @@ fn Model.pull_list(self) -> List<Text> {
 
 fn grid_text(paint: [Paint; 9]) -> Text { grid(paint, 0).map(row => " {row.join("")}\n").join("") }
 
-fn Model.load(self) -> Board {
+pub fn Model.load(self) -> Board {
   var stock_text = "color w white\ncolor b blue\n"
   for design, tile in @stock {
     stock_text.add("tile d{design}\n copies {tile.copies}\n size {tile.size_text(0)}\n")

@@ -1,0 +1,256 @@
+// Presses random keys on the random stocks and panels of model.tests, and checks the screen after
+// each one against what the model says that it should show.
+import colors
+import extra/term_ui as ui
+import ./app { App }
+import ./model { Model, Offer, Salvaged, Spot, grid, name_of, squeezed }
+import ./view
+
+// Some keys are here twice, so that most runs get as far as pinning.
+table Key     | typed: Str {
+  enter       | "\r"
+  enter_again | "\r"
+  down        | "\x1b[B"
+  down_again  | "\x1b[B"
+  up          | "\x1b[A"
+  left        | "\x1b[D"
+  right       | "\x1b[C"
+  escape      | "\x1b"
+  next        | "n"
+  unpin       | "u"
+}
+
+// `selected` is none unless a gap is open.
+data Screen { model: Model, cursor: Int, selected: Int? = none, notice: Text = "" }
+
+fn open_gaps(model: Model) -> List<Int> { model.gaps().filter(spot => not model.pins.has(spot)) }
+
+fn Screen.offer(self) -> Offer? { @model.ranked(@cursor).get(try @selected) }
+
+fn Screen.move(edit self, down: Int, right: Int) {
+  @cursor = 3 * (@cursor / 3 + down).clamp(0, 1) + (@cursor % 3 + right).clamp(0, 2)
+  @notice = ""
+}
+
+fn Screen.open(edit self) {
+  if not @model.gaps().has(@cursor) {
+    @notice = "There's no gap at {name_of(@cursor)}."
+    return
+  }
+
+  pin = @model.pins.get(@cursor)
+  @selected = @model.ranked(@cursor).find_where(each => pin == (each.design, each.turns)) else 0
+  @notice = ""
+}
+
+fn Screen.press_on_panel(edit self, key: Key) {
+  match key {
+    :up => @move(-1, 0)
+    :down | :down_again => @move(1, 0)
+    :left => @move(0, -1)
+    :right => @move(0, 1)
+    :enter | :enter_again => @open()
+    :escape => {}
+    :next => {
+      open = open_gaps(@model)
+      @cursor = open.first_where(spot => spot > @cursor) else open.first() else @cursor
+      @notice = if open.is_empty() { "No gap is still open." } else { "" }
+    }
+    :unpin => @notice = match @model.pins.swap_remove(@cursor) {
+      some((design, _)) => "Put d{design} back in stock."
+      none => "Nothing is pinned at {name_of(@cursor)}."
+    }
+  }
+}
+
+fn Screen.press(edit self, key: Key) {
+  row = @selected else return @press_on_panel(key)
+  match key {
+    :up => @selected = max(row - 1, 0)
+    :down | :down_again => if row + 1 < @model.ranked(@cursor).size { @selected = row + 1 }
+    :enter | :enter_again => if @offer() is some(offer) {
+      @model.pins[@cursor] = (offer.design, offer.turns)
+      @selected = none
+    }
+    :escape => @selected = none
+    :left | :right | :next | :unpin => {}
+  }
+}
+
+fn Screen.status(self) -> Text {
+  if not @notice.is_empty() { return @notice }
+  (width, height) = @model.gap_size(@cursor)
+  state = match (@model.pins.get(@cursor), @model.spots[@cursor]) {
+    (some((design, turns)), _) => "is pinned: d{design}, turned {90 * turns}°"
+    (_, :untiled) => "was never tiled"
+    (_, :survivor(_, _)) => "is still on the wall"
+    else => "is open: {width} x {height} mm, glossy"
+  }
+
+  "{name_of(@cursor)} {state}.{if @offer() is none { "" } else { " Green joints agree." }}"
+}
+
+fn choices(count: Int) -> Text {
+  if count == 1 { "1 choice" } else { "{count} choices" }
+}
+
+fn gap_row(model: Model, spot: Int) -> Text {
+  if model.pins.get(spot) is some((design, _)) { return "{name_of(spot)} ✓ d{design}" }
+  count = model.ranked(spot).size
+  "{name_of(spot)} {if count == 0 { "nothing fits" } else { choices(count) }}"
+}
+
+fn offer_row(offer: Offer) -> Text {
+  size = if offer.off == 0 { "exact" } else { "{offer.off}mm" }
+  glaze = if offer.is_matte { "other" } else { "same" }
+  "d{offer.design} {90 * offer.turns}° {offer.agreement} {size} {glaze}"
+}
+
+fn Screen.pinned_elsewhere(self, design: Int) -> Int {
+  @model.pins.count((spot, pin) => spot != @cursor and pin.0 == design)
+}
+
+fn Screen.used_up(self) -> List<Text> {
+  count = [0, 1, 2, 3].count(design => {
+    0 < @model.stock[design].copies <= @pinned_elsewhere(design)
+      and [0, 1, 2, 3].any(turns => @model.edge_score(@cursor, design, turns) is not none)
+  })
+
+  match count {
+    0 => []
+    1 => ["1 design that fits is pinned elsewhere."]
+    else => ["{count} designs that fit are pinned elsewhere."]
+  }
+}
+
+fn Screen.details(self, offer: Offer) -> List<Text> {
+  tile = @model.stock[offer.design]
+  location = if tile.crate == 0 { "" } else { ", {tile.location()}" }
+  [
+    "d{offer.design}",
+    "{tile.size_text(offer.turns)} mm, {tile.glaze()}",
+    "{tile.copies - @pinned_elsewhere(offer.design)} of {tile.copies} free{location}",
+    match offer.agreement {
+      0 => "No edge confirms it: all are unknown"
+      1 => "1 edge cell agrees, 11 unknown"
+      count => "{count} edge cells agree, {12 - count} unknown"
+    },
+  ]
+}
+
+fn Screen.with_offer(self, offer: Offer) -> Model {
+  var tried = copy @model
+  tried.pins[@cursor] = (offer.design, offer.turns)
+  tried
+}
+
+fn Screen.consequences(self, offer: Offer) -> List<Text> {
+  tried = @with_offer(offer)
+  [(-1, 0), (0, 1), (1, 0), (0, -1)]
+    .map(((down, right)) => (@cursor / 3 + down, @cursor % 3 + right))
+    .filter(((row, column)) => 0 <= column < 3 and open_gaps(@model).has(3 * row + column))
+    .map(((row, column)) => {
+      spot = 3 * row + column
+      "Choices at {name_of(spot)}: {@model.ranked(spot).size} → {tried.ranked(spot).size}"
+    })
+}
+
+// The box at the right of the screen, from its title down.
+fn Screen.side(self) -> List<Text> {
+  if @selected is none {
+    return [@model.progress()] + @model.gaps().map(spot => gap_row(@model, spot))
+  }
+
+  offers = @model.ranked(@cursor)
+  var lines: List<Text> = ["{name_of(@cursor)}: {choices(offers.size)}"]
+  offer = @offer() else {
+    lines.push(
+      "Nothing in stock meets this gap's neighbors. Unpinning a tile may make room for one."
+    )
+    return lines + @used_up()
+  }
+
+  lines.push("Design Turn Edge Size Glaze")
+  lines + offers.map(each => offer_row(each)) + @used_up() + @details(offer) + @consequences(offer)
+}
+
+// The words in the box at the right, without its frame. A long line may have been wrapped.
+fn side_of(lines: [Str]) -> Text {
+  left = lines[0].char_list().find_last_where(char => char is '╭' | '┌') else panic("it has a box")
+  var words = ""
+  for line in lines[..lines.size - 2] {
+    for char in line.char_list()[left..] {
+      words.push_char(if char is '─'..='╿' { ' ' } else { char })
+    }
+  }
+
+  squeezed(words).join("")
+}
+
+// The two characters that the close-up has for a dot. A tile is three dots wide, after a joint.
+fn dot(lines: [Str], down: Int, across: Int) -> Text {
+  chars = lines[2 + down].char_list()
+  "{chars[3 + 2 * across]}{chars[4 + 2 * across]}"
+}
+
+fn Screen.expect_tiles(self, lines: [Str]) {
+  model = if @offer() is some(offer) { @with_offer(offer) } else { @model }
+  for spot in 0..6 {
+    for down, row in model.grid_at(spot / 3, spot % 3) {
+      for across, letter in row {
+        expected = if open_gaps(model).has(spot) {
+          "· "
+        } else if model.spots[spot] is :untiled {
+          "  "
+        } else {
+          "{letter} "
+        }
+
+        expect dot(lines, 4 * (spot / 3) + 1 + down, 4 * (spot % 3) + 1 + across) == expected
+      }
+    }
+  }
+}
+
+fn mark(ours: Str, theirs: Str) -> Str {
+  if ours != "?" and ours == theirs { "==" } else { "??" }
+}
+
+fn Screen.expect_joints(self, lines: [Str], offer: Offer) {
+  (row, column) = (@cursor / 3, @cursor % 3)
+  (top, left, tile) = (4 * row, 4 * column, grid(@model.stock[offer.design].paint, offer.turns))
+  for i in 0..3 {
+    expect dot(lines, top, left + 1 + i) == mark(tile[0][i], @model.grid_at(row - 1, column)[2][i])
+    expect dot(lines, top + 4, left + 1 + i)
+      == mark(tile[2][i], @model.grid_at(row + 1, column)[0][i])
+    expect dot(lines, top + 1 + i, left) == mark(tile[i][0], @model.grid_at(row, column - 1)[i][2])
+    expect dot(lines, top + 1 + i, left + 4)
+      == mark(tile[i][2], @model.grid_at(row, column + 1)[i][0])
+  }
+}
+
+test "after every key, the screen shows what the model says" (
+  stock: [Salvaged; 4],
+  spots: [Spot; 6],
+  keys: [Key; 30],
+) {
+  model = Model { stock, spots }
+  var screen = Screen { model, cursor: model.gaps().first() else 0 }
+  palette = Map.of_pairs([('w', colors.rgb(255, 255, 255)), ('b', colors.rgb(0, 0, 255))])
+  var app = App.new(model.load(), palette), session = ui.Session.new((76, 34))
+  app.zoom = :close_up
+  for key in keys {
+    screen.press(key)
+    session.send_keys(key.typed, uses_alt: false)
+    frame = session.render((edit provider) => with ui.View = edit provider { view.show(edit app) })
+    text = frame.text()
+    lines = text.lines()
+    expect lines[lines.size - 2].trim() == screen.status()
+    expect side_of(lines) == screen.side().join(" ")
+    screen.expect_tiles(lines)
+    if screen.offer() is some(offer) {
+      expect squeezed(ui.highlighted_text(frame)) == [offer_row(offer)]
+      screen.expect_joints(lines, offer)
+    }
+  }
+}
