@@ -26,6 +26,8 @@
   still offered, last, and the screen and the pull list both say so.
 - Candidates that tie stay in the stock's order, with the smaller turn first.
 - A quarter turn swaps a tile's width and height. Turns with the same painting and size are listed once.
+- A tile in a panel can't have a name that begins with `#`, since a row of the layout that began
+  with it would be taken for a comment.
 - The copies of a design are alike, so a copy with its own chip is entered as another design.
 - Letters and colors go one to one across both files. Glazes are compared as words, ignoring case.
 - A pinned gap can be opened again. Its own copy counts as free there, and a new pin replaces the old.

@@ -26,6 +26,10 @@ fn read_survivors(sections: [Section], palette: Palette, grid_size: Size) -> Sur
       fail heading.mistake("a tile in a panel is named by one word with no /, other than _ or .")
     }
 
+    if name.starts_with("#") {
+      fail heading.mistake("a tile's name can't begin with #, which starts a comment")
+    }
+
     if survivors.has(name) { fail heading.mistake("another tile has this name") }
     survivors[name] = Frozen.of(stock_file.read_face(heading, section.body, palette, grid_size))
   }

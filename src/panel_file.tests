@@ -56,6 +56,12 @@ test "mistakes in the headings" {
   expect mistake_after("gap b2", "gap B2 1 x 1\ngap b2") == "12: this gap is measured twice"
 }
 
+// The row would be skipped as a comment, and the gaps above and below it would seem to touch.
+test "a tile can't have a name that would hide a row of the layout" {
+  expect mistake_after("layout", "tile #1\n bb\n bb\nlayout\n _ _ _\n #1 #1 #1")
+    == "8: a tile's name can't begin with #, which starts a comment"
+}
+
 test "mistakes in the layout" {
   expect mistake_after("leaf/270", "lief") == `9: this panel has no tile named "lief"`
   expect mistake_after("/270", each("/45", "/", "/-90", "/mirror"))
