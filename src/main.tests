@@ -1,7 +1,7 @@
 // These tests run the real main on a simulated machine, with the files in samples/.
 import extra/tui
 import server/scenarios {
-  HostProcess, becomes_true, main_host, read_file, run_command, start_command, write_file,
+  HostProcess, becomes_true, main_host, read_file, run_command, start_command, wait, write_file,
 }
 
 const sample_stock: [u8] = embed "../samples/stock.txt"
@@ -96,6 +96,32 @@ test "of two runs on one file, the second doesn't erase the first's pins" with s
     press(second, "n\r\r", "can't save the pins: another program has changed their file")
     second.type_text("q")
     expect second.wait_for_exit(1s) == 1 and second.stdout().contains("C2   estrela")
+    expect read_file("stair.pins") == one_pin
+  })
+}
+
+test "pins that were refused aren't later taken for the run's own, and erased" with scenarios {
+  with_samples(() => {
+    (first, second) = (start(with_pins), start(with_pins))
+    first.type_text("n\r\r")
+    expect becomes_true(1s, () => read_file("stair.pins") is not none)
+    press(second, "\r\r", "another program has changed their file")
+    press(second, "un\r\x1b[B\r", "C2 is pinned")
+
+    // The first run now saves just what the second had tried to.
+    first.type_text("u\x1b[D\r\r")
+    wait(2s)
+    second.type_text("q")
+    expect second.wait_for_exit(1s) == 1 and read_file("stair.pins") == one_pin
+  })
+}
+
+test "two runs that make the same pin both succeed" with scenarios {
+  with_samples(() => {
+    (first, second) = (start(with_pins), start(with_pins))
+    first.type_text("\r\rq")
+    second.type_text("\r\rq")
+    expect first.wait_for_exit(2s) == 0 and second.wait_for_exit(2s) == 0
     expect read_file("stair.pins") == one_pin
   })
 }

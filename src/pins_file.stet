@@ -64,6 +64,8 @@ pub type PinsFile {
   // What the file may hold if nobody else has written to it. A save that fails may still have
   // replaced it, so there can be several.
   versions: List<Text>,
+  // The last save failed, so it's tried again even if the pins have since been put back.
+  has_failed: Bool = false,
 }
 
 // Puts the file's pins on the board. A missing file has none.
@@ -73,22 +75,27 @@ pub fn PinsFile.open(take path: Path, edit board: Board) -> PinsFile {
   PinsFile { path, saved: board.pins, versions: [contents] }
 }
 
-pub fn PinsFile.is_behind(self, board: Board) -> Bool { @saved != board.pins or @versions.size > 1 }
+pub fn PinsFile.is_behind(self, board: Board) -> Bool { @saved != board.pins or @has_failed }
 
 // Refuses to replace what another run, or an editor, has put in the file.
 pub fn PinsFile.save(edit self, board: Board) {
   if not @is_behind(board) { return }
 
   latest = text(board)
-  @versions.push_unique(latest)
+  @has_failed = true
   io.update(@path, wait: 1s, held => {
-    if held is some(bytes) and not @versions.any(version => version.bytes == bytes) {
+    if held is some(bytes)
+        and bytes != latest.bytes
+        and not @versions.any(version => version.bytes == bytes) {
       fail ChangedElsewhere {}
     }
 
+    // A save that's refused writes nothing, so its text isn't ours if it turns up there later.
+    @versions.push_unique(latest)
     copy latest.bytes
   })
 
   @saved = board.pins
   @versions = [latest]
+  @has_failed = false
 }
