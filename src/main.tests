@@ -1,7 +1,9 @@
 // These tests run the real main on a simulated machine, with the files in samples/.
+import unix
 import extra/tui
 import server/scenarios {
-  HostProcess, becomes_true, main_host, read_file, run_command, start_command, wait, write_file,
+  HostProcess, becomes_true, main_host, power_loss, read_file, run_command, start_command, wait,
+  write_file,
 }
 
 const sample_stock: [u8] = embed "../samples/stock.txt"
@@ -144,5 +146,93 @@ test "a pins file that no longer holds is reported, and left alone" with scenari
     expect complaint(with_pins)
       == "tilegap: stair.pins:4: this can't be pinned: every copy is pinned elsewhere\n"
     expect read_file("stair.pins") == saved
+  })
+}
+
+test "a run that changes no pin leaves the file's comments alone" with scenarios {
+  with_samples(() => {
+    saved = "# Monday\r\npin b2 0 estrela\r\n"
+    write_file("stair.pins", saved)
+    program = start(with_pins)
+    program.type_text("n\r\x1bq")
+    expect program.wait_for_exit(1s) == 0 and read_file("stair.pins") == saved
+  })
+}
+
+test "an edit that's made during a run isn't overwritten" with scenarios {
+  with_samples(() => {
+    write_file("stair.pins", one_pin)
+    program = start(with_pins)
+    edited = each(one_pin + "# Ask Rui\n", "")
+    write_file("stair.pins", edited)
+    program.type_text("\r\rq")
+    expect program.wait_for_exit(1s) == 1 and read_file("stair.pins") == edited
+    expect program.stdout().contains("2 of 5 gaps pinned")
+  })
+}
+
+test "a pin is saved within a quarter of a second, even while keys keep coming" with scenarios {
+  with_samples(() => {
+    program = start(with_pins)
+    program.type_text("\r\r")
+    for _ in 0..6 {
+      wait(45ms)
+      program.type_text("z")
+    }
+
+    expect read_file("stair.pins") == one_pin
+  })
+}
+
+test "a signal saves the last pin, and prints nothing" with scenarios {
+  with_samples(() => {
+    program = start(with_pins)
+    program.type_text("\r\r")
+    wait(50ms)
+    expect screen(program).contains("B2 is pinned") and read_file("stair.pins") is none
+    (signal, exit_code) = each((unix.SignalKind.term, 143), (unix.SignalKind.hup, 129))
+    program.signal(signal)
+    expect program.wait_for_exit(1s) == exit_code and program.stdout() == ""
+    expect read_file("stair.pins") == one_pin
+  })
+}
+
+test "a pull list that can't be printed is a failure, and the pins are still saved" with scenarios {
+  with_samples(() => {
+    program = start(with_pins)
+    program.close_output()
+    program.type_text("\r\rq")
+    expect program.wait_for_exit(1s) == 1 and read_file("stair.pins") == one_pin
+  })
+}
+
+test "whatever fails during a save, the file has the old pins or the new" with scenarios {
+  with_samples(() => {
+    two_pins = one_pin + "pin C2 90 estrela\n"
+    write_file("stair.pins", one_pin)
+    program = start(with_pins)
+    simulate(() => {
+      program.type_text("\r\r")
+      wait(1s)
+      program.type_text("q")
+      _ = program.wait_for_exit(1m)
+    })
+
+    power_loss()
+    saved = read_file("stair.pins")
+    expect saved == two_pins or (saved == one_pin and program.exit_code() != 0)
+  })
+}
+
+test "a terminal with few colors starts in the close-up" with scenarios {
+  (settings, is_close_up): (List<Text>, Bool) = each(
+    (["TERM=xterm-256color"], false),
+    (["TERM=xterm-256color", "NO_COLOR=1"], true),
+    (["TERM=vt100"], true),
+  )
+  scenarios.run(main, autostart: false, settings: settings.map(setting => setting[..]), () => {
+    write_file("stock.txt", sample_stock)
+    write_file("panel.txt", sample_panel)
+    expect screen(start()).contains("::::") == is_close_up
   })
 }
