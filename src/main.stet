@@ -114,6 +114,11 @@ fn run_on_screen(edit state: State) -> ui.Ending {
 }
 
 fn run(options: Options) -> u8 {
+  // Only q prints, and what it prints is the pull list.
+  claim before io.write_stdout(printed) {
+    run_on_screen returned :quit and any pull_list.text(_) returned list { printed == list.bytes }
+  }
+
   var state = load(options)
   ending = run_on_screen(edit state) catch e {
     fail Failure { message: "can't use the terminal: {e}" }
