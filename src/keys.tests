@@ -3,7 +3,7 @@
 import colors
 import extra/term_ui as ui
 import ./app { App }
-import ./model { Model, Offer, Salvaged, Spot, grid, name_of, squeezed }
+import ./model { Model, Offer, Salvaged, Small, Spot, grid, name_of, squeezed }
 import ./view
 
 // Some keys are here twice, so that most runs get as far as pinning.
@@ -229,12 +229,7 @@ fn Screen.expect_joints(self, lines: [Str], offer: Offer) {
   }
 }
 
-test "after every key, the screen shows what the model says" (
-  stock: [Salvaged; 4],
-  spots: [Spot; 6],
-  keys: [Key; 30],
-) {
-  model = Model { stock, spots }
+fn expect_screens(model: Model, keys: [Key]) {
   var screen = Screen { model, cursor: model.gaps().first() else 0 }
   palette = Map.of_pairs([('w', colors.rgb(255, 255, 255)), ('b', colors.rgb(0, 0, 255))])
   var app = App.new(model.load(), palette), session = ui.Session.new((76, 34))
@@ -253,4 +248,30 @@ test "after every key, the screen shows what the model says" (
       screen.expect_joints(lines, offer)
     }
   }
+}
+
+test "after every key, the screen shows what the model says" (
+  stock: [Salvaged; 4],
+  spots: [Spot; 6],
+  keys: [Key; 30],
+) {
+  expect_screens(Model { stock, spots }, keys)
+}
+
+// Random keys seldom pin enough to use a design up. This pins a tile in one gap after another, and
+// then walks around the panel and opens each again.
+test "and it does so as a whole panel is filled" (stock: [Salvaged; 4], rows: [Small; 6]) {
+  var model = Model { stock, spots: [Spot.gap; 6] }, keys = List<Key>()
+  for edit tile in model.stock { tile.copies = 1 + tile.copies % 2 }
+  for row in rows {
+    keys.push(:enter)
+    keys.append(List.filled(row, Key.down))
+    keys.extend([Key.enter, :escape, :next])
+  }
+
+  for arrow in [Key.up, :left, :left, :down, :right, :right] {
+    keys.extend([arrow, :enter, :down, :escape])
+  }
+
+  expect_screens(model, keys)
 }

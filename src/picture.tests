@@ -80,3 +80,31 @@ test "the close-up can be read with no color" {
     "        ::????::",
   ]
 }
+
+test "each side's joint is marked at the cell that it belongs to" {
+  wall = panel_of(["_, ?? w?, _", "?? ?w, _, w? ??", "_, ?w ??, _"])
+  board = Board.new(wall, [design_of("white", "ww ww")])
+  preview = Preview { pin: Pin { design: 0, turn: :upright }, border: board.border(at("B2")) }
+  expect dots(Scene { board, palette, cursor: at("B2"), preview }, (20, 6))[3..7] == [
+    "+++@=@@+++",
+    "+??@ww=w?+",
+    "+?w=ww@??+",
+    "+++@@=@+++",
+  ]
+}
+
+test "paint has the stock file's own red, green and blue" {
+  board = Board.new(panel_of(["oo oo"]), [])
+  ochre = Map.of_pairs([('o', colors.rgb(207, 125, 30))])
+  expect Scene { board, palette: ochre, cursor: at("A1") }.color_at(1, 1) == :rgb(207, 125, 30)
+}
+
+test "far into a wall, the headings still match the names on the pull list" {
+  row = "_, ".repeat(27) + "_"
+  board = Board.new(panel_of(List.filled(12, row[..])), [])
+  var frame = Frame.new((10, 5))
+  Scene { board, palette, cursor: Place { row: 11, column: 27 } }.draw(edit frame, :overview)
+  text = frame.text()
+  expect text.lines()[0].trim() == "AA AB"
+  expect text.lines()[1..].filter_map(line => line.first_bytes(2).to_int()) == [11, 12]
+}

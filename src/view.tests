@@ -77,6 +77,41 @@ test "an open gap lists its candidates, best first, with the selected one's deta
   expect screen.contains("16 edge cells agree, 16 unknown")
 }
 
+test "the details have the turned size, the copies that are free, and the unknown cells" {
+  stock = "color b navy\ntile strip\n copies 3\n size 150 x 100\n glaze glossy\n bb\n bb"
+  var app = app_of(stock, panel_with(" _ _")), session = ui.Session.new((80, 24))
+  session.send_keys("\r\rn\r" + down)
+  screen = render(edit session, edit app)
+  expect screen.contains("│100 x 150 mm, glossy ") and screen.contains("│2 of 3 free ")
+  expect screen.contains("│2 edge cells agree, 6 unknown ")
+}
+
+test "a tile that nothing confirms is offered with a warning" {
+  expect screen_after("\r", panel_with(" _")).contains("No edge confirms it: all are unknown")
+}
+
+// The pieces of text on the screen that have this style.
+fn styled_after(keys: Str, has_style: fn(Style) -> Bool) -> List<Text> {
+  var app = app_of(sample_stock, sample_panel), session = ui.Session.new((80, 24))
+  session.send_keys(keys)
+  frame = session.render((edit provider) => with ui.View = edit provider { show(edit app) })
+  frame.runs()
+    .flat_map(runs => runs.filter(run => has_style(run.style)))
+    .flat_map(run => run.text.words().map(word => Text(word)))
+}
+
+test "misfits are yellow, dead ends are red, and the cursor's gap is highlighted" {
+  expect styled_after("\r", style => style.color == :yellow) == ["other", "4mm", "5mm"]
+  expect styled_after("\r", style => style.color == :red).is_empty()
+  expect styled_after("\r" + down + down, style => style.color == :red).join(" ")
+    == "Choices at C2: 5 → 0 Choices at B3: 5 → 0"
+  expect styled_after("n", style => style.reverse) == ["C2", "5", "choices"]
+}
+
+test "a panel with no open gap starts at its top left" {
+  expect screen_after("", panel_with(" .")).contains("A1 was never tiled.")
+}
+
 test "Enter pins the selected tile, which narrows the gaps beside it" {
   screen = screen_after("\r" + down + "\r")
   expect screen.contains("B2 is pinned: estrela verde, turned 0°.")
