@@ -224,6 +224,71 @@ test "whatever fails during a save, the file has the old pins or the new" with s
   })
 }
 
+// A save can fail after it has replaced the file, and the pins may change before the next try.
+fn expect_saving_to_recover(replay: Str = "") {
+  with_samples(() => {
+    program = start(with_pins)
+    simulate(replay: replay, () => {
+      program.type_text("\r\r")
+      wait(300ms)
+      program.type_text("n\r\r")
+      wait(1s)
+    })
+
+    if program.exit_code() is not none { return }  // The fault ended it.
+    program.type_text("q")
+    expect program.wait_for_exit(1m) == 0
+    expect read_file("stair.pins") == one_pin + "pin C2 90 estrela\n"
+  })
+}
+
+test "a run never takes its own failed save for another program's" with scenarios {
+  expect_saving_to_recover()
+}
+
+test "not even after a panic that comes once the file has been replaced" with scenarios {
+  expect_saving_to_recover(replay: "task_panic(Disk.sync_yielding, 2)")
+}
+
+test "a failed save's warning goes away, even if its pin was taken back" with scenarios {
+  with_samples(() => {
+    program = start(with_pins)
+    main_host().edit_disk(disk => disk.free_bytes = 0)
+    press(program, "\r\r", "can't save the pins")
+    press(program, "u", "back in stock")
+    main_host().edit_disk(disk => disk.free_bytes = 1 << 20)
+    expect becomes_true(1s, () => not screen(program).contains("can't save"))
+  })
+}
+
+test "a file that's put back as it was counts as changed" with scenarios {
+  with_samples(() => {
+    write_file("stair.pins", one_pin)
+    program = start(with_pins)
+    program.type_text("\r\r")
+    expect becomes_true(1s, () => read_file("stair.pins") != one_pin)
+    write_file("stair.pins", one_pin)
+    program.type_text("n\r\rq")
+    expect program.wait_for_exit(1s) == 1 and read_file("stair.pins") == one_pin
+  })
+}
+
+test "a pins file that can't be read isn't taken for an empty one" with scenarios {
+  with_samples(() => {
+    write_file("stair.pins", [0xff, 0xfe])
+    expect complaint(with_pins).starts_with("tilegap: stair.pins: ")
+  })
+}
+
+test "a color that only the panel has is drawn" with scenarios {
+  with_samples(() => {
+    headings = "title Rua das Flores\nsize 140 x 140\nglaze glossy\ncolor r red\n"
+    write_file("panel.txt", headings + "tile rust\n{" rrrrrrrr\n".repeat(8)}layout\n rust _")
+    program = start()
+    press(program, "z", "r r r r r r r r")
+  })
+}
+
 test "a terminal with few colors starts in the close-up" with scenarios {
   (settings, is_close_up): (List<Text>, Bool) = each(
     (["TERM=xterm-256color"], false),

@@ -57,13 +57,24 @@ pub fn restore(saved: Str, edit board: Board) {
 
 pub data ChangedElsewhere {}
 
+// What the file may hold if nobody else has written to it. A save that fails may still have
+// replaced it, so there can be several. They're kept apart from the screen's state, since that's
+// put back after a panic, and the file isn't.
+type Versions { all: List<Text> = [] }
+
+fn Versions.texts(self) -> List<Text> { @all }
+
+fn Versions.set(edit self, take texts: List<Text>) { @all = texts }
+
+// A run has only one pins file.
+shared port Written = Versions { texts, set }
+
+default Written = Versions {}
+
 pub type PinsFile {
   path: Path,
   // The pins that were last read or saved.
   saved: Map<Place, Pin>,
-  // What the file may hold if nobody else has written to it. A save that fails may still have
-  // replaced it, so there can be several.
-  versions: List<Text>,
   // The last save failed, so it's tried again even if the pins have since been put back.
   has_failed: Bool = false,
 }
@@ -72,7 +83,8 @@ pub type PinsFile {
 pub fn PinsFile.open(take path: Path, edit board: Board) -> PinsFile {
   contents = io.read_text(path) catch io.Error { reason: :missing, .. } { "" }
   restore(contents, edit board)
-  PinsFile { path, saved: board.pins, versions: [contents] }
+  Written.set([contents])
+  PinsFile { path, saved: board.pins }
 }
 
 pub fn PinsFile.is_behind(self, board: Board) -> Bool { @saved != board.pins or @has_failed }
@@ -82,20 +94,22 @@ pub fn PinsFile.save(edit self, board: Board) {
   if not @is_behind(board) { return }
 
   latest = text(board)
+  own = Written.texts()
   @has_failed = true
+  Written.set(if own.has(latest) { own } else { own + [latest] })
   io.update(@path, wait: 1s, held => {
-    if held is some(bytes)
-        and bytes != latest.bytes
-        and not @versions.any(version => version.bytes == bytes) {
+    if held is some(bytes) and bytes != latest.bytes and not own.any(each => each.bytes == bytes) {
       fail ChangedElsewhere {}
     }
 
-    // A save that's refused writes nothing, so its text isn't ours if it turns up there later.
-    @versions.push_unique(latest)
     copy latest.bytes
-  })
+  }) catch ChangedElsewhere(refusal) {
+    // Nothing was written, so this text isn't ours if it turns up in the file later.
+    Written.set(own)
+    fail refusal
+  }
 
+  Written.set([latest])
   @saved = board.pins
-  @versions = [latest]
   @has_failed = false
 }
