@@ -144,7 +144,6 @@ proof fn pins_meet_their_borders(board: Board, gap: Place, pin: Pin, side: Side)
   claim meets_on(board.stock.value[pin.design].face, pin.turn, board.border(gap), side)
 
   if gap.neighbor(side) is some(other) {
-    prove is_beside(gap, side, other)
     prove every along in 0..board.panel.grid_size {
       shown(board.panel.value, board.stock.value, board.pins.get(gap), gap, side, along)
         == board.stock.value[pin.design].face.on_edge(pin.turn, side, along)
@@ -176,6 +175,7 @@ pub proof fn pins_stay_allowed(board: Board, gap: Place, pin: Pin) {
 
   claim board.allows(gap, pin)
 
+  // Its own copy counts as spare, so what's left to show is that it meets each of its neighbors.
   pins_meet_their_borders(board, gap, pin, :top)
   pins_meet_their_borders(board, gap, pin, :right)
   pins_meet_their_borders(board, gap, pin, :bottom)
