@@ -18,6 +18,7 @@
 5. No tile that fits is kept from me, whichever way it has to be turned, and the best come first: by
    edge agreement, then size, then glaze.
 6. The pull list has exactly the tiles that I pinned, each with its gap and its turn.
+7. A pin that was saved comes back as it was.
 
 ## Other rules
 - Only the outermost cells are compared. A corner cell counts once for each of its two sides, and
@@ -31,11 +32,14 @@
 - The copies of a design are alike, so a copy with its own chip is entered as another design.
 - Letters and colors go one to one across both files. Glazes are compared as words, ignoring case.
 - A pinned gap can be opened again. Its own copy counts as free there, and a new pin replaces the old.
-- The pull list is sorted by location. It notes a wrong size or glaze, and names the gaps still open.
+  If a pins file gave it a turn that's listed as a smaller one, pinning it again takes the smaller.
+- The pull list is sorted by location as text, so "crate 10" comes before "crate 2". It notes a
+  wrong size or glaze, and names the gaps still open.
 - Only q prints the pull list. Ctrl-C prints nothing, and exits with 130.
 - Without `--pins`, nothing is saved. With it, pins are saved within a quarter of a second, and at
   the end. A save that fails is shown and tried again. If the last one fails, the exit code is 1.
 - A pins file that another program has changed is never overwritten. One that names another panel, or
   has a pin that no longer holds, stops the program from starting, and is left as it is.
+- A save rewrites the whole pins file, without its comments. A run that changes no pin saves nothing.
 - A mistake in a file is reported with its line, and the exit code is 1.
 - A terminal with fewer than 256 colors, or with NO_COLOR set, starts in the close-up.

@@ -68,19 +68,35 @@ A **pins** file has a line such as `pin B2 90 blue corner` for each pin, and you
 
 ## How sure it is
 Proved, for any stock and panel once they've been read:
-- No design is pinned more times than it has copies.
+- No design is pinned more times than it has copies, and pinning never alters the stock or the panel.
 - No pinned tile has an edge cell of another color than the cell that it touches, on a surviving tile
   or a pinned one.
 - Tiles are turned by quarter turns, and never mirrored.
 - An edge cell counts as agreement only if both cells are painted in one color, so a missing or
   chipped one never does.
-- A gap's candidates are exactly the tiles that can be pinned there, except that turns which look
-  alike may be listed as one. They're in order of edge agreement, size and glaze.
-- The counts of tiles to pull equal the pins, with each design counted once. Writing them out, with
-  each gap and turn, is only tested.
+- A gap's candidates are exactly the tiles that can be pinned there, each listed once. Turns with the
+  same painting and size are listed as the smallest of them.
+- They're in order of edge agreement, size and glaze. Ties go by the stock's order, and then by turn.
+- An open gap's list is never out of date. Nor are the counts of choices, of those that a pin would
+  leave, and of designs that are used up, and they agree with the rules above.
+- A pinned gap opens with its own tile selected, at its turn or one that looks the same. Pinning sets
+  the selected candidate, and neither that nor unpinning changes another gap.
+- The counts of tiles to pull equal the pins, with each design counted once. Writing that table is
+  only tested.
+- Each pin has one row in the pull list's table of gaps, and one line for the pins file, with its gap,
+  its design and its turn. The misfits that are worked out for it are right. Their wording, the gaps'
+  names, and joining the rows and lines into a text are only tested.
+- The pull list is printed only if the screen ends by quitting. That q is what quits is only tested.
 
-Only tested: reading the files, saving the pins, the picture, the keys, and the numbers of choices on
-the screen. Random stocks, panels and pins are checked against a slow model, from the files' text to
-the printed list. With 5,000 designs that all fit, and 1,800 gaps, a pin takes about 0.1 s.
+The proofs are about calls that finish, so they don't rule out a crash or running out of memory.
 
-Checked as it runs: that all grids are the same size, and that each pin in a pins file obeys the rules.
+Only tested:
+- Reading the three files, and that saved pins come back as they were.
+- Saving, which is tried with two runs at once, an editor, signals, a failing disk and a power loss.
+- Which key does what, and all that's drawn. Random stocks, panels and keys are checked against a slow
+  model: the status line, the lists, a candidate's details, the close-up and the whole pull list. The
+  colors and scrolling have examples.
+- Speed. With 5,000 designs that all fit, and 1,800 gaps, a pin takes about 0.3 s.
+
+Checked as it runs: that all grids are the same size, that each pin in a pins file obeys the rules,
+and that nobody else has changed that file before it's replaced.
