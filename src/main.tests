@@ -301,3 +301,23 @@ test "a terminal with few colors starts in the close-up" with scenarios {
     expect screen(start()).contains("::::") == is_close_up
   })
 }
+
+// Text that's pasted from a PDF or a file's name often has an accent as a character of its own, and
+// text from a word processor has spaces that don't break.
+test "a glaze is the panel's, however its accents, spaces and capitals were typed" with scenarios {
+  (in_panel, in_stock) = each(
+    ("estanífero", "estani\u{301}fero"),
+    ("tin white", "tin\u{a0}white"),
+    ("glossy", "glossy\u{a0}"),
+    ("weiß", "WEISS"),
+  )
+  with_samples(() => {
+    details = "\n copies 1\n size 140 x 140\n w\n glaze"
+    write_file("stock.txt", "color w white\ntile odd{details} matte\ntile twin{details} {in_stock}")
+    write_file("panel.txt", "title Rua das Flores\nsize 140 x 140\nglaze {in_panel}\nlayout\n _")
+    program = start()
+    program.type_text("\r\rq")
+    expect program.wait_for_exit(1s) == 0
+    expect program.stdout().contains("A1   twin      0°  no edge confirms it\n")
+  })
+}

@@ -72,6 +72,13 @@ test "mistakes in a tile's details" {
     .starts_with("7: expected a width and a height")
 }
 
+test "a design can't be entered twice by typing its accent in another way" {
+  expect read(sample.replace("blue leaf", "pé").replace("plain", "pe\u{301}")) fails Mistake {
+    line_number: 12,
+    message: "another tile has this name",
+  }
+}
+
 test "mistakes in a grid" {
   expect mistake_after("w?", "wé") == "11: no color is named é"
   expect mistake_after("w?", "w??") == "11: a grid is square, so this row needs 2 cells"
