@@ -31,6 +31,8 @@
   with it would be taken for a comment.
 - The copies of a design are alike, so a copy with its own chip is entered as another design.
 - Letters and colors go one to one across both files. Glazes are compared as words, ignoring case.
+- In all three files, it doesn't matter whether an accent is typed with its letter or after it, and a
+  tab or a no-break space is an ordinary space.
 - A pinned gap can be opened again. Its own copy counts as free there, and a new pin replaces the old.
   If a pins file gave it a turn that's listed as a smaller one, pinning it again takes the smaller.
 - The pull list is sorted by location as text, so "crate 10" comes before "crate 2". It notes a

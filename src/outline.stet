@@ -1,4 +1,5 @@
 // The shape that stock files and panel files share: headings, each with indented lines below it.
+import unicode
 
 // A mistake that has no line is about the whole file.
 pub data Mistake { line_number: Int?, message: Text }
@@ -12,10 +13,23 @@ pub fn Line.mistake(self, take message: Text) -> Mistake {
   Mistake { line_number: @number, message }
 }
 
+// Composes accents and makes every space an ordinary one, so that words which look the same are
+// equal. Control characters are left in, to be refused.
+fn normalized(line: Str) -> Text {
+  var plain = ""
+  for char in unicode.nfc(line).chars {
+    is_blank = char == '\t' or (char.is_space() and not char.is_unsafe_to_print())
+    plain.push_char(if is_blank { ' ' } else { char })
+  }
+
+  plain
+}
+
 // Leaves out blank lines, and comments, which begin with #.
 pub fn sections(text: Str) -> List<Section> {
   var found = List<Section>()
-  for index, written in text.trim_prefix("\u{feff}").replace("\t", " ").lines() {
+  for index, typed in text.trim_prefix("\u{feff}").lines() {
+    written = normalized(typed)
     trimmed = written.trim()
     if trimmed.is_empty() or trimmed.starts_with("#") { continue }
 
