@@ -86,6 +86,14 @@ test "the details have the turned size, the copies that are free, and the unknow
   expect screen.contains("│2 edge cells agree, 6 unknown ")
 }
 
+// An editor's terminal pane is often this short.
+test "on 14 rows, the details of a gap among open ones leave room for its candidates" {
+  var app = app_of(sample_stock, panel_with(" _ _ _\n".repeat(3)))
+  var session = ui.Session.new((80, 14))
+  session.send_keys(down + right + "\r" + down)
+  expect listed(render(edit session, edit app)).has("estrela 90° 0 exact same")
+}
+
 test "a tile that nothing confirms is offered with a warning" {
   expect screen_after("\r", panel_with(" _")).contains("No edge confirms it: all are unknown")
 }
