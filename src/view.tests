@@ -213,3 +213,21 @@ test "no keys break the screen, or leave the panel" (choices: List<u8>, columns:
     }
   }
 }
+
+// This opens one gap after another, goes down its list and pins a tile, so that the details come in
+// all their lengths. Six rows are the frame, the status, the keys, the headings and one candidate.
+test "at any height, whatever Enter would pin is highlighted on the screen" {
+  var app = app_of(sample_stock, each(sample_panel, panel_with(" _ _ _\n".repeat(3))))
+  var session = ui.Session.new((80, each(6..=18))), seen = 0
+  keys = ["\r", down, up, "\r", "nn"]
+  for step in 0..5 * keys.size {
+    session.send_keys(keys[step % keys.size])
+    frame = session.render((edit provider) => with ui.View = edit provider { show(edit app) })
+    pin = app.selected_candidate()?.pin else continue
+    row = ui.highlighted_text(frame).words().list().join(" ")
+    expect row.starts_with("{app.board.stock.value[pin.design].name} {pin.turn.degrees}°")
+    seen += 1
+  }
+
+  expect seen >= 12
+}
