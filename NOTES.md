@@ -45,3 +45,4 @@
 - A save rewrites the whole pins file, without its comments. A run that changes no pin saves nothing.
 - A mistake in a file is reported with its line, and the exit code is 1.
 - A terminal with fewer than 256 colors, or with NO_COLOR set, starts in the close-up.
+- On a short terminal, a candidate's details are cut short so that three candidates still show.

@@ -6,6 +6,9 @@ import ./ranking { Candidate, Narrowing }
 
 const width = 42
 
+// The list keeps room for this many candidates.
+const fewest_shown = 3
+
 const columns = [
   ui.TableColumn { title: "Design" },
   ui.TableColumn { title: "Turn", width: :fixed(4), align: :right },
@@ -24,23 +27,32 @@ pub fn show(edit app: App, choice: Choice) {
       ui.text(
         "Nothing in stock meets this gap's neighbors. Unpinning a tile may make room for one."
       )
+      used_up_note(choice.used_up_count)
     } else {
-      app.select(
-        ui.table_list("candidates", columns, candidates.size, choice.selected, (row, column) => {
-          cell(app, candidates[row], column)
-        })
-      )
-    }
-
-    used_up_note(choice.used_up_count)
-    if app.selected_candidate() is some(candidate) {
-      ui.separator()
-      details(app, candidate)
-      consequences(choice.narrowing)
+      ui.with_size((_, rows) => list_and_details(edit app, choice, rows))
       if ui.is_pressed(:enter, help: "pin") { app.pin_selected() }
     }
 
     if ui.is_pressed(:escape, help: "back") { app.go_back() }
+  })
+}
+
+// Where there aren't enough rows for both, it's the details that are cut short.
+fn list_and_details(edit app: App, choice: Choice, rows: Size) {
+  candidates = choice.candidates.value
+  app.select(
+    ui.table_list("candidates", columns, candidates.size, choice.selected, (row, column) => {
+      cell(app, candidates[row], column)
+    })
+  )
+
+  candidate = app.selected_candidate() else panic("the list has a selection")
+  list_rows = 1 + min(candidates.size, fewest_shown)  // One is for the headings.
+  ui.column(height: :at_most(max(rows - list_rows, 0)), () => {
+    used_up_note(choice.used_up_count)
+    ui.separator()
+    details(app, candidate)
+    consequences(choice.narrowing)
   })
 }
 
