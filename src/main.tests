@@ -197,6 +197,16 @@ test "a signal saves the last pin, and prints nothing" with scenarios {
   })
 }
 
+// No timer runs while the program is suspended, and it may never be resumed.
+test "a pin is saved before Ctrl-Z suspends the program" with scenarios {
+  with_samples(() => {
+    program = start(with_pins)
+    program.type_text("\r\r\x1a")
+    wait(50ms)
+    expect read_file("stair.pins") == one_pin
+  })
+}
+
 test "a pull list that can't be printed is a failure, and the pins are still saved" with scenarios {
   with_samples(() => {
     program = start(with_pins)
