@@ -207,6 +207,16 @@ test "a pin is saved before Ctrl-Z suspends the program" with scenarios {
   })
 }
 
+test "no control key keeps a pin from being saved in time" with scenarios {
+  with_samples(() => {
+    program = start(with_pins)
+    program.type_text("\r\r")
+    program.type_bytes([u8(each(0..32))])
+    wait(270ms)
+    expect read_file("stair.pins") == one_pin
+  })
+}
+
 test "a pull list that can't be printed is a failure, and the pins are still saved" with scenarios {
   with_samples(() => {
     program = start(with_pins)
