@@ -38,8 +38,9 @@
 - The pull list is sorted by location as text, so "crate 10" comes before "crate 2". It notes a
   wrong size or glaze, and names the gaps still open.
 - Only q prints the pull list. Ctrl-C prints nothing, and exits with 130.
-- Without `--pins`, nothing is saved. With it, pins are saved within a quarter of a second, and at
-  the end. A save that fails is shown and tried again. If the last one fails, the exit code is 1.
+- Without `--pins`, nothing is saved. With it, pins are saved within a quarter of a second, before
+  Ctrl-Z suspends, and at the end. With thousands of designs, keys that were typed ahead can hold a
+  save up for longer. One that fails is shown and tried again. If the last fails, the exit code is 1.
 - A pins file that another program has changed is never overwritten. One that names another panel, or
   has a pin that no longer holds, stops the program from starting, and is left as it is.
 - A save rewrites the whole pins file, without its comments. A run that changes no pin saves nothing.

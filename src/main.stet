@@ -82,6 +82,13 @@ fn State.save(edit self) {
 fn autosave(edit state: State) {
   is_behind = state.pins is some(file) and file.is_behind(state.app.board)
   if is_behind and ui.every("save", save_interval) { state.save() }
+
+  // Ctrl-Z stops that timer, so save first, and then let the key suspend the program.
+  ui.intercept_keys(event => {
+    if event is :key(:char('z'), :ctrl) { state.save() }
+    false
+  })
+
   if state.save_failure is some(failure) {
     ui.label(failure.message, style: Style { color: :red, bold: true })
   }
