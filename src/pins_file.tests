@@ -61,6 +61,15 @@ test "a file can't get a pin past the rules" {
     == "1: this can't be pinned: it breaks a neighbor's lines"
 }
 
+// As when its copies were lowered after they'd been pulled.
+test "a design that has no copies isn't said to be pinned elsewhere" {
+  var board = Board.new(panel_of(["_"]), [design_of("blue", "bb bb", copies: 0)])
+  expect restore("pin A1 0 blue", edit board) fails Mistake {
+    line_number: 1,
+    message: "this can't be pinned: the stock has no copies of it",
+  }
+}
+
 test "other mistakes" {
   expect mistake_in("panel Fountain") == "1: these pins are for another panel"
   expect mistake_in("pin A1 0 blue") == `1: there's no gap at "A1"`
