@@ -199,6 +199,18 @@ pub fn Board.pin(edit self, gap: Place, pin: Pin) {
     if other != gap { @pins.get(other) == (old @pins).get(other) }
   }
 
+  // The reason that's given is true.
+  claim if fails :not_a_gap { not @panel.is_gap(gap) }
+  claim if fails :clashes {
+    not meets(@stock.value[pin.design].face, pin.turn, @border(gap))
+  }
+
+  claim if fails :none_left {
+    0
+      < @stock.value[pin.design].copies
+      <= @pins.count((place, other) => place != gap and other.design == pin.design)
+  }
+
   if not @panel.is_gap(gap) { fail Refusal.not_a_gap }
   if @spare_copies(pin.design, gap) <= 0 { fail Refusal.none_left }
   if agreement(@stock.value[pin.design].face, pin.turn, @border(gap)) is none {
