@@ -10,6 +10,7 @@ pub data Pin { design: Size, turn: Turn }
 
 pub table Refusal | message: Str {
   not_a_gap       | "there's no gap there"
+  out_of_stock    | "the stock has no copies of it"
   none_left       | "every copy is pinned elsewhere"
   clashes         | "it breaks a neighbor's lines"
 }
@@ -205,6 +206,7 @@ pub fn Board.pin(edit self, gap: Place, pin: Pin) {
     not meets(@stock.value[pin.design].face, pin.turn, @border(gap))
   }
 
+  claim if fails :out_of_stock { @stock.value[pin.design].copies == 0 }
   claim if fails :none_left {
     0
       < @stock.value[pin.design].copies
@@ -212,6 +214,7 @@ pub fn Board.pin(edit self, gap: Place, pin: Pin) {
   }
 
   if not @panel.is_gap(gap) { fail Refusal.not_a_gap }
+  if @stock.value[pin.design].copies == 0 { fail Refusal.out_of_stock }
   if @spare_copies(pin.design, gap) <= 0 { fail Refusal.none_left }
   if agreement(@stock.value[pin.design].face, pin.turn, @border(gap)) is none {
     fail Refusal.clashes

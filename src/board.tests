@@ -45,5 +45,5 @@ test "copies run out, whatever the turn, and come back when a pin is replaced" {
 
 test "a design with no copies is never pinned" {
   var board = Board.new(panel_of(["_"]), [design_of("blue", "bb bb", copies: 0)])
-  expect board.pin(at("A1"), first) fails :none_left
+  expect board.pin(at("A1"), first) fails :out_of_stock
 }
