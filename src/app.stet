@@ -56,6 +56,8 @@ pub fn App.new(take board: Board, take palette: Palette) -> App {
 }
 
 pub fn App.toggle_zoom(edit self) {
+  claim identical(@board, old @board)
+
   @zoom = match @zoom {
     :overview => :close_up
     :close_up => :overview
@@ -64,6 +66,7 @@ pub fn App.toggle_zoom(edit self) {
 
 pub fn App.move(edit self, side: Side) {
   require @mode is :browsing
+  claim identical(@board, old @board)
 
   @notice.clear()
   next = @cursor.neighbor(side) else return
@@ -74,6 +77,7 @@ pub fn App.move(edit self, side: Side) {
 pub fn App.choice_count(edit self, gap: Place) -> Size {
   require @board.panel.is_gap(gap)
   claim result == ranking.choice_count(@board, gap)
+  claim identical(@board, old @board)
 
   if @choice_counts.get(gap) is some(known) { return known }
   count = ranking.choice_count(@board, gap)
@@ -89,6 +93,7 @@ pub fn App.gaps_before_cursor(self) -> Size {
 // Goes on in reading order, and starts again from the top after the last.
 pub fn App.go_to_next_open_gap(edit self) {
   require @mode is :browsing
+  claim identical(@board, old @board)
 
   open = @gaps.value.filter(gap => not @board.pins.has(gap))
   next = open.first_where(gap => @cursor.is_before(gap)) else open.first()
@@ -132,6 +137,11 @@ pub fn App.open_gap(edit self) {
 }
 
 pub fn App.select(edit self, row: Size) {
+  claim identical(@board, old @board) and @cursor == old @cursor
+  claim if (old @mode) is :choosing(choice) {
+    @selected_candidate() == choice.candidates.value.get(row)
+  }
+
   if edit @mode is :choosing(choice) and choice.selected != row {
     choice.selected = row
     choice.narrowing = narrowing_by(@board, @cursor, choice.candidates.value.get(row))
@@ -144,10 +154,16 @@ pub fn App.selected_candidate(self) -> Candidate? {
 }
 
 pub fn App.show_pull_list(edit self) {
+  claim identical(@board, old @board)
+
   @mode = :reading_pull_list(Frozen.of(pull_list.text(@board).lines().map(line => Text(line))))
 }
 
-pub fn App.go_back(edit self) { @mode = :browsing }
+pub fn App.go_back(edit self) {
+  claim identical(@board, old @board)
+
+  @mode = :browsing
+}
 
 pub fn App.pin_selected(edit self) {
   claim if (old self).selected_candidate() is some(selected) {

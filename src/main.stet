@@ -126,6 +126,8 @@ fn run(options: Options) -> u8 {
     run_on_screen returned :quit and any pull_list.text(_) returned list { printed == list.bytes }
   }
 
+  claim never uses Stdout except [run_on_screen, io.write_stdout]
+
   var state = load(options)
   ending = run_on_screen(edit state) catch e {
     fail Failure { message: "can't use the terminal: {e}" }

@@ -104,7 +104,7 @@ fn Cautions.text(self) -> Text {
   notes.join(", ")
 }
 
-// A row for each pin, which begins with its gap, its design and its turn.
+// A row for each pin, with its gap, its design, its turn and its own cautions.
 fn setting_rows(board: Board) -> List<List<Text>> {
   claim result.size == board.pinned_gaps().size
   claim every at, each in board.pinned_gaps() {
@@ -112,6 +112,7 @@ fn setting_rows(board: Board) -> List<List<Text>> {
       and result[at][0] == each.gap.name()
       and result[at][1] == board.stock.value[each.pin.design].name
       and result[at][2] == "{each.pin.turn.degrees}°"
+      and result[at][3] == cautions(board, each.gap, each.pin).text()
   }
 
   board.pinned_gaps().map(each => [
