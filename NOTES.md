@@ -5,9 +5,27 @@
   neighbors", so one cell of another color rules a tile out. Hand-painted lines wander, and the
   owner may want a tolerance.
 - **Is a tile of the wrong size still a candidate?** The spec only ranks by size, so it is, however
-  far off. The difference is shown, and goes on the pull list.
+  far off. The difference is shown, and goes on the pull list. So a 300 mm tile comes first for a
+  140 mm gap, if it agrees in one more cell than a tile of the right size.
 - **Is the stock shared between panels?** A run sees one panel, and never changes the stock file. The
-  restorer lowers `copies` once she has pulled the tiles.
+  restorer lowers `copies` once she has pulled the tiles. That panel's pins then count twice: its pull
+  list asks for the tiles again, or its pins file is refused if too few copies are left. Should a
+  pin be marked as pulled?
+- **Should pins that can't be saved be kept somewhere else?** Once another program has changed the
+  pins file, even by a comment, the run saves nothing more, and says so. Ctrl-C or a closed terminal
+  then loses its later pins, as it loses all of them without `--pins`. Only q prints them.
+- **Should a save keep the pins file's comments?** She may edit that file, but the next pin erases
+  her notes in it without warning.
+- **Can two replacements confirm each other?** They do, so neither is noted as "no edge confirms it",
+  even if no surviving tile touches them.
+- **Should a comment be allowed after a value, or inside a layout?** `glaze glossy # checked` is a
+  glaze of its own, since `location crate #4` has to work. A layout's row that begins with `#` is
+  skipped, so the rows above and below it become neighbors.
+- **Should a file that was cut short be noticed?** None has an end mark. A save is never partial, but
+  a copy that stops at "estrela" in `pin B2 0 estrela verde` pins another design, if that one fits.
+- **How large can a grid be?** The close-up doesn't scroll within a tile, so on 80 columns it loses
+  joints from 16 cells a side. The overview shows tiles twice that size, but needs color.
+- **Should "crate 2" come before "crate 10"** on the pull list? It comes after.
 
 ## Rules that must always hold
 1. A tile that I'm offered, or have pinned, never breaks a line of a tile beside it, whether that one
@@ -35,8 +53,8 @@
   tab or a no-break space is an ordinary space.
 - A pinned gap can be opened again. Its own copy counts as free there, and a new pin replaces the old.
   If a pins file gave it a turn that's listed as a smaller one, pinning it again takes the smaller.
-- The pull list is sorted by location as text, so "crate 10" comes before "crate 2". It notes a
-  wrong size or glaze, and names the gaps still open.
+- The pull list is sorted by location as text. It notes a wrong size or glaze, and names the gaps
+  still open.
 - Only q prints the pull list. Ctrl-C prints nothing, and exits with 130.
 - Without `--pins`, nothing is saved. With it, pins are saved within a quarter of a second, before
   Ctrl-Z suspends, and at the end. With thousands of designs, keys that were typed ahead can hold a

@@ -80,22 +80,27 @@ Proved, for any stock and panel once they've been read:
 - An open gap's list is never out of date. Nor are the counts of choices, of those that a pin would
   leave, and of designs that are used up, and they agree with the rules above.
 - A pinned gap opens with its own tile selected, at its turn or one that looks the same. Pinning sets
-  the selected candidate, and neither that nor unpinning changes another gap.
+  the selected candidate, and neither that nor unpinning changes another gap. Moving, previewing,
+  zooming and going back change no pin.
+- When a pin is refused, the reason is true. Its wording is only tested.
 - The counts of tiles to pull equal the pins, with each design counted once. Writing that table is
   only tested.
 - Each pin has one row in the pull list's table of gaps, and one line for the pins file, with its gap,
   its design and its turn. The misfits that are worked out for it are right. Their wording, the gaps'
   names, and joining the rows and lines into a text are only tested.
-- The pull list is printed only if the screen ends by quitting. That q is what quits is only tested.
+- The pull list is printed only if the screen ends by quitting. That q is what quits, and that the
+  list is of the final pins, are only tested.
 
 The proofs are about calls that finish, so they don't rule out a crash or running out of memory.
 
 Only tested:
-- Reading the three files, and that saved pins come back as they were.
-- Saving, which is tried with two runs at once, an editor, signals, a failing disk and a power loss.
+- Reading the three files, however their accents and spaces are typed, and that saved pins come back
+  as they were.
+- Saving, which is tried with two runs at once, an editor, signals, Ctrl-Z, a failing disk and a
+  power loss.
 - Which key does what, and all that's drawn. Random stocks, panels and keys are checked against a slow
   model: the status line, the lists, a candidate's details, the close-up and the whole pull list. The
-  colors and scrolling have examples.
+  colors, scrolling and short terminals have examples.
 - Speed. With 5,000 designs that all fit, and 1,800 gaps, a pin takes about 0.3 s.
 
 Checked as it runs: that all grids are the same size, that each pin in a pins file obeys the rules,
