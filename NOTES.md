@@ -1,30 +1,13 @@
 # Notes
 
 ## Open questions
-- **How exactly must edges meet?** The spec says that a replacement "must meet the lines of all its
-  neighbors", so one cell of another color rules a tile out. Hand-painted lines wander, and the
-  owner may want a tolerance.
-- **Is a tile of the wrong size still a candidate?** The spec only ranks by size, so it is, however
-  far off. The difference is shown, and goes on the pull list. So a 300 mm tile comes first for a
-  140 mm gap, if it agrees in one more cell than a tile of the right size.
-- **Is the stock shared between panels?** A run sees one panel, and never changes the stock file. The
-  restorer lowers `copies` once she has pulled the tiles. That panel's pins then count twice: its pull
-  list asks for the tiles again, or its pins file is refused if too few copies are left. Should a
-  pin be marked as pulled?
 - **Should pins that can't be saved be kept somewhere else?** Once another program has changed the
   pins file, even by a comment, the run saves nothing more, and says so. Ctrl-C or a closed terminal
   then loses its later pins, as it loses all of them without `--pins`. Only q prints them.
 - **Should a save keep the pins file's comments?** She may edit that file, but the next pin erases
   her notes in it without warning.
-- **Can two replacements confirm each other?** They do, so neither is noted as "no edge confirms it",
-  even if no surviving tile touches them.
-- **Should a comment be allowed after a value, or inside a layout?** `glaze glossy # checked` is a
-  glaze of its own, since `location crate #4` has to work. A layout's row that begins with `#` is
-  skipped, so the rows above and below it become neighbors.
-- **Should a file that was cut short be noticed?** None has an end mark. A save is never partial, but
-  a copy that stops at "estrela" in `pin B2 0 estrela verde` pins another design, if that one fits.
-- **How large can a grid be?** The close-up doesn't scroll within a tile, so on 80 columns it loses
-  joints from 16 cells a side. The overview shows tiles twice that size, but needs color.
+- **Should a comment be allowed after a value?** `glaze glossy # checked` is a glaze of its own,
+  since `location crate #4` has to work.
 - **Should "crate 2" come before "crate 10"** on the pull list? It comes after.
 
 ## Rules that must always hold
@@ -41,12 +24,15 @@
 ## Other rules
 - Only the outermost cells are compared. A corner cell counts once for each of its two sides, and
   tiles that touch only at a corner aren't neighbors.
+- One cell of another color rules a tile out. A tile of the wrong size is still a candidate, however
+  far off it is.
+- Two replacements can confirm each other, even if no surviving tile touches them.
 - An open gap, an untiled place and the panel's outside are unknown. A tile that nothing confirms is
   still offered, last, and the screen and the pull list both say so.
 - Candidates that tie stay in the stock's order, with the smaller turn first.
 - A quarter turn swaps a tile's width and height. Turns with the same painting and size are listed once.
-- A tile in a panel can't have a name that begins with `#`, since a row of the layout that began
-  with it would be taken for a comment.
+- A layout's row that begins with `#` is a comment, so a tile in a panel can't have a name that does.
+- Files have no end mark, so one that was cut short is read as far as it goes.
 - The copies of a design are alike, so a copy with its own chip is entered as another design.
 - Letters and colors go one to one across both files. Glazes are compared as words, ignoring case.
 - In all three files, it doesn't matter whether an accent is typed with its letter or after it, and a

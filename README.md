@@ -28,6 +28,9 @@ panel's. Below them is how many choices the selected one would leave for the gap
 a preview, a joint is green (`==`) where the cells agree, and violet (`??`) where either is unknown.
 Chips are checkered brown, and pinned tiles have a turquoise frame.
 
+The close-up doesn't scroll within a tile. On 80 columns and 24 rows, it shows a candidate with all
+its joints up to 15 cells a side. For a larger grid, use a larger terminal, or the overview.
+
 ## The files
 A **stock** file names its colors, and then lists its designs. In a grid, `?` is a missing or chipped
 cell. Grids are square, with the same number of rows throughout both files. Sizes are width by height
@@ -44,6 +47,9 @@ in whole millimeters, `location` is optional, and a line that begins with `#` is
       bbw
       bww
       ww?
+
+`copies` includes the tiles pinned for this panel, whether you've pulled them or not. Lower it only
+when the panel is finished and you no longer need its pins file. The program never changes it.
 
 A **panel** file gives the size and glaze that its gaps need, draws the tiles that survive, and lays
 them out. It uses the stock's colors, and may add its own. In the layout, `/90` turns a tile

@@ -231,3 +231,13 @@ test "at any height, whatever Enter would pin is highlighted on the screen" {
 
   expect seen >= 12
 }
+
+// README.md gives this limit.
+test "on 80 columns, the close-up has all of a candidate's joints up to 15 cells a side" {
+  cells = each(15, 16)
+  grid = " {"b".repeat(cells)}\n".repeat(cells)
+  stock = "color b navy\ntile plain\n copies 1\n size 140 x 140\n glaze glossy\n{grid}"
+  var app = app_of(stock, panel_with(" _")), session = ui.Session.new((80, 24))
+  session.send_keys("z\r")
+  expect (render(edit session, edit app).count("??") == 4 * cells) == (cells == 15)
+}
