@@ -159,6 +159,21 @@ test "a run that changes no pin leaves the file's comments alone" with scenarios
   })
 }
 
+test "a save keeps the file's comments, even those of a gap that's unpinned" with scenarios {
+  with_samples(() => {
+    top = "# top\npanel Stair at Rua das Flores\n"
+    write_file("stair.pins", top + "# check in daylight\npin C2 90 estrela\n# end\n")
+    program = start(with_pins)
+    program.type_text("\r\r")
+    wait(1s)
+    expect read_file("stair.pins")
+      == top + "pin B2 0 estrela\n# check in daylight\npin C2 90 estrela\n# end\n"
+    program.type_text("\x1b[Cuq")
+    expect program.wait_for_exit(1s) == 0
+    expect read_file("stair.pins") == top + "pin B2 0 estrela\n# check in daylight\n# end\n"
+  })
+}
+
 test "an edit that's made during a run isn't overwritten" with scenarios {
   with_samples(() => {
     write_file("stair.pins", one_pin)
