@@ -4,8 +4,6 @@
 - **Should pins that can't be saved be kept somewhere else?** Once another program has changed the
   pins file, even by a comment, the run saves nothing more, and says so. Ctrl-C or a closed terminal
   then loses its later pins, as it loses all of them without `--pins`. Only q prints them.
-- **Should a save keep the pins file's comments?** She may edit that file, but the next pin erases
-  her notes in it without warning.
 - **Should a comment be allowed after a value?** `glaze glossy # checked` is a glaze of its own,
   since `location crate #4` has to work.
 - **Should "crate 2" come before "crate 10"** on the pull list? It comes after.
@@ -20,6 +18,7 @@
    edge agreement, then size, then glaze.
 6. The pull list has exactly the tiles that I pinned, each with its gap and its turn.
 7. A pin that was saved comes back as it was.
+8. A save never loses a comment of mine.
 
 ## Other rules
 - Only the outermost cells are compared. A corner cell counts once for each of its two sides, and
@@ -47,7 +46,11 @@
   save up for longer. One that fails is shown and tried again. If the last fails, the exit code is 1.
 - A pins file that another program has changed is never overwritten. One that names another panel, or
   has a pin that no longer holds, stops the program from starting, and is left as it is.
-- A save rewrites the whole pins file, without its comments. A run that changes no pin saves nothing.
+- A save rewrites the whole pins file, in reading order, without its blank lines and with LF after
+  each line. A run that changes no pin saves nothing.
+- A comment above the `panel` line stays there even if a pin comes between them. One with neither
+  that line nor a pin below it stays at the end. In the next run, the comments of a gap that was
+  unpinned belong to whatever is then below them.
 - A mistake in a file is reported with its line, and the exit code is 1.
 - A terminal with fewer than 256 colors, or with NO_COLOR set, starts in the close-up.
 - On a short terminal, a candidate's details are cut short so that three candidates still show.

@@ -70,7 +70,10 @@ clockwise, `_` is a gap, and `.` was never tiled. A `gap` line gives one gap a s
 
     gap C2 138 x 140
 
-A **pins** file has a line such as `pin B2 90 blue corner` for each pin, and you may edit it.
+A **pins** file has a line such as `pin B2 90 blue corner` for each pin, and you may edit it. A
+save keeps your comments word for word. Those above the `panel` line stay above it, and those after
+the last pin stay at the end. Any other stays with the gap of the next pin below it, even if you
+replace that pin or unpin it.
 
 ## How sure it is
 Proved, for any stock and panel once they've been read:

@@ -261,6 +261,6 @@ test "pins, candidates and the pull list agree with the model" (
 
   // The next run gets the same pins back.
   var restored = model.load()
-  pins_file.restore(pins_file.text(board), edit restored)
+  _ = pins_file.restore(pins_file.text(board, pins_file.Comments {}), edit restored)
   expect restored.pins == board.pins
 }

@@ -25,13 +25,29 @@ fn normalized(line: Str) -> Text {
   plain
 }
 
-// Leaves out blank lines, and comments, which begin with #.
+fn typed_lines(text: Str) -> List<Str> { text.trim_prefix("\u{feff}").lines() }
+
+fn is_comment(written: Str) -> Bool { written.trim().starts_with("#") }
+
+// `text` is the whole line, just as it was typed.
+pub data Comment { number: Int, text: Text }
+
+pub fn comments(text: Str) -> List<Comment> {
+  var found = List<Comment>()
+  for index, typed in typed_lines(text) {
+    if is_comment(normalized(typed)) { found.push(Comment { number: index + 1, text: typed }) }
+  }
+
+  found
+}
+
+// Leaves out blank lines and comments.
 pub fn sections(text: Str) -> List<Section> {
   var found = List<Section>()
-  for index, typed in text.trim_prefix("\u{feff}").lines() {
+  for index, typed in typed_lines(text) {
     written = normalized(typed)
     trimmed = written.trim()
-    if trimmed.is_empty() or trimmed.starts_with("#") { continue }
+    if trimmed.is_empty() or is_comment(written) { continue }
 
     (keyword, rest) = trimmed.cut(' ')
     line = Line { number: index + 1, text: trimmed, keyword, rest: (rest else "").trim() }

@@ -8,20 +8,33 @@ import ./face { Turn }
 import ./outline { Line, Mistake }
 import ./panel { Place }
 
-fn pin_lines(board: Board) -> List<Text> {
-  claim result.size == board.pinned_gaps().size
-  claim every at, each in board.pinned_gaps() {
-    result[at]
-      == "pin {each.gap.name()} {each.pin.turn.degrees} {board.stock.value[each.pin.design].name}\n"
+// The file's comments, by where they go. Each text is whole lines.
+pub data Comments { top: Text = "", by_gap: Map<Place, Text> = Map(), end: Text = "" }
+
+fn pin_line(board: Board, gap: Place) -> Text {
+  claim if board.pins.get(gap) is some(pin) {
+    result == "pin {gap.name()} {pin.turn.degrees} {board.stock.value[pin.design].name}\n"
+  } else {
+    result.is_empty()
   }
 
-  board.pinned_gaps().map(each => {
-    name = board.stock.value[each.pin.design].name
-    "pin {each.gap.name()} {each.pin.turn.degrees} {name}\n"
-  })
+  pin = board.pins.get(gap) else return ""
+  "pin {gap.name()} {pin.turn.degrees} {board.stock.value[pin.design].name}\n"
 }
 
-pub fn text(board: Board) -> Text { "panel {board.panel.title}\n" + pin_lines(board).join("") }
+// What's written for each gap. An open one keeps its comments.
+fn entries(board: Board, comments: Comments) -> List<Text> {
+  claim result.size == board.panel.gaps().size
+  claim every at, gap in board.panel.gaps() {
+    result[at] == "{comments.by_gap.get(gap) else ""}{pin_line(board, gap)}"
+  }
+
+  board.panel.gaps().map(gap => "{comments.by_gap.get(gap) else ""}{pin_line(board, gap)}")
+}
+
+pub fn text(board: Board, comments: Comments) -> Text {
+  "{comments.top}panel {board.panel.title}\n{entries(board, comments).join("")}{comments.end}"
+}
 
 fn read_pin(line: Line, gaps: Map<Text, Place>, board: Board) -> (Place, Pin) {
   (gap_name, after_gap) = line.rest.cut(' ')
@@ -34,16 +47,38 @@ fn read_pin(line: Line, gaps: Map<Text, Place>, board: Board) -> (Place, Pin) {
   (gap, Pin { design, turn })
 }
 
+data PinLine { number: Int, gap: Place }
+
+// A comment that isn't above the title belongs to the next pin below it.
+fn placed_comments(saved: Str, title: Line?, pin_lines: [PinLine]) -> Comments {
+  var placed = Comments {}
+  for comment in outline.comments(saved) {
+    line = "{comment.text}\n"
+    next_pin = pin_lines.get(pin_lines.partition_point(each => each.number < comment.number))
+    if title is some(heading) and comment.number < heading.number {
+      placed.top.add(line)
+    } else if next_pin is some(below) {
+      placed.by_gap.get_or_insert(below.gap, "").add(line)
+    } else {
+      placed.end.add(line)
+    }
+  }
+
+  placed
+}
+
 // The stock or the panel may have changed since, so each pin has to pass the rules again.
-pub fn restore(saved: Str, edit board: Board) {
+pub fn restore(saved: Str, edit board: Board) -> Comments {
   sections = outline.sections(saved)
   outline.check_sections(sections, ["panel", "pin"], [])
   lines = sections.map(section => section.heading)
-  if outline.setting(lines, "panel") is some(title) and title.rest != board.panel.title {
-    fail title.mistake("these pins are for another panel")
+  title = outline.setting(lines, "panel")
+  if title is some(heading) and heading.rest != board.panel.title {
+    fail heading.mistake("these pins are for another panel")
   }
 
   gaps = board.panel.gaps_by_name()
+  var pin_lines = List<PinLine>()
   for line in lines {
     if line.keyword != "pin" { continue }
 
@@ -52,7 +87,11 @@ pub fn restore(saved: Str, edit board: Board) {
     board.pin(gap, pin) catch refusal {
       fail line.mistake("this can't be pinned: {refusal.message}")
     }
+
+    pin_lines.push(PinLine { number: line.number, gap })
   }
+
+  placed_comments(saved, title, pin_lines)
 }
 
 pub data ChangedElsewhere {}
@@ -73,6 +112,7 @@ default Written = Versions {}
 
 pub type PinsFile {
   path: Path,
+  comments: Frozen<Comments>,
   // The pins that were last read or saved.
   saved: Map<Place, Pin>,
   // The last save failed, so it's tried again even if the pins have since been put back.
@@ -82,9 +122,9 @@ pub type PinsFile {
 // Puts the file's pins on the board. A missing file has none.
 pub fn PinsFile.open(take path: Path, edit board: Board) -> PinsFile {
   contents = io.read_text(path) catch io.Error { reason: :missing, .. } { "" }
-  restore(contents, edit board)
+  comments = restore(contents, edit board)
   Written.set([contents])
-  PinsFile { path, saved: board.pins }
+  PinsFile { path, comments: Frozen.of(comments), saved: board.pins }
 }
 
 pub fn PinsFile.is_behind(self, board: Board) -> Bool { @saved != board.pins or @has_failed }
@@ -93,7 +133,7 @@ pub fn PinsFile.is_behind(self, board: Board) -> Bool { @saved != board.pins or 
 pub fn PinsFile.save(edit self, board: Board) {
   if not @is_behind(board) { return }
 
-  latest = text(board)
+  latest = text(board, @comments.value)
   own = Written.texts()
   @has_failed = true
   Written.set(if own.has(latest) { own } else { own + [latest] })

@@ -9,7 +9,7 @@ fn sample_board() -> Board {
 
 fn mistake_in(saved: Str) -> Text {
   var board = sample_board()
-  restore(saved, edit board) catch e { return "{e.line_number else 0}: {e.message}" }
+  _ = restore(saved, edit board) catch e { return "{e.line_number else 0}: {e.message}" }
   "none"
 }
 
@@ -17,8 +17,8 @@ test "pins read back as they were written" {
   var board = sample_board(), restored = sample_board()
   board.pin(at("C1"), Pin { design: 0, turn: :half })
   board.pin(at("B1"), Pin { design: 0, turn: :upright })
-  expect text(board) == "panel Stair\npin B1 0 two  tone\npin C1 180 two  tone\n"
-  restore(text(board), edit restored)
+  expect text(board, Comments {}) == "panel Stair\npin B1 0 two  tone\npin C1 180 two  tone\n"
+  _ = restore(text(board, Comments {}), edit restored)
   expect restored.pins == board.pins
 }
 
@@ -37,20 +37,20 @@ test "any pins read back, whatever their turns, gaps and names" (tries: List<(u8
     board.pin(gap, Pin { design: design % stock.size, turn })
   }
 
-  restore(text(board), edit restored)
+  _ = restore(text(board, Comments {}), edit restored)
   expect restored.pins == board.pins
 }
 
 test "each turn is written clockwise, in degrees" {
   var board = Board.new(panel_of(["_, _, _, _"]), [design_of("chip", "?? ??", copies: 4)])
   for column, turn in Turn.all { board.pin(Place { row: 0, column }, Pin { design: 0, turn }) }
-  expect text(board)
+  expect text(board, Comments {})
     == "panel Stair\npin A1 0 chip\npin B1 90 chip\npin C1 180 chip\npin D1 270 chip\n"
 }
 
 test "a file that was edited by hand is read" {
   var board = sample_board()
-  restore("# Monday\r\n\r\npin  b1\t270   blue \r\n", edit board)
+  _ = restore("# Monday\r\n\r\npin  b1\t270   blue \r\n", edit board)
   expect board.pins == Map.of_pairs([(at("B1"), Pin { design: 1, turn: :three_quarters })])
 }
 

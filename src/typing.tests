@@ -45,7 +45,7 @@ fn pull_list_of(stock: Str, panel: Str, pins: Str) -> Text {
   salvage = stock_file.read(stock)
   var palette = salvage.palette
   var board = Board.new(panel_file.read(panel, edit palette, salvage.grid_size), salvage.designs)
-  pins_file.restore(pins, edit board)
+  _ = pins_file.restore(pins, edit board)
   pull_list.text(board)
 }
 
