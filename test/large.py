@@ -1,15 +1,10 @@
 #!/usr/bin/env python3
 """Runs the built program, $PROGRAM, on a warehouse of tiles and a whole wall, with its output
 redirected, and checks the pull list. It prints how long each step takes."""
-import fcntl
-import os
-import pty
 import random
-import select
-import struct
-import subprocess
-import termios
 import time
+
+from driver import Run
 
 DESIGNS, GRID, SIDE, COPIES = 5000, 12, 60, 3
 random.seed(1)
@@ -46,46 +41,20 @@ def write_files():
 
 
 def press(keys, expected):
-    began, seen = time.monotonic(), b""
-    os.write(keyboard, keys.encode())
-    while expected.encode() not in seen:
-        assert select.select([keyboard], [], [], 30)[0], f"{keys!r} didn't show {expected!r}"
-        seen += os.read(keyboard, 1 << 16)
+    began = time.monotonic()
+    run.press(keys, expected)
     print(f"{keys!r}: {time.monotonic() - began:.2f} s")
 
 
-def own_the_terminal():
-    os.setsid()
-    fcntl.ioctl(0, termios.TIOCSCTTY, 0)
-
-
 already_pinned = write_files()
-keyboard, terminal = pty.openpty()
-fcntl.ioctl(terminal, termios.TIOCSWINSZ, struct.pack("4H", 50, 160, 0, 0))
-with open("list.txt", "w") as output:
-    program = subprocess.Popen(
-        [os.environ["PROGRAM"], "stock.txt", "panel.txt", "--pins", "wall.pins"],
-        stdin=terminal,
-        stdout=output,
-        preexec_fn=own_the_terminal,
-    )
-os.close(terminal)
-
-try:
+with Run("stock.txt", "panel.txt", "--pins", "wall.pins") as run:
     press("", f"A1  {4 * DESIGNS:,} choices")
     for count in range(1, COPIES + 2):
         press("\r", "Glaze")
         press("\rn", f"{already_pinned + count} of")
     press("p", "Leaves")
-    os.write(keyboard, b"q")
-    try:
-        while os.read(keyboard, 1 << 16):
-            pass
-    except OSError:
-        pass  # On Linux, this is how a read says that the program has closed the terminal.
-    assert program.wait() == 0
-finally:
-    program.kill()
+    run.press("q")
+    assert run.finish() == 0
 
 # The best design was pinned until it ran out, and then the next.
 with open("list.txt") as file:
