@@ -186,6 +186,37 @@ test "an edit that's made during a run isn't overwritten" with scenarios {
   })
 }
 
+test "after an edit, the pins go to a new file, from which a run can carry on" with scenarios {
+  with_samples(() => {
+    (taken, free): (List<Text>, Text) = each(
+      ([], "stair.pins.unsaved"),
+      (["stair.pins.unsaved", "stair.pins.unsaved-3"], "stair.pins.unsaved-2"),
+    )
+
+    // A name is taken even if its file has just what this run would put there.
+    two_pins = one_pin + "pin C2 90 estrela\n"
+    for name in taken { write_file(name, two_pins) }
+    program = start(with_pins)
+    program.type_text("\r\r")
+    expect becomes_true(1s, () => read_file("stair.pins") == one_pin)
+    write_file("stair.pins", one_pin + "# note\n")
+    program.type_text("n\r\r")
+    if each(false, true) {
+      wait(270ms)
+      expect read_file(free) == two_pins and screen(program).contains("{free},")
+    }
+
+    program.type_text("\x03")
+    expect program.wait_for_exit(1s) == 1 and program.stdout() == ""
+    expect read_file("stair.pins") == one_pin + "# note\n" and read_file(free) == two_pins
+    expect taken.all(name => read_file(name) == two_pins)
+    expect program.stderr()
+      .ends_with("tilegap: the pins are in {free}, since another program has changed their file\n")
+
+    press(start("stock.txt panel.txt --pins {free}"), "", "2 of 5 gaps pinned")
+  })
+}
+
 test "a pin is saved within a quarter of a second, even while keys keep coming" with scenarios {
   with_samples(() => {
     program = start(with_pins)

@@ -1,0 +1,34 @@
+#!/usr/bin/env python3
+"""Tries what the simulated machine leaves out: the limits in package.stet, and a terminal that
+really closes."""
+import shutil
+from pathlib import Path
+
+from driver import Run
+
+for sample in (Path(__file__).parent.parent / "samples").iterdir():
+    shutil.copy(sample, ".")
+
+ONE_PIN = "panel Stair at Rua das Flores\npin B2 0 estrela\n"
+
+
+def start(pins, **options):
+    return Run("stock.txt", "panel.txt", "--pins", pins, **options)
+
+
+def close_the_terminal_after_an_edit(pins, unsaved):
+    pins.write_text(ONE_PIN)
+    with start(pins) as run:
+        run.press("", "1 of 5")
+        pins.write_text(ONE_PIN + "# note\n")
+        run.press("\r\r", "2 of 5")
+        assert run.close_terminal() == 1
+        assert f"{unsaved}," in run.errors()
+    assert pins.read_text() == ONE_PIN + "# note\n"
+    assert Path(unsaved).read_text() == ONE_PIN + "pin C2 90 estrela\n"
+
+
+Path("jobs/stair").mkdir(parents=True)
+for path in [Path("p.pins"), Path("jobs/stair/p.pins").absolute()]:
+    close_the_terminal_after_an_edit(path, f"{path}.unsaved")
+    close_the_terminal_after_an_edit(path, f"{path}.unsaved-2")
