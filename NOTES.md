@@ -1,9 +1,6 @@
 # Notes
 
 ## Open questions
-- **Should pins that can't be saved be kept somewhere else?** Once another program has changed the
-  pins file, even by a comment, the run saves nothing more, and says so. Ctrl-C or a closed terminal
-  then loses its later pins, as it loses all of them without `--pins`. Only q prints them.
 - **Should a comment be allowed after a value?** `glaze glossy # checked` is a glaze of its own,
   since `location crate #4` has to work.
 - **Should "crate 2" come before "crate 10"** on the pull list? It comes after.
@@ -18,7 +15,10 @@
    edge agreement, then size, then glaze.
 6. The pull list has exactly the tiles that I pinned, each with its gap and its turn.
 7. A pin that was saved comes back as it was.
-8. A save never loses a comment of mine.
+8. A save never loses a comment of mine, and never overwrites a file that another program wrote
+   during the run or an earlier `.unsaved` file.
+9. With `--pins`, and a disk that can be written, every pin that I made is in a file when the program
+   ends, whether by q, Ctrl-C or a closed terminal.
 
 ## Other rules
 - Only the outermost cells are compared. A corner cell counts once for each of its two sides, and
@@ -43,9 +43,14 @@
 - Only q prints the pull list. Ctrl-C prints nothing, and exits with 130.
 - Without `--pins`, nothing is saved. With it, pins are saved within a quarter of a second, before
   Ctrl-Z suspends, and at the end. With thousands of designs, keys that were typed ahead can hold a
-  save up for longer. One that fails is shown and tried again. If the last fails, the exit code is 1.
-- A pins file that another program has changed is never overwritten. One that names another panel, or
-  has a pin that no longer holds, stops the program from starting, and is left as it is.
+  save up for longer. One that fails is shown and tried again. If the last fails, the exit code is 1,
+  even after a signal, and the pins go to an `.unsaved` file if that can be written.
+- An `.unsaved` file has the comments that the pins file had when the run began. If another program
+  changes that file too, the pins move on to the next free name. A file that was removed is made again.
+- An edit that no save comes after is let be, and the run succeeds, unless it took out or reworded
+  the line of a pin that the run made. Then the pins go to an `.unsaved` file at the end.
+- A pins file that names another panel, or has a pin that no longer holds, stops the program from
+  starting, and is left as it is.
 - A save rewrites the whole pins file, in reading order, without its blank lines and with LF after
   each line. A run that changes no pin saves nothing.
 - A comment above the `panel` line stays there even if a pin comes between them. One with neither

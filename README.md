@@ -75,6 +75,11 @@ save keeps your comments word for word. Those above the `panel` line stay above 
 the last pin stay at the end. Any other stays with the gap of the next pin below it, even if you
 replace that pin or unpin it.
 
+If another program changes the pins file during a run, that file is left as it is. From then on, all
+of the run's pins are saved beside it, as `stair.pins.unsaved`, or if that's taken, as the first free
+one of `stair.pins.unsaved-2`, `-3` and so on. The screen and the closing message name it, and the
+exit code is 1. It's a pins file too, so you can carry on from it with `--pins`.
+
 ## How sure it is
 Proved, for any stock and panel once they've been read:
 - No design is pinned more times than it has copies, and pinning never alters the stock or the panel.

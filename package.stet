@@ -2,5 +2,7 @@ stet 55 sha384:26ddffcae810c9e652173bd82c143449b901fbec22662ef3d37be99e9c436ea6b
 
 // All that this program may access. If its code needs more, stet check says what to add.
 limits src/main.stet
-  may read $1, $2
-  may edit $--pins
+  // It writes only the pins file and the .unsaved names beside it, but a limit can't name those in
+  // whatever folder --pins leads to. So the writing is kept to one module, and main.stet claims more.
+  may edit anything
+  only src/pins_file, test/run may use files except files.read

@@ -13,7 +13,7 @@ import ./app { App }
 import ./board { Board }
 import ./outline { Mistake }
 import ./panel_file
-import ./pins_file { ChangedElsewhere, PinsFile }
+import ./pins_file { PinsFile }
 import ./pull_list
 import ./stock_file
 import ./view
@@ -64,17 +64,36 @@ fn load(options: Options) -> State {
   State { app: App.new(board, palette), pins }
 }
 
+fn moved(name: Str, reason: Str) -> Failure {
+  Failure { message: "the pins are in {name}, since {reason}" }
+}
+
 fn State.save(edit self) {
   edit file = @pins else return
-  @save_failure = none
   file.save(@app.board) catch e {
-    reason = match e {
-      ChangedElsewhere(_) => "another program has changed their file"
-      io.Error(problem) => "{problem.unquoted()}"
-    }
-
-    @save_failure = Failure { message: "can't save the pins: {reason}" }
+    @save_failure = Failure { message: "can't save the pins: {e.unquoted()}" }
+    return
   }
+
+  @save_failure =
+    file.spare_name().map(name => moved(name, "another program has changed their file"))
+}
+
+// Nothing is tried again after this, so a file that can't be written is given up for a new one.
+fn State.save_at_end(edit self) {
+  if edit @pins is some(file) { file.check_new_pins(@app.board) }
+  @save()
+
+  edit file = @pins else return
+  if not file.is_behind(@app.board) { return }
+  {
+    file.move_to_spare()
+    file.save(@app.board)
+  } catch _ {
+    return  // The first failure is the one to report.
+  }
+
+  @save_failure = file.spare_name().map(name => moved(name, "their file can't be written"))
 }
 
 // The work goes on after a save fails, since the pull list can still be printed, and the save is
@@ -90,7 +109,7 @@ fn autosave(edit state: State) {
   })
 
   if state.save_failure is some(failure) {
-    ui.label(failure.message, style: Style { color: :red, bold: true })
+    ui.text(failure.message, style: Style { color: :red, bold: true })
   }
 }
 
@@ -108,16 +127,31 @@ fn run_on_screen(edit state: State) -> ui.Ending {
       // With the mouse left alone, text can be selected. Nothing uses Alt, so a key that follows
       // Esc quickly is still itself.
       options = ui.Options { uses_mouse: false, uses_alt: false }
-      ui.run(edit state, options, (edit draft, edit provider) => with ui.View = edit provider {
-        view.show(edit draft.app)
-        autosave(edit draft)
-      })
+      ended = ui.run(
+        edit state,
+        options,
+        (edit draft, edit provider) => with ui.View = edit provider {
+          view.show(edit draft.app)
+          autosave(edit draft)
+        },
+      )
+
+      // Until the terminal is given back, a second Ctrl-C can't end the program as it saves.
+      as_cleanup(() => state.save_at_end())
+      ended
     })
   })
 
-  // If a signal stopped the program, it exits by that signal once main has returned.
-  if received is some(signal) { Signals.exit_with_signal(signal) }
+  // If a signal stopped the program, it exits by that signal once main has returned. That mustn't
+  // hide a failed save's exit code.
+  if received is some(signal) and state.save_failure is none { Signals.exit_with_signal(signal) }
   ending
+}
+
+// Whatever else has gone wrong, the closing message says what became of the pins.
+fn State.failure(self, message: Str) -> Failure {
+  about_pins = if @save_failure is some(failure) { ", and {failure.message}" } else { "" }
+  Failure { message: message + about_pins }
 }
 
 fn run(options: Options) -> u8 {
@@ -128,17 +162,16 @@ fn run(options: Options) -> u8 {
 
   claim never uses Stdout except [run_on_screen, io.write_stdout]
 
-  var state = load(options)
-  ending = run_on_screen(edit state) catch e {
-    fail Failure { message: "can't use the terminal: {e}" }
-  }
+  // The only file that's written is one that holds the pins.
+  claim never uses files except [files.read, pins_file.write]
 
-  state.save()
+  var state = load(options)
+  ending = run_on_screen(edit state) catch e { fail state.failure("can't use the terminal: {e}") }
 
   // The output may go to a printer, so there's none after Ctrl-C.
   if ending is :quit {
     io.write_stdout(pull_list.text(state.app.board)) catch e {
-      fail Failure { message: "can't print the pull list: {e}" }
+      fail state.failure("can't print the pull list: {e}")
     }
   }
 

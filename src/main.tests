@@ -1,4 +1,5 @@
 // These tests run the real main on a simulated machine, with the files in samples/.
+import sim
 import unix
 import extra/tui
 import server/scenarios {
@@ -95,10 +96,11 @@ test "of two runs on one file, the second doesn't erase the first's pins" with s
     (first, second) = (start(with_pins), start(with_pins))
     first.type_text("\r\r")
     expect becomes_true(1s, () => read_file("stair.pins") == one_pin)
-    press(second, "n\r\r", "can't save the pins: another program has changed their file")
+    press(second, "n\r\r", "the pins are in stair.pins.unsaved, since another program has changed")
     second.type_text("q")
     expect second.wait_for_exit(1s) == 1 and second.stdout().contains("C2   estrela")
     expect read_file("stair.pins") == one_pin
+    expect read_file("stair.pins.unsaved") == "panel Stair at Rua das Flores\npin C2 90 estrela\n"
   })
 }
 
@@ -214,6 +216,91 @@ test "after an edit, the pins go to a new file, from which a run can carry on" w
       .ends_with("tilegap: the pins are in {free}, since another program has changed their file\n")
 
     press(start("stock.txt panel.txt --pins {free}"), "", "2 of 5 gaps pinned")
+  })
+}
+
+test "two runs that are both turned away get a new file each, with the comments" with scenarios {
+  with_samples(() => {
+    write_file("stair.pins", "# top\n" + one_pin)
+    (first, second) = (start(with_pins), start(with_pins))
+    write_file("stair.pins", "")
+    first.type_text("\r\r\x03")
+    second.type_text("n\r\r\x03")
+    for (program, pin) in [(first, "pin C2 90 estrela\n"), (second, "pin B3 270 estrela\n")] {
+      expect program.wait_for_exit(2s) == 1
+      name = (program.stderr().cut_text("the pins are in ").1 else "").cut(',').0
+      expect read_file(name) == "# top\n" + one_pin + pin
+    }
+  })
+}
+
+test "an edit after the last save is a failure only if it takes a new pin out" with scenarios {
+  (edited, is_lost): (Text, Bool) = each(
+    (one_pin + "pin C2 90 estrela\n# note\n", false),
+    ("pin C2 90 estrela\r\n", false),
+    (one_pin + "# note\n", true),
+  )
+  with_samples(() => {
+    write_file("stair.pins", one_pin)
+    program = start(with_pins)
+    program.type_text("\r\r")
+    wait(1s)
+    write_file("stair.pins", edited)
+    program.type_text("q")
+    expect program.wait_for_exit(1s) == if is_lost { 1 } else { 0 }
+    expect read_file("stair.pins") == edited
+    expect read_file("stair.pins.unsaved")
+      == if is_lost { one_pin + "pin C2 90 estrela\n" } else { none }
+  })
+}
+
+test "an empty file that appears during a run is another program's" with scenarios {
+  with_samples(() => {
+    program = start(with_pins)
+    write_file("stair.pins", "")
+    program.close_output()
+    program.type_text("\r\rq")
+    expect program.wait_for_exit(1s) == 1
+    expect read_file("stair.pins") == "" and read_file("stair.pins.unsaved") == one_pin
+    expect program.stderr().contains("can't print the pull list")
+      and program.stderr().contains("the pins are in stair.pins.unsaved,")
+  })
+}
+
+test "if the pins file still can't be written at the end, the pins go to a new one" with scenarios {
+  with_samples(() => {
+    program = start(with_pins)
+    write_file("stair.pins/photo", "")  // It's now a folder.
+    press(program, "\r\r", "can't save the pins")
+    program.type_text("\x03")
+    expect program.wait_for_exit(1s) == 1 and read_file("stair.pins.unsaved") == one_pin
+    expect program.stderr()
+      .ends_with("the pins are in stair.pins.unsaved, since their file can't be written\n")
+  })
+}
+
+test "a free name that's taken at any point of a save isn't overwritten" with scenarios {
+  with_samples(() => {
+    program = start(with_pins)
+    write_file("stair.pins", "# note\n")
+    operation = each(1..=60)
+    (_, was_free) = sim.pause_at_file_operation(
+      operation,
+      1m,
+      () => {
+        program.type_text("\r\rq")
+        expect program.wait_for_exit(2m) == 1
+      },
+      _ => {
+        is_free = read_file("stair.pins.unsaved") is none
+        if is_free { write_file("stair.pins.unsaved", "# theirs\n") }
+        is_free
+      },
+    )
+
+    if operation == 60 { expect was_free is none }  // So no operation was left out.
+    expect [read_file("stair.pins.unsaved"), read_file("stair.pins.unsaved-2")]
+      == if was_free == true { ["# theirs\n", one_pin] } else { [one_pin, none] }
   })
 }
 

@@ -94,62 +94,119 @@ pub fn restore(saved: Str, edit board: Board) -> Comments {
   placed_comments(saved, title, pin_lines)
 }
 
-pub data ChangedElsewhere {}
+data ChangedElsewhere {}
 
-// What the file may hold if nobody else has written to it. A save that fails may still have
-// replaced it, so there can be several. They're kept apart from the screen's state, since that's
-// put back after a panic, and the file isn't.
-type Versions { all: List<Text> = [] }
+// The file that saves go to, and what it may hold if nobody else has written to it. A save that
+// fails may still have replaced it, so there can be several texts. `spare` is 0 for the pins file
+// itself, and counts the .unsaved names from 1.
+data Versions { spare: Int = 0, texts: List<Text> = [] }
 
-fn Versions.texts(self) -> List<Text> { @all }
+// It's kept apart from the screen's state, since that's put back after a panic, and a file isn't.
+type Memory { versions: Versions = Versions {} }
 
-fn Versions.set(edit self, take texts: List<Text>) { @all = texts }
+fn Memory.get(self) -> Versions { @versions }
+
+fn Memory.set(edit self, take versions: Versions) { @versions = versions }
 
 // A run has only one pins file.
-shared port Written = Versions { texts, set }
+shared port Written = Memory { get, set }
 
-default Written = Versions {}
+default Written = Memory {}
 
 pub type PinsFile {
   path: Path,
   comments: Frozen<Comments>,
+  // The pins that the run began with.
+  opened: Frozen<Map<Place, Pin>>,
   // The pins that were last read or saved.
   saved: Map<Place, Pin>,
-  // The last save failed, so it's tried again even if the pins have since been put back.
-  has_failed: Bool = false,
+  // The file may not have those, so it's saved again even if the pins have since been put back.
+  is_in_doubt: Bool = false,
 }
 
 // Puts the file's pins on the board. A missing file has none.
 pub fn PinsFile.open(take path: Path, edit board: Board) -> PinsFile {
-  contents = io.read_text(path) catch io.Error { reason: :missing, .. } { "" }
-  comments = restore(contents, edit board)
-  Written.set([contents])
-  PinsFile { path, comments: Frozen.of(comments), saved: board.pins }
+  contents: Text? = io.read_text(path) catch io.Error { reason: :missing, .. } { none }
+  comments = restore(contents else "", edit board)
+  Written.set(Versions { texts: if contents is some(held) { [held] } else { [] } })
+  PinsFile { path, comments: Frozen.of(comments), opened: Frozen.of(board.pins), saved: board.pins }
 }
 
-pub fn PinsFile.is_behind(self, board: Board) -> Bool { @saved != board.pins or @has_failed }
+pub fn PinsFile.is_behind(self, board: Board) -> Bool { @saved != board.pins or @is_in_doubt }
 
-// Refuses to replace what another run, or an editor, has put in the file.
-pub fn PinsFile.save(edit self, board: Board) {
-  if not @is_behind(board) { return }
+fn PinsFile.path_of(self, spare: Int) -> Path {
+  match spare {
+    0 => @path
+    1 => "{@path}.unsaved"
+    else => "{@path}.unsaved-{spare}"
+  }
+}
 
-  latest = text(board, @comments.value)
-  own = Written.texts()
-  @has_failed = true
-  Written.set(if own.has(latest) { own } else { own + [latest] })
-  io.update(@path, wait: 1s, held => {
-    if held is some(bytes) and bytes != latest.bytes and not own.any(each => each.bytes == bytes) {
+// Where the pins are saved, once that's no longer the pins file.
+pub fn PinsFile.spare_name(self) -> Text? {
+  spare = Written.get().spare
+  if spare == 0 { none } else { Text(@path_of(spare).display().trim_prefix("./")) }
+}
+
+// Sends all later saves to the first .unsaved name that's free.
+pub fn PinsFile.move_to_spare(self) {
+  var spare = 1
+  while io.stat_no_follow(@path_of(spare)) is not none { spare += 1 }
+  Written.set(Versions { spare })
+}
+
+// Unlike an update, this can't replace a file that appears at the last instant.
+fn create_if_missing(path: Path, contents: Str) -> Bool {
+  if io.exists(path) { return false }
+  io.save_new(path, contents, wait: 1s) catch io.Error { reason: :exists, .. } { return false }
+  true
+}
+
+fn write(path: Path, latest: Str, replaceable: [Text]) {
+  if create_if_missing(path, latest) { return }
+  io.update(path, wait: 1s, held => {
+    if held is some(bytes) and not replaceable.any(each => each.bytes == bytes) {
       fail ChangedElsewhere {}
     }
 
     copy latest.bytes
-  }) catch ChangedElsewhere(refusal) {
+  })
+}
+
+// Returns false, and leaves the file alone, if another run or an editor has written to it.
+fn PinsFile.replace_own(self, latest: Text) -> Bool {
+  own = Written.get()
+  var trying = copy own
+  trying.texts.push_unique(latest)
+  Written.set(trying)
+  write(@path_of(own.spare), latest, trying.texts) catch ChangedElsewhere(_) {
     // Nothing was written, so this text isn't ours if it turns up in the file later.
     Written.set(own)
-    fail refusal
+    return false
   }
 
-  Written.set([latest])
+  Written.set(Versions { ..own, texts: [latest] })
+  true
+}
+
+pub fn PinsFile.save(edit self, board: Board) {
+  if not @is_behind(board) { return }
+
+  latest = text(board, @comments.value)
+  @is_in_doubt = true
+  while not @replace_own(latest) { @move_to_spare() }
   @saved = board.pins
-  @has_failed = false
+  @is_in_doubt = false
+}
+
+// An edit since the last save may have taken out pins that this run made. If so, or if the file
+// can't be read to see, this makes another save due.
+pub fn PinsFile.check_new_pins(edit self, board: Board) {
+  held = io.read_text(@path_of(Written.get().spare)) catch _ { "" }
+  lines = Set.of(held.lines().map(line => "{line}\n"))
+  is_lost = board.pins.any((gap, pin) => {
+    @opened.value.get(gap) != pin and not lines.has(pin_line(board, gap))
+  })
+
+  if is_lost { @is_in_doubt = true }
 }
