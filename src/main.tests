@@ -1,5 +1,6 @@
 // These tests run the real main on a simulated machine, with the files in samples/.
 import sim
+import tasks
 import unix
 import extra/tui
 import server/scenarios {
@@ -315,6 +316,43 @@ test "a pin is saved within a quarter of a second, even while keys keep coming" 
 
     expect read_file("stair.pins") == one_pin
   })
+}
+
+fn sample_state(pins_path: Path) -> State {
+  salvage = stock_file.read(sample_stock.utf8_lossy())
+  var palette = salvage.palette
+  wall = panel_file.read(sample_panel.utf8_lossy(), edit palette, salvage.grid_size)
+  var board = Board.new(wall, salvage.designs)
+  pins = PinsFile.open(pins_path, edit board)
+  State { app: App.new(board, palette), pins }
+}
+
+// A key takes no time on the simulated machine, so this sleeps for each one of a burst.
+test "however slow the keys are, none is handled while a pin has waited 250 ms" (
+  choices: [u8; 12],
+  delays: [u8; 5],
+) with Fs, Disk, FileInfo, FileControl = system.FakeDisk.new() {
+  keys = choices.map(choice => ["\r\rn", "\r\r", "u", "n", "z", "pp", "x"][choice % 7]).join("")
+  var state = sample_state("p"), session = ui.Session.new((80, 24))
+  var last_in_step = Clock.monotonic(), waits = List<Duration>()
+  session.send_keys(keys, uses_alt: false)
+  _ = session.render((edit provider) => with ui.View = edit provider {
+    view.show(edit state.app)
+    autosave(edit state)
+    ui.intercept_keys(_ => {
+      saved = Fs.files.get("p")?.utf8_lossy() else "panel Stair at Rua das Flores\n"
+      if saved == pins_file.text(state.app.board, pins_file.Comments {}) {
+        last_in_step = Clock.monotonic()
+      }
+
+      waits.push(Clock.monotonic() - last_in_step)
+      _ = tasks.sleep(2ms * delays[waits.size % delays.size])
+      false
+    })
+  })
+
+  expect waits.size == keys.size
+  expect waits.filter(waited => waited >= 250ms) == []
 }
 
 test "a signal saves the last pin, and prints nothing" with scenarios {
