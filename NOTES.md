@@ -42,9 +42,11 @@
   still open.
 - Only q prints the pull list. Ctrl-C prints nothing, and exits with 130.
 - Without `--pins`, nothing is saved. With it, pins are saved within a quarter of a second, before
-  Ctrl-Z suspends, and at the end. With thousands of designs, keys that were typed ahead can hold a
-  save up for longer. One that fails is shown and tried again. If the last fails, the exit code is 1,
-  even after a signal, and the pins go to an `.unsaved` file if that can be written.
+  Ctrl-Z suspends, and at the end. A key that's being handled or drawn is finished first, but once a
+  pin has waited that long, it's saved before another key is handled.
+- A save that fails is shown and tried again. If the last fails, the exit code is 1, even after a
+  signal, and the pins go to an `.unsaved` file if that can be written.
+- Keys that are still waiting when the program notices a closed terminal or a signal are dropped.
 - An `.unsaved` file has the comments that the pins file had when the run began. If another program
   changes that file too, the pins move on to the next free name. A file that was removed is made again.
 - An edit that no save comes after is let be, and the run succeeds, unless it took out or reworded

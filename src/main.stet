@@ -6,6 +6,7 @@ import cli
 import io
 import screen_io { ScreenIo }
 import system
+import tasks
 import terminal
 import extra/term_ui as ui
 import extra/tui { Style }
@@ -29,7 +30,13 @@ Options is cli.Cli { stock as "STOCK", panel as "PANEL" }
 
 type Failure { message: Text }
 
-type State { app: App, pins: PinsFile?, save_failure: Failure? = none }
+type State {
+  app: App,
+  pins: PinsFile?,
+  save_failure: Failure? = none,
+  // When a save next has to come before a key. It's none until the first key.
+  save_deadline: MonotonicTime? = none,
+}
 
 const save_interval = 250ms
 
@@ -84,8 +91,8 @@ fn State.save_at_end(edit self) {
   if edit @pins is some(file) { file.check_new_pins(@app.board) }
   @save()
 
+  if not @is_behind() { return }
   edit file = @pins else return
-  if not file.is_behind(@app.board) { return }
   {
     file.move_to_spare()
     file.save(@app.board)
@@ -96,16 +103,28 @@ fn State.save_at_end(edit self) {
   @save_failure = file.spare_name().map(name => moved(name, "their file can't be written"))
 }
 
+fn State.is_behind(self) -> Bool { @pins is some(file) and file.is_behind(@app.board) }
+
+// The timer only fires when no key is waiting, so each key looks at the clock too.
+fn State.save_if_overdue(edit self) {
+  if @is_behind() and @save_deadline is some(deadline) and Clock.monotonic() < deadline { return }
+  @save()
+
+  // The key that comes next may make a pin.
+  @save_deadline = Clock.monotonic() + save_interval
+}
+
 // The work goes on after a save fails, since the pull list can still be printed, and the save is
 // tried again.
 fn autosave(edit state: State) {
-  is_behind = state.pins is some(file) and file.is_behind(state.app.board)
-  if is_behind and ui.every("save", save_interval) { state.save() }
+  if state.is_behind() and ui.every("save", save_interval) { state.save() }
 
-  // Ctrl-Z stops that timer, so save first, and then let the key suspend the program.
   ui.intercept_keys(event => {
-    if event is :key(:char('z'), :ctrl) { state.save() }
-    false
+    // Ctrl-Z stops the timer, so save first, and then let the key suspend the program.
+    if event is :key(:char('z'), :ctrl) { state.save() } else { state.save_if_overdue() }
+
+    // After a signal, keys that were typed ahead would use up the time that's left to save.
+    tasks.is_canceled()
   })
 
   if state.save_failure is some(failure) {

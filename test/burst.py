@@ -2,6 +2,7 @@
 """Types 40 pins ahead, with a stock so large that they take seconds, and watches the pins file."""
 import os
 import select
+import signal
 import time
 from pathlib import Path
 
@@ -35,3 +36,7 @@ with Run("stock.txt", "panel.txt", "--pins", "p.pins") as run:
     first = next_count(run, 0)
     assert first < PINS, "nothing was saved until the last key had been handled"
     assert next_count(run, first) < PINS
+
+    # It stops in good order, and isn't cut off while it works through the rest of the keys.
+    assert run.close_terminal() == -signal.SIGHUP
+    assert "grace period" not in run.errors()
