@@ -45,13 +45,21 @@ class Run:
             assert select.select([self.keyboard], [], [], 30)[0], f"{expected!r} wasn't shown"
             seen += os.read(self.keyboard, 1 << 16)
 
+    def read_to_end(self):
+        seen = b""
+        try:
+            while True:
+                assert select.select([self.keyboard], [], [], 30)[0], "it didn't end"
+                drawn = os.read(self.keyboard, 1 << 16)
+                if not drawn:
+                    return seen
+                seen += drawn
+        except OSError:
+            return seen  # On Linux, this is how a read says that the program has closed the terminal.
+
     def finish(self):
         """Waits for the end, and returns the exit code."""
-        try:
-            while select.select([self.keyboard], [], [], 60)[0] and os.read(self.keyboard, 1 << 16):
-                pass
-        except OSError:
-            pass  # On Linux, this is how a read says that the program has closed the terminal.
+        self.read_to_end()
         return self.process.wait(60)
 
     def close_terminal(self):

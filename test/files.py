@@ -1,6 +1,7 @@
 #!/usr/bin/env python3
-"""Tries what the simulated machine leaves out: the limits in package.stet, and a terminal that
-really closes."""
+"""Tries what the simulated machine leaves out: the limits in package.stet, a terminal that really
+closes, and output that's sent to a file."""
+import os
 import shutil
 from pathlib import Path
 
@@ -32,3 +33,21 @@ Path("jobs/stair").mkdir(parents=True)
 for path in [Path("p.pins"), Path("jobs/stair/p.pins").absolute()]:
     close_the_terminal_after_an_edit(path, f"{path}.unsaved")
     close_the_terminal_after_an_edit(path, f"{path}.unsaved-2")
+
+
+def expect_refusal(pins, output):
+    before = Path(output).read_text()
+    with start(pins, output=output) as run:
+        assert run.read_to_end() == b"", "the screen opened"
+        assert run.finish() == 1
+        assert run.errors() == "tilegap: the pull list and the pins would go to one file\n"
+    assert Path(output).read_text() == before
+
+
+Path("x").touch()
+Path("soft").symlink_to("x")
+os.link("x", "hard")
+for contents in ["", ONE_PIN]:  # As the shell leaves it after > and after >>.
+    Path("x").write_text(contents)
+    for pins in ["x", "jobs/../x", "soft", "hard", "/dev/stdout"]:
+        expect_refusal(pins, "./x")
