@@ -11,6 +11,8 @@ To keep your pins between runs, and send the pull list to a file:
 
     tmp/main samples/stock.txt samples/panel.txt --pins stair.pins > pull-list.txt
 
+Those have to be two files. If the output goes to the pins file, the program refuses to start.
+
 | Key | On the panel | In an open gap |
 |-|-|-|
 | Arrows | Move | Preview another candidate |

@@ -50,8 +50,16 @@ fn read_text(file: cli.File) -> Text {
 }
 
 fn open_pins(file: cli.File, edit board: Board) -> PinsFile {
-  PinsFile.open(file.path(), edit board) catch e {
+  {
+    // A save replaces the file, and what's printed would then go to the old one, and be lost.
+    if io.is_same_file(file.path(), "/dev/stdout") {
+      fail Failure { message: "the pull list and the pins would go to one file" }
+    }
+
+    PinsFile.open(file.path(), edit board)
+  } catch e {
     fail match e {
+      Failure(failure) => failure
       Mistake(mistake) => in_file(file, mistake)
       io.Error(problem) => Failure { message: "{problem.unquoted()}" }
     }
