@@ -512,3 +512,25 @@ test "a glaze is the panel's, however its accents, spaces and capitals were type
     expect program.stdout().contains("A1   twin      0°  no edge confirms it\n")
   })
 }
+
+fn change_stock_line(number: Int, text: Str) {
+  var lines = sample_stock.utf8_lossy().lines().map(line => Text(line))
+  lines[number - 1] = "  {text}"
+  write_file("stock.txt", lines.join("\n"))
+}
+
+fn pull_list_after(keys: Str) -> Text {
+  program = start(with_pins)
+  program.type_text(keys + "q")
+  expect program.wait_for_exit(1s) == 0
+  program.stdout()
+}
+
+test "a comment after a glaze is refused, but a glaze can have a number" with scenarios {
+  with_samples(() => {
+    change_stock_line(14, "glaze glossy # checked")
+    expect complaint(with_pins) == "tilegap: stock.txt:14: a comment needs a line of its own\n"
+    change_stock_line(14, "glaze cobalt #2")
+    expect pull_list_after("\r\r").contains("B2   estrela    0°  cobalt #2 glaze\n")
+  })
+}
