@@ -79,3 +79,27 @@ test "files that look the same give the same pull list" (
     retyped(pins_text, pins),
   ) == pull_list_of(stock_text, panel_text, pins_text)
 }
+
+fn with_note(text: Str, at: Size, note: Str) -> Text {
+  var lines = text.lines().map(line => Text(line))
+  lines[at].add(note)
+  lines.join("\n")
+}
+
+// Names and locations are only shown, or else are looked up, so a note can't quietly mislead there.
+test "a comment after any value that tiles are judged by is refused at its line" {
+  is_in_stock = each(true, false)
+  lines = (if is_in_stock { stock_text } else { panel_text }).lines()
+  at = each(0..lines.size)
+  if lines[at].trim().cut(' ').0 is "tile" | "title" | "location" { return }
+
+  note = each(" # checked", "\t#", "\u{a0}#\u{a0}see #2")
+  stock = if is_in_stock { with_note(stock_text, at, note) } else { stock_text }
+  panel = if is_in_stock { panel_text } else { with_note(panel_text, at, note) }
+  _ = pull_list_of(stock, panel, "") catch mistake {
+    expect mistake.line_number == at + 1
+    return
+  }
+
+  panic("\"{lines[at]}{note}\" was read")
+}
