@@ -1,8 +1,6 @@
 # Notes
 
 ## Open questions
-- **Should a comment be allowed after a value?** `glaze glossy # checked` is a glaze of its own,
-  since `location crate #4` has to work.
 - **Should "crate 2" come before "crate 10"** on the pull list? It comes after.
 
 ## Rules that must always hold

@@ -36,7 +36,9 @@ its joints up to 15 cells a side. For a larger grid, use a larger terminal, or t
 ## The files
 A **stock** file names its colors, and then lists its designs. In a grid, `?` is a missing or chipped
 cell. Grids are square, with the same number of rows throughout both files. Sizes are width by height
-in whole millimeters, `location` is optional, and a line that begins with `#` is a comment.
+in whole millimeters, `location` is optional, and a line that begins with `#` is a comment. A
+comment needs a line of its own, so in both files a glaze with `#` as a word by itself is refused.
+`glaze cobalt #2` is a glaze, and a location can have any words.
 
     color w #f3efe2
     color b navy

@@ -74,7 +74,11 @@ pub fn read_dimensions(line: Line, text: Str) -> Dimensions {
   Dimensions { width, height }
 }
 
-pub fn read_glaze(line: Line) -> Text { unicode.name_key(line.rest.words().list().join(" ")) }
+pub fn read_glaze(line: Line) -> Text {
+  words = line.rest.words().list()
+  if words.has("#") { fail line.mistake("a comment needs a line of its own") }
+  unicode.name_key(words.join(" "))
+}
 
 // Below a tile's heading, a line of one word is a row of its grid.
 fn grid_rows(section: Section) -> List<Line> { section.body.filter(line => line.rest.is_empty()) }

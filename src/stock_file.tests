@@ -72,6 +72,11 @@ test "mistakes in a tile's details" {
     .starts_with("7: expected a width and a height")
 }
 
+test "a location can have a # anywhere" {
+  location = each("crate #4", "crate # 4")
+  expect read(sample.replace("crate 4", location)).designs[0].location == location
+}
+
 test "a design can't be entered twice by typing its accent in another way" {
   expect read(sample.replace("blue leaf", "pé").replace("plain", "pe\u{301}")) fails Mistake {
     line_number: 12,
