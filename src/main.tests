@@ -534,3 +534,18 @@ test "a comment after a glaze is refused, but a glaze can have a number" with sc
     expect pull_list_after("\r\r").contains("B2   estrela    0°  cobalt #2 glaze\n")
   })
 }
+
+test "crate 10 comes after crate 3 on the pull list" with scenarios {
+  with_samples(() => {
+    change_stock_line(15, "location crate 10")
+    pulls = pull_list_after("\r\rn".repeat(5))
+      .lines()
+      .filter(line => line.starts_with("[ ]"))
+      .map(line => line.words().list().join(" "))
+    expect pulls == [
+      "[ ] 1 estrela lascada crate 1 140 x 140 glossy 0",
+      "[ ] 2 estrela do Porto crate 3 137 x 138 glossy 0",
+      "[ ] 2 estrela crate 10 140 x 140 glossy 0",
+    ]
+  })
+}
