@@ -91,7 +91,7 @@ pub fn Salvaged.glaze(self) -> Str {
 }
 
 pub fn Salvaged.location(self) -> Text {
-  if @crate == 0 { "" } else { "crate {@crate}" }
+  if @crate == 0 { "" } else { "crate {[2, 9, 10][@crate - 1]}" }
 }
 
 pub fn Model.gaps(self) -> List<Int> {

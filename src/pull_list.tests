@@ -68,3 +68,49 @@ test "a tile that was unpinned isn't pulled" {
   board.unpin(at("B1"))
   expect text(board) == "Pull list: Stair\n0 of 4 gaps pinned\n\nStill open: B1, C1, D1, E1\n"
 }
+
+// There are numbers that no Int holds, and characters that sort on both sides of the digits.
+const location_pieces: List<Text> = [
+  "", "2", "10", "0", "02", "a", " ", "-", ":", "B", "é", "18446744073709551616",
+]
+
+// Numbers of one width sort by their values as they are.
+fn padded(location: Str) -> Text {
+  var result = "", digits = ""
+  for char in "{location}\0".chars {
+    if char is '0'..='9' {
+      digits.push_char(char)
+      continue
+    }
+
+    if not digits.is_empty() { result.add(digits.pad_start(60, '0')) }
+    digits.clear()
+    result.push_char(char)
+  }
+
+  result
+}
+
+test "locations go by their numbers' values, then by text, and then by the stock" (
+  choices: [[u8; 3]; 6],
+) {
+  locations =
+    choices.map(row => row.map(choice => location_pieces[choice % location_pieces.size]).join(""))
+  stock = List.filled_by(6, design => Design {
+    ..design_of("d{design}", "bb bb"),
+    location: locations[design],
+  })
+
+  var board = Board.new(panel_of(["_, _, _, _, _, _"]), stock)
+  for design in 0..6 {
+    board.pin(Place { row: 0, column: 5 - design }, Pin { design, turn: :upright })
+  }
+
+  listed = text(board)
+    .lines()
+    .filter(line => line.starts_with("[ ]"))
+    .map(line => Text(line.words().list()[3]))
+  expect listed == stock
+    .sorted_by(each => (padded(each.location), each.location, each.name))
+    .map(each => each.name)
+}
