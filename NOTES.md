@@ -1,7 +1,7 @@
 # Notes
 
 ## Open questions
-- **Should "crate 2" come before "crate 10"** on the pull list? It comes after.
+None.
 
 ## Rules that must always hold
 1. A tile that I'm offered, or have pinned, never breaks a line of a tile beside it, whether that one
@@ -36,8 +36,10 @@
   tab or a no-break space is an ordinary space.
 - A pinned gap can be opened again. Its own copy counts as free there, and a new pin replaces the old.
   If a pins file gave it a turn that's listed as a smaller one, pinning it again takes the smaller.
-- The pull list is sorted by location as text. It notes a wrong size or glaze, and names the gaps
-  still open.
+- The pull list is sorted by location as text, but with each run of the digits 0 to 9 by its value,
+  so crate 3 comes before crate 10. Locations that then tie, as 03 and 3 do, go by their text, and
+  one location's tiles stay in the stock's order.
+- The pull list notes a wrong size or glaze, and names the gaps still open.
 - Only q prints the pull list. Ctrl-C prints nothing, and exits with 130.
 - Without `--pins`, nothing is saved. With it, pins are saved within a quarter of a second, before
   Ctrl-Z suspends, and at the end. A key that's being handled or drawn is finished first, but once a

@@ -38,11 +38,33 @@ pub fn pulls(board: Board) -> List<Pull> {
   found
 }
 
+// Sorts as the text does, but with each run of digits by its value. A run stands where a 0 would
+// among other characters. It may be too long for an Int, so it goes by its length and then its
+// digits.
+fn location_key(location: Str) -> List<(u8, Size, List<u8>)> {
+  var key = List<(u8, Size, List<u8>)>()
+  for run in location.bytes.chunks_by(byte => byte.is_digit()) {
+    if run[0].is_digit() {
+      digits = run[run.skip(0, "0")..]
+      key.push(('0', digits.size, copy digits))
+    } else {
+      for byte in run { key.push((byte, 0, [])) }
+    }
+  }
+
+  key
+}
+
 fn pull_table(board: Board) -> Text {
   var rows: List<List<Text>> = [["", "Pull", "Design", "From", "Size (mm)", "Glaze", "Leaves"]]
 
   // Tiles from one crate are listed together.
-  for pull in pulls(board).sorted_by(each => board.stock.value[each.design].location) {
+  in_order = pulls(board).sorted_by(each => {
+    location = board.stock.value[each.design].location
+    (location_key(location), location)
+  })
+
+  for pull in in_order {
     design = board.stock.value[pull.design]
     rows.push([
       "[ ]",
