@@ -549,3 +549,11 @@ test "crate 10 comes after crate 3 on the pull list" with scenarios {
     ]
   })
 }
+
+test "a location with no value is reported at its own line" with scenarios {
+  with_samples(() => {
+    line = each(15, 43)
+    change_stock_line(line, "location")
+    expect complaint(with_pins) == "tilegap: stock.txt:{line}: \"location\" needs a value\n"
+  })
+}
