@@ -91,6 +91,69 @@ test "mistakes in a grid" {
   expect mistake_after("bw\n  w?", "") == "5: this tile has no grid"
 }
 
+const details: List<Text> = ["copies 1", "size 1 x 1", "glaze tin", "location shed"]
+
+fn keyword_of(detail: Str) -> Text { detail.cut(' ').0 }
+
+// A tile for each body, and a color for w and for each of the letters.
+fn stock_lines(letters: Str, bodies: [List<Text>]) -> List<Text> {
+  var lines = List<Text>()
+  for at, letter in Set.of("w{letters}".char_list()).keys() {
+    lines.push("color {letter} #0000{at.hex(2)}")
+  }
+
+  for at, body in bodies {
+    lines.push("tile t{at}")
+    lines.extend(body.map(line => " {line}"))
+  }
+
+  lines
+}
+
+const every_keyword_letter = "copieszglatn"
+
+// The grids of 4, 5, 6 and 8 cells are each as wide as a keyword is long.
+test "a keyword with no value is reported at its line, wherever that is" {
+  (cells, letters) = (each(1, 4, 5, 6, 8), each("", every_keyword_letter))
+  (detail, tile) = (each(0..4), each(0, 1))
+  keyword = keyword_of(details[detail])
+  var grid = List.filled(cells, "w".repeat(cells))
+
+  // A row that spells another keyword isn't to blame.
+  spelled = details.map(other => keyword_of(other)).first_where(word => word.size == cells)
+  if not letters.is_empty() and spelled is some(word) and word != keyword { grid[0] = word }
+
+  var bodies = List.filled(2, details + grid)
+  _ = bodies[tile].remove(detail)
+  bodies[tile].insert(each(0, 4, 3 + cells), keyword)
+  lines = stock_lines(letters, bodies)
+  _ = read(lines.join("\n")) catch mistake {
+    expect mistake.message == "\"{keyword}\" needs a value"
+    expect mistake.line_number == (lines.find(" {keyword}") else panic("it was put there")) + 1
+    return
+  }
+
+  panic("it was read")
+}
+
+test "a row that spells a keyword is still a row" {
+  word = keyword_of(details[each(0..4)])
+  var grid = List.filled(word.size, word)
+  if each(false, true) { grid[1] = "w".repeat(word.size) }
+  body = details[..each(3, 4)] + grid
+  file = read(stock_lines(word, [body, body]).join("\n"))
+  expect file.designs.all(design => design.face == face_of(grid.join(" ")))
+
+  // Nor is it blamed for a row that's missing.
+  short = stock_lines(word, [body, details + grid[..word.size - 1]])
+  _ = read(short.join("\n")) catch mistake {
+    expect mistake.message.starts_with("this tile has {word.size - 1} rows")
+    return
+  }
+
+  panic("it was read")
+}
+
 test "a damaged file is read or refused, and never crashes" (at: u8, length: u8, junk: Text) {
   start = min(Int(at), sample.size)
   end = min(start + length % 16, sample.size)
