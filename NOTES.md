@@ -59,5 +59,7 @@ None.
   that line nor a pin below it stays at the end. In the next run, the comments of a gap that was
   unpinned belong to whatever is then below them.
 - A mistake in a file is reported with its line, and the exit code is 1.
+- In a stock's tile, `copies`, `size`, `glaze` or `location` by itself is refused as needing a value,
+  unless its letters are colors and the grid has room for it as a row.
 - A terminal with fewer than 256 colors, or with NO_COLOR set, starts in the close-up.
 - On a short terminal, a candidate's details are cut short so that three candidates still show.

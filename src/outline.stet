@@ -13,6 +13,8 @@ pub fn Line.mistake(self, take message: Text) -> Mistake {
   Mistake { line_number: @number, message }
 }
 
+pub fn Line.missing_value(self) -> Mistake { @mistake("\"{@keyword}\" needs a value") }
+
 // Composes accents and makes every space an ordinary one, so that words which look the same are
 // equal. Control characters are left in, to be refused.
 fn normalized(line: Str) -> Text {
@@ -90,6 +92,6 @@ pub fn setting(lines: [Line], keyword: Str) -> Line? {
   matches = lines.filter(line => line.keyword == keyword)
   if matches.get(1) is some(again) { fail again.mistake("\"{keyword}\" is given twice") }
   line = try matches.first()
-  if line.rest.is_empty() { fail line.mistake("\"{keyword}\" needs a value") }
+  if line.rest.is_empty() { fail line.missing_value() }
   line
 }

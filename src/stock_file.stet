@@ -83,12 +83,30 @@ pub fn read_glaze(line: Line) -> Text {
 // Below a tile's heading, a line of one word is a row of its grid.
 fn grid_rows(section: Section) -> List<Line> { section.body.filter(line => line.rest.is_empty()) }
 
+const detail_keywords: [Str] = ["copies", "size", "glaze", "location"]
+
+// A keyword by itself has lost its value, unless it's a row whose colors happen to spell that word.
+fn bare_keyword(rows: [Line], palette: Palette, grid_size: Size) -> Line? {
+  words = rows.filter(line => detail_keywords.has(line.text))
+
+  // In the first tile, the grid size is a count of these same lines, so it may be too large.
+  width = rows.first_where(line => not detail_keywords.has(line.text))?.text.size else grid_size
+  misfit = words.first_where(line => {
+    line.text.size != width or not line.text.char_list().all(letter => palette.has(letter))
+  })
+
+  misfit else if rows.size > width { words.first() } else { none }
+}
+
 fn read_design(section: Section, palette: Palette, grid_size: Size) -> Design {
   heading = section.heading
   if heading.rest.is_empty() { fail heading.mistake("this tile needs a name") }
 
+  rows = grid_rows(section)
+  if bare_keyword(rows, palette, grid_size) is some(line) { fail line.missing_value() }
+
   details = section.body.filter(line => not line.rest.is_empty())
-  outline.check_keywords(details, ["copies", "size", "glaze", "location"])
+  outline.check_keywords(details, detail_keywords)
   copies = setting(details, "copies") else fail heading.mistake("this tile needs \"copies\"")
   size = setting(details, "size") else fail heading.mistake("this tile needs \"size\"")
   glaze = setting(details, "glaze") else fail heading.mistake("this tile needs \"glaze\"")
@@ -99,7 +117,7 @@ fn read_design(section: Section, palette: Palette, grid_size: Size) -> Design {
     dimensions: read_dimensions(size, size.rest),
     glaze: read_glaze(glaze),
     location: setting(details, "location")?.rest else "",
-    face: read_face(heading, grid_rows(section), palette, grid_size),
+    face: read_face(heading, rows, palette, grid_size),
   }
 }
 
