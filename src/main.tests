@@ -557,3 +557,11 @@ test "a location with no value is reported at its own line" with scenarios {
     expect complaint(with_pins) == "tilegap: stock.txt:{line}: \"location\" needs a value\n"
   })
 }
+
+test "the glaze Weiß is shown as weiß" with scenarios {
+  with_samples(() => {
+    change_stock_line(14, "glaze Weiß")
+    list = pull_list_after("\r\r")
+    expect list.contains("140 x 140  weiß ") and list.contains("B2   estrela    0°  weiß glaze\n")
+  })
+}
