@@ -1,4 +1,5 @@
 // A Session runs the view with no terminal, on the files in samples/.
+import unicode
 import ./board { Board }
 import ./panel_file
 import ./ranking
@@ -189,6 +190,36 @@ test "p shows the pull list, until Escape or another p" {
   expect screen_after("\r\rp").contains("[ ]     1  estrela  crate 1")
   expect screen_after("\r\rp").contains("Still open: C2, B3, C3, E3")
   expect screen_after("\r\rp" + each("p", escape + "zz")) == screen_after("\r\r")
+}
+
+// Each letter is typed in one way and shown in another. Folding for comparison changes several.
+const glaze_letters: List<(Text, Text)> = [
+  ("ß", "ß"),
+  ("ẞ", "ß"),
+  ("SS", "ss"),
+  ("ﬁ", "ﬁ"),
+  ("FI", "fi"),
+  ("µ", "µ"),
+  ("ς", "ς"),
+  ("E\u{301}", "é"),
+]
+
+test "a glaze is shown in its own letters, in lower case, however it compares" {
+  (in_stock, in_panel) = (glaze_letters[each(0..8)], glaze_letters[each(0..8)])
+  stock = "color b navy\ntile plain\n copies 1\n size 140 x 140\n glaze A{in_stock.0}\n b"
+  var app = app_of(stock, panel_with(" _").replace("glossy", "A{in_panel.0}"))
+  var session = ui.Session.new((80, 24))
+  session.send_keys("\r")
+  screen = render(edit session, edit app)
+  expect screen.contains("│140 x 140 mm, a{in_stock.1} ")
+  expect screen.contains("A1 is open: 140 x 140 mm, a{in_panel.1}.")
+
+  is_same = unicode.name_key(in_stock.0) == unicode.name_key(in_panel.0)
+  expect listed(screen) == ["plain 0° 0 exact {if is_same { "same" } else { "other" }}"]
+  session.send_keys("\rp")
+  list = render(edit session, edit app)
+  expect list.contains("140 x 140  a{in_stock.1} ")
+  expect if is_same { not list.contains(" glaze") } else { list.contains(", a{in_stock.1} glaze") }
 }
 
 // Any size of terminal is allowed, down to one that has no room for anything.
