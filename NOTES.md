@@ -31,7 +31,8 @@ None.
 - A layout's row that begins with `#` is a comment, so a tile in a panel can't have a name that does.
 - Files have no end mark, so one that was cut short is read as far as it goes.
 - The copies of a design are alike, so a copy with its own chip is entered as another design.
-- Letters and colors go one to one across both files. Glazes are compared as words, ignoring case.
+- Letters and colors go one to one across both files. Glazes are compared as words, ignoring case,
+  so "weiß" is the same as "WEISS". Each is shown as it was typed, in lower case.
 - In all three files, it doesn't matter whether an accent is typed with its letter or after it, and a
   tab or a no-break space is an ordinary space.
 - A pinned gap can be opened again. Its own copy counts as free there, and a new pin replaces the old.

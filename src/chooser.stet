@@ -79,7 +79,7 @@ fn used_up_note(count: Int) {
 fn details(app: App, candidate: Candidate) {
   design = app.board.stock.value[candidate.pin.design]
   ui.label(design.name, style: Style { bold: true })
-  ui.label("{design.dimensions.turned(candidate.pin.turn).text()} mm, {design.glaze}")
+  ui.label("{design.dimensions.turned(candidate.pin.turn).text()} mm, {design.glaze.name}")
 
   spare = app.board.spare_copies(candidate.pin.design, app.cursor)
   location = if design.location.is_empty() { "" } else { ", {design.location}" }

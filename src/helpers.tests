@@ -1,7 +1,7 @@
 // Builds the tests' tiles and panels from text.
 import ./face { Cell, Face }
 import ./panel { Panel, Place, Slot }
-import ./stock { Design, Dimensions }
+import ./stock { Design, Dimensions, Glaze }
 
 pub fn cells(letters: Str) -> List<Cell> {
   letters.char_list().map(letter => if letter == '?' { Cell.unknown } else { Cell.painted(letter) })
@@ -13,7 +13,7 @@ pub fn face_of(rows: Str) -> Face { Face { rows: rows.words().map(row => cells(r
 pub const usual_size = Dimensions { width: 140, height: 140 }
 
 pub fn design_of(name: Str, rows: Str, copies: Size = 1) -> Design {
-  Design { name, copies, dimensions: usual_size, glaze: "glossy", face: face_of(rows) }
+  Design { name, copies, dimensions: usual_size, glaze: Glaze("glossy"), face: face_of(rows) }
 }
 
 // A panel of tiles that are two cells wide. Each is a face such as "ab cd", or "_" for a gap, and
@@ -31,7 +31,7 @@ pub fn panel_of(rows: [Str]) -> Panel {
   }
 
   columns = rows[0].count(",") + 1
-  Panel { title: "Stair", glaze: "glossy", rows: rows.size, columns, grid_size: 2, slots }
+  Panel { title: "Stair", glaze: Glaze("glossy"), rows: rows.size, columns, grid_size: 2, slots }
 }
 
 // Takes a name such as "B3".

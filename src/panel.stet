@@ -1,6 +1,6 @@
 // The damaged panel, as it is on the wall.
 import ./face { Face, Side, Turn, opposite }
-import ./stock { Dimensions }
+import ./stock { Dimensions, Glaze }
 
 // Rows and columns count from 0, at the top left.
 pub data Place { row: Size, column: Size }
@@ -54,7 +54,7 @@ pub type Slot = survivor(Frozen<Face>, Turn) | gap(Dimensions)
 // A place with no slot was never tiled, as under a window or beside a stair.
 pub data Panel {
   title: Text,
-  glaze: Text,
+  glaze: Glaze,
   rows: Size,
   columns: Size,
   // The number of cells along each edge of a tile.

@@ -33,7 +33,7 @@ fn mistake_after(piece: Str, replacement: Str) -> Text {
 test "a panel has turned tiles, gaps of their own sizes, and places that were never tiled" {
   panel = read_with_blue(sample)
   expect (panel.rows, panel.columns) == (2, 3)
-  expect panel.title == "Stair, north wall" and panel.glaze == "glossy"
+  expect panel.title == "Stair, north wall" and panel.glaze.name == "glossy"
   expect panel.slots[at("A1")] == :survivor(Frozen.of(face_of("by b?")), :upright)
   expect panel.slots[at("B1")] is :survivor(_, :three_quarters)
   expect not panel.slots.has(at("C1")) and panel.gaps() == [at("A2"), at("B2")]

@@ -72,7 +72,7 @@ fn pull_table(board: Board) -> Text {
       design.name,
       design.location,
       design.dimensions.text(),
-      design.glaze,
+      design.glaze.name,
       "{design.copies - pull.count}",
     ])
   }
@@ -88,7 +88,8 @@ fn cautions(board: Board, gap: Place, pin: Pin) -> Cautions {
   require board.pins.get(gap) == pin
   spec tile = board.stock.value[pin.design]
   claim result.is_unconfirmed == (agreeing(tile.face, pin.turn, board.border(gap)) == 0)
-  claim result.other_glaze == if tile.glaze == board.panel.glaze { none } else { tile.glaze }
+  claim result.other_glaze
+    == if tile.glaze.key == board.panel.glaze.key { none } else { tile.glaze.name }
 
   // Enlarging the gap by the extra millimeters would make it the size of the tile as it's set.
   claim board.panel.slots[gap] is :gap(space)
@@ -108,7 +109,7 @@ fn cautions(board: Board, gap: Place, pin: Pin) -> Cautions {
     is_unconfirmed: agreement(design.face, pin.turn, board.border(gap)) == 0,
     extra_width: size.width - hole.width,
     extra_height: size.height - hole.height,
-    other_glaze: if design.glaze == board.panel.glaze { none } else { design.glaze },
+    other_glaze: if design.glaze.key == board.panel.glaze.key { none } else { design.glaze.name },
   }
 }
 

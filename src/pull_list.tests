@@ -1,6 +1,6 @@
 import ./face { Turn }
 import ./helpers { at, design_of, panel_of }
-import ./stock { Design, Dimensions }
+import ./stock { Design, Dimensions, Glaze }
 
 fn sample_board() -> Board {
   stock: List<Design> = [
@@ -9,7 +9,7 @@ fn sample_board() -> Board {
     Design {
       ..design_of("bordadura", "b? b?"),
       dimensions: Dimensions { width: 137, height: 142 },
-      glaze: "matte",
+      glaze: Glaze("matte"),
       location: "crate 1",
     },
   ]

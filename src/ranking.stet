@@ -63,7 +63,7 @@ spec fn is_scored(board: Board, gap: Place, candidate: Candidate) -> Bool {
 
   candidate.agreement == agreeing(design.face, turn, board.border(gap))
     and candidate.millimeters_off == (width - hole.width).abs() + (height - hole.height).abs()
-    and candidate.has_same_glaze == (design.glaze == board.panel.glaze)
+    and candidate.has_same_glaze == (design.glaze.key == board.panel.glaze.key)
 }
 
 // The candidates have this pin, or the same design at a turn that stands for it.
@@ -136,7 +136,7 @@ fn unranked(board: Board, gap: Place) -> List<Candidate> {
       pin: Pin { design: at, turn: fit.turn },
       agreement: fit.agreement,
       millimeters_off: design.dimensions.turned(fit.turn).distance(hole),
-      has_same_glaze: design.glaze == board.panel.glaze,
+      has_same_glaze: design.glaze.key == board.panel.glaze.key,
     })
 
     prove every turn: Turn {

@@ -1,5 +1,5 @@
 import ./helpers { at, design_of, panel_of }
-import ./stock { Dimensions }
+import ./stock { Dimensions, Glaze }
 
 // Each candidate as its name and its turn, such as "leaf 90".
 fn offered(board: Board, gap: Str) -> List<Text> {
@@ -22,7 +22,7 @@ test "agreement comes first, then size, then glaze, then the stock's order" {
     design_of("chipped", "ax ?x"),
     sized(design_of("large", "ax bx"), 143, 143),
     sized(design_of("small", "ax bx"), 139, 138),
-    Design { ..design_of("matte", "ax bx"), glaze: "matte" },
+    Design { ..design_of("matte", "ax bx"), glaze: Glaze("matte") },
     design_of("twin", "ax bx"),
     design_of("another", "ay by"),
   ]

@@ -1,4 +1,5 @@
 // The salvaged tiles.
+import unicode
 import ./face { Face, Turn }
 
 pub type Millimeters = Size where it >= 1
@@ -19,12 +20,19 @@ pub fn Dimensions.distance(self, other: Dimensions) -> Int {
   (@width - other.width).abs() + (@height - other.height).abs()
 }
 
+// The name is for showing. Two glazes are the same if their keys are, as "weiß" and "WEISS" are.
+pub type Glaze { pub readonly name: Text, pub readonly key: Text }
+
+pub fn Glaze.new(words: Str) -> Glaze {
+  Glaze { name: unicode.lower(words), key: unicode.name_key(words) }
+}
+
 // The copies of a design are all alike, so one with a chip of its own is another design.
 pub data Design {
   name: Text,
   copies: Size,
   dimensions: Dimensions,
-  glaze: Text,
+  glaze: Glaze,
   // Where the copies are kept, such as "crate 4".
   location: Text = "",
   face: Face,

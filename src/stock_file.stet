@@ -1,10 +1,9 @@
 // Reads a stock file, which README.md describes. Panel files write their colors, grids, sizes and
 // glazes in the same way.
 import colors
-import unicode
 import ./face { Cell, Face }
 import ./outline { Line, Mistake, Section, setting }
-import ./stock { Design, Dimensions, Millimeters }
+import ./stock { Design, Dimensions, Glaze, Millimeters }
 
 pub type Palette = Map<Char, colors.Color>
 
@@ -74,10 +73,10 @@ pub fn read_dimensions(line: Line, text: Str) -> Dimensions {
   Dimensions { width, height }
 }
 
-pub fn read_glaze(line: Line) -> Text {
+pub fn read_glaze(line: Line) -> Glaze {
   words = line.rest.words().list()
   if words.has("#") { fail line.mistake("a comment needs a line of its own") }
-  unicode.name_key(words.join(" "))
+  Glaze(words.join(" "))
 }
 
 // Below a tile's heading, a line of one word is a row of its grid.

@@ -36,7 +36,7 @@ test "a stock file is read, whichever editor wrote it" {
     name: "blue leaf",
     copies: 3,
     dimensions: Dimensions { width: 140, height: 138 },
-    glaze: "very glossy",
+    glaze: Glaze("very glossy"),
     location: "crate 4",
     face: face_of("bw w?"),
   }

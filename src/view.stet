@@ -66,7 +66,7 @@ fn describe_cursor(app: App) -> Text {
   }
 
   match app.board.panel.slots.get(app.cursor) {
-    some(:gap(size)) => "{name} is open: {size.text()} mm, {app.board.panel.glaze}."
+    some(:gap(size)) => "{name} is open: {size.text()} mm, {app.board.panel.glaze.name}."
     some(:survivor(_, _)) => "{name} is still on the wall."
     none => "{name} was never tiled."
   }
