@@ -86,7 +86,12 @@ fn moved(name: Str, reason: Str) -> Failure {
 fn State.save(edit self) {
   edit file = @pins else return
   file.save(@app.board) catch e {
-    @save_failure = Failure { message: "can't save the pins: {e.unquoted()}" }
+    reason = match e {
+      io.Error(problem) => problem.unquoted()
+      tasks.StopReport(report) => "{report}"
+    }
+
+    @save_failure = Failure { message: "can't save the pins: {reason}" }
     return
   }
 

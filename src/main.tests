@@ -441,6 +441,49 @@ test "not even after a panic that comes once the file has been replaced" with sc
   expect_saving_to_recover(replay: "task_panic(Disk.sync_yielding, 2)")
 }
 
+// The second fault is in the save that comes before the n.
+test "a save that crashes or is canceled doesn't swallow the key that comes after it"
+    with scenarios {
+  fault = each("task_panic", "cancel")
+  expect_saving_to_recover(replay: "{fault}(Disk.sync_yielding, 1), {fault}(Disk.sync_yielding, 2)")
+}
+
+test "whatever fails as the pins move to a new file, they all end up in that one" with scenarios {
+  with_samples(() => {
+    program = start(with_pins)
+    write_file("stair.pins", "# note\n")
+    write_file("stair.pins.unsaved", "# earlier\n")
+    simulate(() => {
+      program.type_text("\r\r")
+      wait(300ms)
+      program.type_text("n\r\r")
+      wait(1s)
+    })
+
+    if program.exit_code() is none {  // Or else the fault ended it.
+      program.type_text("\x03")
+      expect program.wait_for_exit(1m) == 1
+      expect read_file("stair.pins.unsaved-2") == one_pin + "pin C2 90 estrela\n"
+    }
+
+    expect read_file("stair.pins") == "# note\n"
+      and read_file("stair.pins.unsaved") == "# earlier\n"
+    expect read_file("stair.pins.unsaved-3") is none
+  })
+}
+
+test "a second Ctrl-C, or a hangup, doesn't cut the last save short" with scenarios {
+  with_samples(() => {
+    program = start(with_pins)
+    scenarios.set_disk_fault(:slow(300ms))
+    program.type_text("\r\r\x03")
+    wait(100ms)
+    expect read_file("stair.pins") is none
+    if each(true, false) { program.type_text("\x03") } else { program.signal(:hup) }
+    expect program.wait_for_exit(5s) is not none and read_file("stair.pins") == one_pin
+  })
+}
+
 test "a failed save's warning goes away, even if its pin was taken back" with scenarios {
   with_samples(() => {
     program = start(with_pins)

@@ -3,6 +3,7 @@
 //     panel Stair at Rua das Flores
 //     pin B2 90 estrela do Porto
 import io
+import tasks
 import ./board { Board, Pin }
 import ./face { Turn }
 import ./outline { Line, Mistake }
@@ -194,7 +195,12 @@ pub fn PinsFile.save(edit self, board: Board) {
 
   latest = text(board, @comments.value)
   @is_in_doubt = true
-  while not @replace_own(latest) { @move_to_spare() }
+
+  // A save can come just before a key, which would be lost if a crash here ended the same task.
+  tasks.isolated(() => {
+    while not @replace_own(latest) { @move_to_spare() }
+  })
+
   @saved = board.pins
   @is_in_doubt = false
 }
