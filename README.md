@@ -95,17 +95,20 @@ Proved, for any stock and panel once they've been read:
 - A gap's candidates are exactly the tiles that can be pinned there, each listed once. Turns with the
   same painting and size are listed as the smallest of them.
 - They're in order of edge agreement, size and glaze. Ties go by the stock's order, and then by turn.
+  Which words count as one glaze is only tested.
 - An open gap's list is never out of date. Nor are the counts of choices, of those that a pin would
   leave, and of designs that are used up, and they agree with the rules above.
 - A pinned gap opens with its own tile selected, at its turn or one that looks the same. Pinning sets
   the selected candidate, and neither that nor unpinning changes another gap. Moving, previewing,
   zooming and going back change no pin.
 - When a pin is refused, the reason is true. Its wording is only tested.
-- The counts of tiles to pull equal the pins, with each design counted once. Writing that table is
-  only tested.
+- The counts of tiles to pull equal the pins, with each design counted once. Sorting and writing that
+  table are only tested.
 - Each pin has one row in the pull list's table of gaps, and one line for the pins file, with its gap,
   its design and its turn. The misfits that are worked out for it are right. Their wording, the gaps'
   names, and joining the rows and lines into a text are only tested.
+- A gap's comments are written just above its line, or alone if it's open. Finding which comments are
+  a gap's, and keeping those at the top and the end, are only tested.
 - The pull list is printed only if the screen ends by quitting. That q is what quits, and that the
   list is of the final pins, are only tested.
 
@@ -114,12 +117,17 @@ The proofs are about calls that finish, so they don't rule out a crash or runnin
 Only tested:
 - Reading the three files, however their accents and spaces are typed, and that saved pins come back
   as they were.
-- Saving, which is tried with two runs at once, an editor, signals, Ctrl-Z, a failing disk and a
-  power loss.
+- Saving, which is tried with two runs at once, an editor, signals, Ctrl-Z, a closed terminal, keys
+  typed ahead, a failing disk and a power loss. Random edits and endings are checked to leave every
+  pin in a file, and random pins files to keep every comment in its place.
+- That only the pins file and its `.unsaved` files are written, and that output to the pins file is
+  refused. It can't be noticed through a pipe, as in `--pins x | tee x`.
 - Which key does what, and all that's drawn. Random stocks, panels and keys are checked against a slow
   model: the status line, the lists, a candidate's details, the close-up and the whole pull list. The
   colors, scrolling and short terminals have examples.
-- Speed. With 5,000 designs that all fit, and 1,800 gaps, a pin takes about 0.3 s.
+- Speed. With 5,000 designs that all fit, and 1,800 gaps, a pin takes about 0.1 s, and with 20,000
+  designs about 0.4 s.
 
 Checked as it runs: that all grids are the same size, that each pin in a pins file obeys the rules,
-and that nobody else has changed that file before it's replaced.
+and that nobody else has changed that file before it's replaced. An edit in the instant between that
+check and the replacement can't be noticed.

@@ -194,7 +194,7 @@ fn run(options: Options) -> u8 {
 
   claim never uses Stdout except [run_on_screen, io.write_stdout]
 
-  // The only file that's written is one that holds the pins.
+  // Every write goes through the function that leaves other programs' files alone.
   claim never uses files except [files.read, pins_file.write]
 
   var state = load(options)
