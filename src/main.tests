@@ -426,7 +426,8 @@ fn expect_saving_to_recover(replay: Str = "") {
       wait(1s)
     })
 
-    if program.exit_code() is not none { return }  // The fault ended it.
+    // The fault may have ended it, or have sent a signal that it's still saving after.
+    if program.wait_for_exit(time_to_stop) is not none { return }
     program.type_text("q")
     expect program.wait_for_exit(1m) == 0
     expect read_file("stair.pins") == one_pin + "pin C2 90 estrela\n"
@@ -460,15 +461,26 @@ test "whatever fails as the pins move to a new file, they all end up in that one
       wait(1s)
     })
 
-    if program.exit_code() is none {  // Or else the fault ended it.
+    if program.wait_for_exit(time_to_stop) is none {  // Or else the fault ended it.
       program.type_text("\x03")
       expect program.wait_for_exit(1m) == 1
       expect read_file("stair.pins.unsaved-2") == one_pin + "pin C2 90 estrela\n"
+      expect read_file("stair.pins.unsaved-3") is none
     }
 
     expect read_file("stair.pins") == "# note\n"
       and read_file("stair.pins.unsaved") == "# earlier\n"
-    expect read_file("stair.pins.unsaved-3") is none
+  })
+}
+
+test "a signal in the middle of a slow save loses no pin" with scenarios {
+  with_samples(() => {
+    program = start(with_pins)
+    scenarios.set_disk_fault(:slow(700ms))
+    program.type_text("\r\r")
+    wait(each(400ms, 1100ms))
+    program.signal(:term)
+    expect program.wait_for_exit(time_to_stop) == 143 and read_file("stair.pins") == one_pin
   })
 }
 
