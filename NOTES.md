@@ -4,28 +4,35 @@
 None.
 
 ## Rules that must always hold
-1. A tile that I'm offered, or have pinned, never breaks a line of a tile beside it, whether that one
-   survived on the wall or I pinned it.
+1. A tile that I'm offered as a candidate, or have pinned, never clashes with a tile beside it, whether
+   that one survived on the wall or I pinned it. Two touching cells of different colors clash unless
+   they drift: each one's color is also on the other tile's edge, on that joint, within the panel's
+   `drift` of where they touch.
 2. A tile is turned, but never mirrored.
-3. A missing or chipped area never counts as agreement, even against another one.
+3. A missing or chipped area never counts as agreement, even against another one, and never turns a
+   clash into a drift.
 4. I never pin a design more times than I have copies.
 5. No tile that fits is kept from me, whichever way it has to be turned, and the best come first: by
-   edge agreement, then size, then glaze.
-6. The pull list has exactly the tiles that I pinned, each with its gap and its turn.
+   most agreeing cells, then fewest drifting, then size, then glaze.
+6. The pull list has exactly the tiles that I pinned, each with its gap and its turn, and every joint
+   where a pin drifts.
 7. A pin that was saved comes back as it was.
 8. A save never loses a comment of mine, and never overwrites a file that another program wrote
    during the run or an earlier `.unsaved` file.
 9. With `--pins`, and a disk that can be written, every pin that I made is in a file when the program
    ends, whether by q, Ctrl-C or a closed terminal.
+10. Each design with a free copy is among a gap's candidates or its near misses, and never both.
+11. Looking at near misses changes no pin.
 
 ## Other rules
 - Only the outermost cells are compared. A corner cell counts once for each of its two sides, and
   tiles that touch only at a corner aren't neighbors.
-- One cell of another color rules a tile out. A tile of the wrong size is still a candidate, however
-  far off it is.
+- One clash rules a tile out. A tile of the wrong size is still a candidate, however far off it is.
+- `drift` takes just one digit, so `drift 01` and `drift +1` are refused.
+- The search for a drifting color passes over chips and other colors, but never goes around a corner.
 - Two replacements can confirm each other, even if no surviving tile touches them.
 - An open gap, an untiled place and the panel's outside are unknown. A tile that nothing confirms is
-  still offered, last, and the screen and the pull list both say so.
+  still offered, last, and the screen and the pull list both say so, even if some of its cells drift.
 - Candidates that tie stay in the stock's order, with the smaller turn first.
 - A quarter turn swaps a tile's width and height. Turns with the same painting and size are listed once.
 - A layout's row that begins with `#` is a comment, so a tile in a panel can't have a name that does.
@@ -35,12 +42,16 @@ None.
   so "weiß" is the same as "WEISS". Each is shown as it was typed, in lower case.
 - In all three files, it doesn't matter whether an accent is typed with its letter or after it, and a
   tab or a no-break space is an ordinary space.
+- Near misses start at the first each time that m shows them. Their size and glaze don't affect their
+  order, and their clashes are listed top, right, bottom, left.
+- What Enter says about a near miss stays until another is selected, or the list is left.
 - A pinned gap can be opened again. Its own copy counts as free there, and a new pin replaces the old.
   If a pins file gave it a turn that's listed as a smaller one, pinning it again takes the smaller.
 - The pull list is sorted by location as text, but with each run of the digits 0 to 9 by its value,
   so crate 3 comes before crate 10. Locations that then tie, as 03 and 3 do, go by their text, and
   one location's tiles stay in the stock's order.
-- The pull list notes a wrong size or glaze, and names the gaps still open.
+- The pull list notes a wrong size or glaze, and names the gaps still open. A pin's drifts go top,
+  right, bottom, left, after "no edge confirms it" and before the size.
 - Only q prints the pull list. Ctrl-C prints nothing, and exits with 130.
 - Without `--pins`, nothing is saved. With it, pins are saved within a quarter of a second, before
   Ctrl-Z suspends, and at the end. A key that's being handled or drawn is finished first, but once a
@@ -63,4 +74,4 @@ None.
 - In a stock's tile, `copies`, `size`, `glaze` or `location` by itself is refused as needing a value,
   unless its letters are colors and the grid has room for it as a row.
 - A terminal with fewer than 256 colors, or with NO_COLOR set, starts in the close-up.
-- On a short terminal, a candidate's details are cut short so that three candidates still show.
+- On a short terminal, the details are cut short so that three candidates or near misses still show.
