@@ -1,7 +1,7 @@
 // A panel, the stock, and the tiles that have been pinned in its gaps. Only this module can change
 // a pin, so the rules about pins hold whatever the rest of the program does.
 import ./face { Cell, Face, Side, Turn, opposite }
-import ./joint { Border, agreement, is_clash, meets, meets_on }
+import ./joint { Border, agreement, is_mismatch, meets, meets_on }
 import ./panel { Panel, Place, is_beside, reads_before }
 import ./stock { Design }
 
@@ -35,6 +35,39 @@ spec fn shown(
   :unknown
 }
 
+// This cell shows on that edge of a place too, no farther from `along` than the panel's drift.
+spec fn shows_near(
+  panel: Panel,
+  stock: [Design],
+  pin: Pin?,
+  place: Place,
+  side: Side,
+  along: Size,
+  cell: Cell,
+) -> Bool {
+  any near in 0..panel.grid_size {
+    (near - along).abs() <= panel.drift and shown(panel, stock, pin, place, side, near) == cell
+  }
+}
+
+// Whether the cells that touch here, between a place and the other one on that side, clash.
+spec fn is_clash(
+  panel: Panel,
+  stock: [Design],
+  pin: Pin?,
+  place: Place,
+  other_pin: Pin?,
+  other: Place,
+  side: Side,
+  along: Size,
+) -> Bool {
+  ours = shown(panel, stock, pin, place, side, along)
+  theirs = shown(panel, stock, other_pin, other, opposite(side), along)
+  is_mismatch(ours, theirs)
+    and not (shows_near(panel, stock, pin, place, side, along, theirs)
+      and shows_near(panel, stock, other_pin, other, opposite(side), along, ours))
+}
+
 pub type Board {
   pub readonly panel: Frozen<Panel>,
   pub readonly stock: Frozen<List<Design>>,
@@ -54,8 +87,14 @@ pub type Board {
   claim every place: Place, side: Side, other: Place, along: Size {
     if @pins.has(place) and is_beside(place, side, other) and along < @panel.grid_size {
       not is_clash(
-        shown(@panel.value, @stock.value, @pins.get(place), place, side, along),
-        shown(@panel.value, @stock.value, @pins.get(other), other, opposite(side), along),
+        @panel.value,
+        @stock.value,
+        @pins.get(place),
+        place,
+        @pins.get(other),
+        other,
+        side,
+        along,
       )
     }
   }
@@ -117,7 +156,7 @@ fn Board.facing(self, place: Place, side: Side) -> List<Cell> {
 
 // The cells that a tile in this place has to meet.
 pub fn Board.border(self, place: Place) -> Border {
-  claim result.size() == @panel.grid_size
+  claim result.size() == @panel.grid_size and result.drift == @panel.drift
   claim every side: Side, other: Place, along: Size {
     if is_beside(place, side, other) and along < @panel.grid_size {
       result.at(side, along)
@@ -136,6 +175,7 @@ pub fn Board.border(self, place: Place) -> Border {
     right: @facing(place, :right),
     bottom: @facing(place, :bottom),
     left: @facing(place, :left),
+    drift: @panel.drift,
   }
 }
 

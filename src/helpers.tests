@@ -36,3 +36,34 @@ pub fn panel_of(rows: [Str]) -> Panel {
 
 // Takes a name such as "B3".
 pub fn at(name: Str) -> Place { Place { row: Int(name[1]) - 49, column: Int(name[0]) - 65 } }
+
+fn five_rows(row: Str) -> Text { "  {row}\n".repeat(5) }
+
+// A stock file of designs that each have one line, painted a little differently, or none. It has
+// just the named ones, if any are named.
+pub fn lined_stock(only: [Str] = []) -> Text {
+  var text = "color w white\ncolor b navy\n"
+  for (name, row) in [
+    ("aside", "wwwbw"),
+    ("straight", "wwbww"),
+    ("thick", "wwbbw"),
+    ("far", "wwwwb"),
+    ("plain", "wwwww"),
+    ("chipped", "www?w"),
+    ("worn", "??bww"),
+  ] {
+    if not only.is_empty() and not only.has(name) { continue }
+    copies = if name == "aside" { 2 } else { 1 }
+    size = if name == "straight" { "138 x 138" } else { "140 x 140" }
+    text.add("tile {name}\n  copies {copies}\n  size {size}\n  glaze glossy\n{five_rows(row)}")
+  }
+
+  text
+}
+
+// A panel file for that stock, in which a line runs down from A1 to the gaps A2 and A3. `drift` is
+// its fourth line.
+pub fn lined_panel(drift: Str = "drift 1") -> Text {
+  headings = "title Lines\nsize 140 x 140\nglaze glossy\n{drift}\n"
+  "{headings}tile line\n{five_rows("wwbww")}layout\n  line\n  _\n  _\n"
+}

@@ -1,30 +1,20 @@
 // Compares a tile's edges with the cells that touch them across the joints.
 import ./face { Cell, Face, Side, Turn }
 
-pub type Verdict = agrees | clashes | unknown
+// How many cells a line may be off to the side, where it crosses a joint.
+pub type Drift = Int where 0 <= it <= 3
 
-pub spec fn is_agreement(ours: Cell, theirs: Cell) -> Bool {
-  ours is :painted(_) and ours == theirs
-}
+pub type Verdict = agrees | drifts | clashes | unknown
 
-pub spec fn is_clash(ours: Cell, theirs: Cell) -> Bool {
-  ours is :painted(_) and theirs is :painted(_) and ours != theirs
-}
-
-pub fn verdict(ours: Cell, theirs: Cell) -> Verdict {
-  claim (result is :agrees) == is_agreement(ours, theirs)
-  claim (result is :clashes) == is_clash(ours, theirs)
-
-  // A chip is no evidence either way, even against another chip.
-  claim if ours is :unknown or theirs is :unknown { result is :unknown }
-
-  (:painted(our_color), :painted(their_color)) = (ours, theirs) else return :unknown
-  if our_color == their_color { :agrees } else { :clashes }
-}
-
-// The cells that face a gap from each side, from the left or from the top.
-pub data Border { top: List<Cell>, right: List<Cell>, bottom: List<Cell>, left: List<Cell> }
-  where right.size == top.size and bottom.size == top.size and left.size == top.size
+// The cells that face a gap from each side, from the left or from the top, and the drift that's
+// allowed against them.
+pub data Border {
+  top: List<Cell>,
+  right: List<Cell>,
+  bottom: List<Cell>,
+  left: List<Cell>,
+  drift: Drift = 0,
+} where right.size == top.size and bottom.size == top.size and left.size == top.size
 
 pub fn Border.size(self) -> Size { @top.size }
 
@@ -39,9 +29,74 @@ pub fn Border.at(self, side: Side, along: Size) -> Cell {
   }
 }
 
+pub spec fn is_agreement(ours: Cell, theirs: Cell) -> Bool {
+  ours is :painted(_) and ours == theirs
+}
+
+pub spec fn is_mismatch(ours: Cell, theirs: Cell) -> Bool {
+  ours is :painted(_) and theirs is :painted(_) and ours != theirs
+}
+
+// Each of the two cells that touch here is also on the other's edge, no farther than the drift.
+spec fn is_within_drift(face: Face, turn: Turn, border: Border, side: Side, along: Size) -> Bool {
+  size = min(face.size(), border.size())
+  along < size
+    and (any near in 0..size {
+      (near - along).abs() <= border.drift
+        and border.at(side, near) == face.on_edge(turn, side, along)
+    })
+    and any near in 0..size {
+      (near - along).abs() <= border.drift
+        and face.on_edge(turn, side, near) == border.at(side, along)
+    }
+}
+
+pub spec fn verdict_at(face: Face, turn: Turn, border: Border, side: Side, along: Size) -> Verdict {
+  if along >= min(face.size(), border.size()) { return :unknown }
+  (ours, theirs) = (face.on_edge(turn, side, along), border.at(side, along))
+  if is_agreement(ours, theirs) { return :agrees }
+  if not is_mismatch(ours, theirs) { return :unknown }
+  if is_within_drift(face, turn, border, side, along) { :drifts } else { :clashes }
+}
+
+fn finds_both_colors(face: Face, turn: Turn, border: Border, side: Side, along: Size) -> Bool {
+  require face.size() == border.size() and along < face.size()
+  claim result == is_within_drift(face, turn, border, side, along)
+
+  (ours, theirs) = (face.on_edge(turn, side, along), border.at(side, along))
+  var has_ours = false, has_theirs = false
+  for near in max(along - border.drift, 0)..min(along + border.drift + 1, face.size()) {
+    if border.at(side, near) == ours { has_ours = true }
+    if face.on_edge(turn, side, near) == theirs { has_theirs = true }
+  }
+
+  has_ours and has_theirs
+}
+
+// Compares one cell of the tile's edge with the cell that it touches.
+pub fn verdict(face: Face, turn: Turn, border: Border, side: Side, along: Size) -> Verdict {
+  require face.size() == border.size() and along < face.size()
+  claim result == verdict_at(face, turn, border, side, along)
+
+  // A chip is no evidence either way, even against another chip.
+  claim if face.on_edge(turn, side, along) is :unknown or border.at(side, along) is :unknown {
+    result is :unknown
+  }
+
+  // With no drift allowed, any two colors that differ clash.
+  claim if border.drift == 0 {
+    (result is :clashes) == is_mismatch(face.on_edge(turn, side, along), border.at(side, along))
+  }
+
+  (:painted(ours), :painted(theirs)) =
+    (face.on_edge(turn, side, along), border.at(side, along)) else return :unknown
+  if ours == theirs { return :agrees }
+  if finds_both_colors(face, turn, border, side, along) { :drifts } else { :clashes }
+}
+
 pub spec fn meets_on(face: Face, turn: Turn, border: Border, side: Side) -> Bool {
   every along in 0..min(face.size(), border.size()) {
-    not is_clash(face.on_edge(turn, side, along), border.at(side, along))
+    verdict_at(face, turn, border, side, along) is not :clashes
   }
 }
 
@@ -74,10 +129,10 @@ fn agreement_on(face: Face, turn: Turn, border: Border, side: Side) -> Size? {
   for along in 0..face.size() {
     invariant count == agreeing_on(face, turn, border, side, along)
 
-    match verdict(face.on_edge(turn, side, along), border.at(side, along)) {
+    match verdict(face, turn, border, side, along) {
       :agrees => count += 1
       :clashes => return none
-      :unknown => {}
+      :drifts | :unknown => {}
     }
   }
 

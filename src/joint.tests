@@ -24,3 +24,59 @@ test "a chip on either tile, or on both, is neither agreement nor a clash" {
   expect agreement(face_of("ab cd"), :upright, border_of("a?", "??", "??", "??")) == 1
   expect agreement(face_of("?? ??"), :upright, border_of("??", "??", "??", "??")) == 0
 }
+
+// The close-up's marks for a joint between these two edges.
+fn marks(ours: Str, theirs: Str, drift: Drift, side: Side = :top) -> Text {
+  face = face_of("{ours} ".repeat(ours.size))
+  turn: Turn = if side is :top | :bottom { :upright } else { :quarter }
+  border = Border { ..border_of(theirs, theirs, theirs, theirs), drift }
+  List
+    .filled_by(ours.size, along => match verdict(face, turn, border, side, along) {
+      :agrees => Text("=")
+      :drifts => "~"
+      :clashes => "X"
+      :unknown => "?"
+    })
+    .join("")
+}
+
+test marks {
+  "wwwbw", "wwbww", 0, :top    => "==XX="
+  "wwwbw", "wwbww", 1, :top    => "==~~="
+  "wwwwb", "wwbww", 1, :left   => "==X=X"
+  "wwwwb", "wwbww", 2, :left   => "==~=~"
+  "bwwww", "wwwbw", 3, :right  => "~==~="
+
+  // The search stops at the joint's ends.
+  "bwwww", "wwwwb", 3, :bottom => "X===X"
+
+  // It isn't enough for one of the two colors to be found.
+  "wwwww", "wwbww", 3, :top    => "==X=="
+  "wwbww", "wwwww", 3, :top    => "==X=="
+
+  // A chip stands for no color, but the search goes past it.
+  "www?w", "wwbww", 3, :top    => "==X?="
+  "www?b", "wwbww", 2, :top    => "==~?~"
+}
+
+test "cells drift just if each color is near on the other edge, whichever tile is tried" (
+  choices: [[u8; 8]; 2],
+  drift: Drift,
+  side: Side,
+) {
+  edges = choices.map(edge => edge.map(choice => Text(["w", "b", "y", "?"][choice % 4])).join(""))
+  (ours, theirs) = (edges[0], edges[1])
+  expected = List.filled_by(8, at => {
+    (from, to) = (max(at - drift, 0), min(at + drift, 7))
+    if ours[at] == '?' or theirs[at] == '?' { return Text("?") }
+    if ours[at] == theirs[at] { return "=" }
+    if theirs.bytes[from..=to].has(ours[at]) and ours.bytes[from..=to].has(theirs[at]) {
+      "~"
+    } else {
+      "X"
+    }
+  })
+
+  expect marks(ours, theirs, drift, side) == expected.join("")
+  expect marks(theirs, ours, drift, side) == expected.join("")
+}

@@ -3,7 +3,7 @@
 import colors
 import extra/term_ui as ui
 import ./app { App }
-import ./model { Model, Offer, Salvaged, Small, Spot, grid, name_of, squeezed }
+import ./model { Model, Offer, Salvaged, Small, Spot, name_of, squeezed }
 import ./view
 
 // Some keys are here twice, so that most runs get as far as pinning.
@@ -212,20 +212,14 @@ fn Screen.expect_tiles(self, lines: [Str]) {
   }
 }
 
-fn mark(ours: Str, theirs: Str) -> Str {
-  if ours != "?" and ours == theirs { "==" } else { "??" }
-}
-
 fn Screen.expect_joints(self, lines: [Str], offer: Offer) {
-  (row, column) = (@cursor / 3, @cursor % 3)
-  (top, left, tile) = (4 * row, 4 * column, grid(@model.stock[offer.design].paint, offer.turns))
+  (top, left) = (4 * (@cursor / 3), 4 * (@cursor % 3))
+  joints = @model.joints(@cursor, offer.design, offer.turns)
   for i in 0..3 {
-    expect dot(lines, top, left + 1 + i) == mark(tile[0][i], @model.grid_at(row - 1, column)[2][i])
-    expect dot(lines, top + 4, left + 1 + i)
-      == mark(tile[2][i], @model.grid_at(row + 1, column)[0][i])
-    expect dot(lines, top + 1 + i, left) == mark(tile[i][0], @model.grid_at(row, column - 1)[i][2])
-    expect dot(lines, top + 1 + i, left + 4)
-      == mark(tile[i][2], @model.grid_at(row, column + 1)[i][0])
+    expect dot(lines, top, left + 1 + i) == joints[0][i..i + 1].repeat(2)
+    expect dot(lines, top + 1 + i, left + 4) == joints[1][i..i + 1].repeat(2)
+    expect dot(lines, top + 4, left + 1 + i) == joints[2][i..i + 1].repeat(2)
+    expect dot(lines, top + 1 + i, left) == joints[3][i..i + 1].repeat(2)
   }
 }
 
@@ -253,15 +247,20 @@ fn expect_screens(model: Model, keys: [Key]) {
 test "after every key, the screen shows what the model says" (
   stock: [Salvaged; 4],
   spots: [Spot; 6],
+  drift: Small,
   keys: [Key; 30],
 ) {
-  expect_screens(Model { stock, spots }, keys)
+  expect_screens(Model { stock, spots, drift }, keys)
 }
 
 // Random keys seldom pin enough to use a design up. This pins a tile in one gap after another, and
 // then walks around the panel and opens each again.
-test "and it does so as a whole panel is filled" (stock: [Salvaged; 4], rows: [Small; 6]) {
-  var model = Model { stock, spots: [Spot.gap; 6] }, keys = List<Key>()
+test "and it does so as a whole panel is filled" (
+  stock: [Salvaged; 4],
+  drift: Small,
+  rows: [Small; 6],
+) {
+  var model = Model { stock, spots: [Spot.gap; 6], drift }, keys = List<Key>()
   for edit tile in model.stock { tile.copies = 1 + tile.copies % 2 }
   for row in rows {
     keys.push(:enter)

@@ -7,6 +7,7 @@ import server/scenarios {
   HostProcess, becomes_true, main_host, power_loss, read_file, run_command, start_command, wait,
   write_file,
 }
+import ./helpers { lined_panel, lined_stock }
 
 const sample_stock: [u8] = embed "../samples/stock.txt"
 const sample_panel: [u8] = embed "../samples/panel.txt"
@@ -139,6 +140,34 @@ test "a full disk is reported, and the pins are saved once there's room" with sc
     main_host().edit_disk(disk => disk.free_bytes = 1 << 20)
     expect becomes_true(1s, () => not screen(program).contains("can't save"))
     expect read_file("stair.pins") == one_pin
+  })
+}
+
+test "a wrong drift is refused at its line" with scenarios {
+  with_samples(() => {
+    (drift, line) =
+      each(("drift 4", 4), ("drift -1", 4), ("drift one", 4), ("drift", 4), ("drift 1\ndrift 1", 5))
+    write_file("stock.txt", lined_stock())
+    write_file("panel.txt", lined_panel(drift))
+    expect complaint("stock.txt panel.txt").starts_with("tilegap: panel.txt:{line}: ")
+  })
+}
+
+test "a saved pin that drifts holds only while the panel allows that" with scenarios {
+  with_samples(() => {
+    saved = "panel Lines\npin A2 0 aside\n"
+    write_file("stock.txt", lined_stock())
+    write_file("panel.txt", lined_panel())
+    write_file("stair.pins", saved)
+    program = start_command(with_pins, has_piped_output: true, has_terminal: true)
+    press(program, "", "A2  ✓ aside")
+    program.type_text("q")
+    expect program.wait_for_exit(1s) == 0
+
+    write_file("panel.txt", lined_panel(""))
+    expect complaint(with_pins)
+      == "tilegap: stair.pins:2: this can't be pinned: it breaks a neighbor's lines\n"
+    expect read_file("stair.pins") == saved
   })
 }
 

@@ -33,7 +33,12 @@ pub type Spot = gap | measured_gap | untiled | survivor([Paint; 9], Small)
 type Step = pin(u8, u8, Small) | unpin(u8)
 
 // The panel is two rows of three.
-pub data Model { stock: [Salvaged; 4], spots: [Spot; 6], pins: Map<Int, (Int, Int)> = Map() }
+pub data Model {
+  stock: [Salvaged; 4],
+  spots: [Spot; 6],
+  drift: Small,
+  pins: Map<Int, (Int, Int)> = Map(),
+}
 
 pub fn grid(paint: [Paint; 9], turns: Int) -> Grid {
   var rows: Grid = paint.chunks(3).map(row => row.map(cell => Text(cell.letter)))
@@ -64,19 +69,43 @@ fn Model.score(self, spot: Int, design: Int, turns: Int) -> Int? {
   @edge_score(spot, design, turns)
 }
 
-// The same, however many copies there are.
-pub fn Model.edge_score(self, spot: Int, design: Int, turns: Int) -> Int? {
-  (row, column, tile) = (spot / 3, spot % 3, grid(@stock[design].paint, turns))
-  var pairs = List<(Text, Text)>()
+fn column_of(rows: Grid, column: Int) -> List<Text> { rows.map(row => row[column]) }
+
+fn Model.marks(self, ours: [Text], theirs: [Text]) -> Text {
+  var marks = ""
   for i in 0..3 {
-    pairs.push((tile[0][i], @grid_at(row - 1, column)[2][i]))
-    pairs.push((tile[2][i], @grid_at(row + 1, column)[0][i]))
-    pairs.push((tile[i][0], @grid_at(row, column - 1)[i][2]))
-    pairs.push((tile[i][2], @grid_at(row, column + 1)[i][0]))
+    near = [0, 1, 2].filter(j => i - @drift <= j <= i + @drift)
+    marks.add(
+      if ours[i] == "?" or theirs[i] == "?" {
+        "?"
+      } else if ours[i] == theirs[i] {
+        "="
+      } else if near.any(j => theirs[j] == ours[i]) and near.any(j => ours[j] == theirs[i]) {
+        "~"
+      } else {
+        "X"
+      }
+    )
   }
 
-  pairs.retain(pair => pair.0 != "?" and pair.1 != "?")
-  if pairs.all(pair => pair.0 == pair.1) { pairs.size } else { none }
+  marks
+}
+
+// The joints at the top, right, bottom and left, each as three marks such as "=~?".
+pub fn Model.joints(self, spot: Int, design: Int, turns: Int) -> List<Text> {
+  (row, column, tile) = (spot / 3, spot % 3, grid(@stock[design].paint, turns))
+  [
+    @marks(tile[0], @grid_at(row - 1, column)[2]),
+    @marks(column_of(tile, 2), column_of(@grid_at(row, column + 1), 0)),
+    @marks(tile[2], @grid_at(row + 1, column)[0]),
+    @marks(column_of(tile, 0), column_of(@grid_at(row, column - 1), 2)),
+  ]
+}
+
+// The same as `score`, however many copies there are.
+pub fn Model.edge_score(self, spot: Int, design: Int, turns: Int) -> Int? {
+  marks = @joints(spot, design, turns).join("")
+  if marks.contains("X") { none } else { marks.count("=") }
 }
 
 fn Salvaged.size(self, turns: Int) -> (Int, Int) {
@@ -190,7 +219,7 @@ pub fn Model.load(self) -> Board {
     stock_text.add(" glaze {tile.glaze()}\n{grid_text(tile.paint)}")
   }
 
-  var panel_text = "title Model\nsize 141 x 140\nglaze glossy\n", layout = "layout"
+  var panel_text = "title Model\nsize 141 x 140\nglaze glossy\ndrift {@drift}\n", layout = "layout"
   for at, spot in @spots {
     if at % 3 == 0 { layout.add("\n") }
     match spot {
@@ -239,9 +268,10 @@ fn Model.take_step(edit self, edit board: Board, step: Step) {
 test "pins, candidates and the pull list agree with the model" (
   stock: [Salvaged; 4],
   spots: [Spot; 6],
+  drift: Small,
   steps: [Step; 12],
 ) {
-  var model = Model { stock, spots }
+  var model = Model { stock, spots, drift }
   var board = model.load()
   for step in steps { model.take_step(edit board, step) }
 

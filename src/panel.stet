@@ -1,5 +1,6 @@
 // The damaged panel, as it is on the wall.
 import ./face { Face, Side, Turn, opposite }
+import ./joint { Drift }
 import ./stock { Dimensions, Glaze }
 
 // Rows and columns count from 0, at the top left.
@@ -55,6 +56,7 @@ pub type Slot = survivor(Frozen<Face>, Turn) | gap(Dimensions)
 pub data Panel {
   title: Text,
   glaze: Glaze,
+  drift: Drift = 0,
   rows: Size,
   columns: Size,
   // The number of cells along each edge of a tile.

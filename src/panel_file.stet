@@ -1,5 +1,6 @@
 // Reads a panel file, which README.md describes.
 import ./face { Face, Turn }
+import ./joint { Drift }
 import ./outline { Line, Mistake, Section, setting }
 import ./panel { Panel, Place, Slot }
 import ./stock { Dimensions }
@@ -13,6 +14,11 @@ const untiled_mark = "."
 fn required(headings: [Line], keyword: Str) -> Line {
   setting(headings, keyword)
     else fail Mistake { line_number: none, message: "the panel needs \"{keyword}\"" }
+}
+
+fn read_drift(headings: [Line]) -> Drift {
+  line = setting(headings, "drift") else return 0
+  ["0", "1", "2", "3"].find(line.rest) else fail line.mistake("the drift has to be 0, 1, 2 or 3")
 }
 
 fn read_survivors(sections: [Section], palette: Palette, grid_size: Size) -> Survivors {
@@ -81,12 +87,17 @@ fn with_measured_gaps(panel: Panel, headings: [Line]) -> Panel {
 // `palette` starts as the stock's, and gains any colors that only the panel has.
 pub fn read(text: Str, edit palette: Palette, grid_size: Size) -> Panel {
   sections = outline.sections(text)
-  outline.check_sections(sections, ["title", "size", "glaze", "color", "gap"], ["tile", "layout"])
+  outline.check_sections(
+    sections,
+    ["title", "size", "glaze", "drift", "color", "gap"],
+    ["tile", "layout"],
+  )
   headings = sections.map(section => section.heading)
   title = required(headings, "title").rest
   glaze = stock_file.read_glaze(required(headings, "glaze"))
   size = required(headings, "size")
   gap_size = read_dimensions(size, size.rest)
+  drift = read_drift(headings)
   stock_file.add_colors(edit palette, sections)
   survivors = read_survivors(sections, palette, grid_size)
 
@@ -108,5 +119,6 @@ pub fn read(text: Str, edit palette: Palette, grid_size: Size) -> Panel {
     }
   }
 
-  with_measured_gaps(Panel { title, glaze, rows: rows.size, columns, grid_size, slots }, headings)
+  wall = Panel { title, glaze, drift, rows: rows.size, columns, grid_size, slots }
+  with_measured_gaps(wall, headings)
 }

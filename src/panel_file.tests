@@ -62,6 +62,19 @@ test "a tile can't have a name that would hide a row of the layout" {
     == "8: a tile's name can't begin with #, which starts a comment"
 }
 
+test "a panel allows no drift unless it says so" {
+  drift = each(0..=3)
+  expect read_with_blue("{sample}\ndrift {drift}").drift == drift
+  expect read_with_blue(sample).drift == 0
+}
+
+test "a drift is 0, 1, 2 or 3, and is given once" {
+  value = each("4", "-1", "one", "1.0", "01", "+1", "1 2", "1 # by hand")
+  expect mistake_after("color y", "drift {value}\ncolor y") == "4: the drift has to be 0, 1, 2 or 3"
+  expect mistake_after("color y", "drift\ncolor y") == `4: "drift" needs a value`
+  expect mistake_after("color y", "drift 1\ndrift 1\ncolor y") == `5: "drift" is given twice`
+}
+
 test "mistakes in the layout" {
   expect mistake_after("leaf/270", "lief") == `9: this panel has no tile named "lief"`
   expect mistake_after("/270", each("/45", "/", "/-90", "/mirror"))

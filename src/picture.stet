@@ -14,6 +14,7 @@ const pin_color = Color.rgb(0x20, 0xb8, 0xc8)
 
 table verdict_color(verdict: Verdict) -> Color {
   :agrees  => Color.rgb(0x30, 0xe0, 0x50)
+  :drifts  => Color.rgb(0xff, 0xb0, 0x00)
   :clashes => Color.rgb(0xff, 0x30, 0x30)
   :unknown => cursor_color
 }
@@ -23,6 +24,7 @@ const bare_clay = [Color.rgb(0x94, 0x74, 0x5c), Color.rgb(0x5c, 0x48, 0x3a)]
 
 table verdict_mark(verdict: Verdict) -> Str {
   :agrees  => "="
+  :drifts  => "~"
   :clashes => "!"
   :unknown => "?"
 }
@@ -75,8 +77,7 @@ fn Scene.beside_cursor(self, x: Size, y: Size) -> (Side, Size)? {
 fn Scene.joint_dot(self, x: Size, y: Size) -> Dot {
   if @preview is some(preview) and @beside_cursor(x, y) is some((side, along)) {
     tile = @board.laid(preview.pin)
-    ours = tile.face.on_edge(tile.turn, side, along)
-    return :checked(joint.verdict(ours, preview.border.at(side, along)))
+    return :checked(joint.verdict(tile.face, tile.turn, preview.border, side, along))
   }
 
   touching = @places_at(x, y)

@@ -1,6 +1,7 @@
 import colors
 import ./board { Pin }
 import ./helpers { at, design_of, panel_of }
+import ./panel { Panel }
 
 const palette = Map.of_pairs([('b', colors.rgb(0, 0, 255)), ('w', colors.rgb(255, 255, 255))])
 
@@ -12,6 +13,8 @@ fn mark(color: Color) -> Str {
   if color == pin_color { return "*" }
   if color == grout { return "+" }
   if color == mortar { return "_" }
+  if color == verdict_color(:clashes) { return "X" }
+  if color == verdict_color(:drifts) { return "~" }
   if bare_clay.has(color) { "?" } else { " " }
 }
 
@@ -64,6 +67,18 @@ test "a preview is drawn in its gap, and only the joints that agree are marked" 
     "+wb=bw=wb+",
     "+w?@bb=bb+",
     "+++@@@@+++",
+  ]
+}
+
+test "a drifting cell's joint has a color of its own" {
+  wall = Panel { ..panel_of(["wb ww, _"]), drift: 1 }
+  board = Board.new(wall, [design_of("corner", "ww bw")])
+  preview = Preview { pin: Pin { design: 0, turn: :upright }, border: board.border(at("B1")) }
+  expect dots(Scene { board, palette, cursor: at("B1"), preview }, (20, 3)) == [
+    "+++@@@@",
+    "+wb~ww@",
+    "+ww~bw@",
+    "+++@@@@",
   ]
 }
 
