@@ -1,7 +1,7 @@
 // A panel, the stock, and the tiles that have been pinned in its gaps. Only this module can change
 // a pin, so the rules about pins hold whatever the rest of the program does.
 import ./face { Cell, Face, Side, Turn, opposite }
-import ./joint { Border, agreement, is_mismatch, meets, meets_on }
+import ./joint { Border, is_mismatch, meets, meets_on, score }
 import ./panel { Panel, Place, is_beside, reads_before }
 import ./stock { Design }
 
@@ -256,9 +256,7 @@ pub fn Board.pin(edit self, gap: Place, pin: Pin) {
   if not @panel.is_gap(gap) { fail Refusal.not_a_gap }
   if @stock.value[pin.design].copies == 0 { fail Refusal.out_of_stock }
   if @spare_copies(pin.design, gap) <= 0 { fail Refusal.none_left }
-  if agreement(@stock.value[pin.design].face, pin.turn, @border(gap)) is none {
-    fail Refusal.clashes
-  }
+  if score(@stock.value[pin.design].face, pin.turn, @border(gap)) is none { fail Refusal.clashes }
 
   if @pins.put(gap, pin) is some(replaced) { @pin_counts[replaced.design] -= 1 }
   @pin_counts[pin.design] += 1

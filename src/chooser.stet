@@ -12,7 +12,7 @@ const fewest_shown = 3
 const columns = [
   ui.TableColumn { title: "Design" },
   ui.TableColumn { title: "Turn", width: :fixed(4), align: :right },
-  ui.TableColumn { title: "Edge", width: :fixed(4), align: :right },
+  ui.TableColumn { title: "Edge", width: :fit, align: :right },
   ui.TableColumn { title: "Size", width: :fixed(5), align: :right },
   ui.TableColumn { title: "Glaze", width: :fixed(5) },
 ]
@@ -60,7 +60,8 @@ fn cell(app: App, candidate: Candidate, column: Size) {
   (text, is_doubtful) = match column {
     0 => (app.board.stock.value[candidate.pin.design].name, false)
     1 => ("{candidate.pin.turn.degrees}°", false)
-    2 => ("{candidate.agreement}", candidate.agreement == 0)
+    2 if candidate.drifting == 0 => ("{candidate.agreement}", candidate.agreement == 0)
+    2 => ("{candidate.agreement}~{candidate.drifting}", candidate.agreement == 0)
     3 if candidate.millimeters_off == 0 => ("exact", false)
     3 => ("{candidate.millimeters_off}mm", true)
     _ if candidate.has_same_glaze => ("same", false)
@@ -86,11 +87,14 @@ fn details(app: App, candidate: Candidate) {
   ui.label("{spare} of {design.copies} free{location}")
 
   // A candidate has no clashes, so each of its other edge cells is unknown.
-  if candidate.agreement == 0 {
-    ui.label("No edge confirms it: all are unknown", style: caution)
+  unknown = "{4 * design.face.size() - candidate.agreement - candidate.drifting} unknown"
+  drifting = candidate.drifting.with_noun("drifts", "drift")
+  others = if candidate.drifting == 0 { unknown } else { "{drifting}, {unknown}" }
+  if candidate.agreement > 0 {
+    ui.text("{candidate.agreement.with_noun("edge cell agrees", "edge cells agree")}, {others}")
   } else {
-    agreeing = candidate.agreement.with_noun("edge cell agrees", "edge cells agree")
-    ui.label("{agreeing}, {4 * design.face.size() - candidate.agreement} unknown")
+    why = if candidate.drifting == 0 { "all are unknown" } else { others }
+    ui.text("No edge confirms it: {why}", style: caution)
   }
 }
 

@@ -29,9 +29,7 @@ pub fn Border.at(self, side: Side, along: Size) -> Cell {
   }
 }
 
-pub spec fn is_agreement(ours: Cell, theirs: Cell) -> Bool {
-  ours is :painted(_) and ours == theirs
-}
+spec fn is_agreement(ours: Cell, theirs: Cell) -> Bool { ours is :painted(_) and ours == theirs }
 
 pub spec fn is_mismatch(ours: Cell, theirs: Cell) -> Bool {
   ours is :painted(_) and theirs is :painted(_) and ours != theirs
@@ -107,47 +105,68 @@ pub spec fn meets(face: Face, turn: Turn, border: Border) -> Bool {
     and meets_on(face, turn, border, :left)
 }
 
-spec fn agreeing_on(face: Face, turn: Turn, border: Border, side: Side, end: Size) -> Int {
-  range_list(0, min(end, min(face.size(), border.size())))
-    .count(along => is_agreement(face.on_edge(turn, side, along), border.at(side, along)))
+// How many of the first `end` cells on one side have this verdict.
+pub spec fn cells_on(
+  face: Face,
+  turn: Turn,
+  border: Border,
+  side: Side,
+  wanted: Verdict,
+  end: Size,
+) -> Int {
+  range_list(0, end).count(along => verdict_at(face, turn, border, side, along) == wanted)
 }
 
-// The number of edge cells that are painted in the color of the cell that they touch.
-pub spec fn agreeing(face: Face, turn: Turn, border: Border) -> Int {
-  agreeing_on(face, turn, border, :top, face.size())
-    + agreeing_on(face, turn, border, :right, face.size())
-    + agreeing_on(face, turn, border, :bottom, face.size())
-    + agreeing_on(face, turn, border, :left, face.size())
+// The number of edge cells that have this verdict.
+pub spec fn cells_that(wanted: Verdict, face: Face, turn: Turn, border: Border) -> Int {
+  cells_on(face, turn, border, :top, wanted, face.size())
+    + cells_on(face, turn, border, :right, wanted, face.size())
+    + cells_on(face, turn, border, :bottom, wanted, face.size())
+    + cells_on(face, turn, border, :left, wanted, face.size())
 }
 
-fn agreement_on(face: Face, turn: Turn, border: Border, side: Side) -> Size? {
+// The numbers of edge cells that agree, and that drift.
+pub data Score { agreeing: Int, drifting: Int }
+
+fn score_on(face: Face, turn: Turn, border: Border, side: Side) -> Score? {
   require face.size() == border.size()
   claim (result is not none) == meets_on(face, turn, border, side)
-  claim if result is some(count) { count == agreeing_on(face, turn, border, side, face.size()) }
+  claim if result is some(found) {
+    found.agreeing == cells_on(face, turn, border, side, :agrees, face.size())
+      and found.drifting == cells_on(face, turn, border, side, :drifts, face.size())
+  }
 
-  var count = 0
+  var agreeing = 0, drifting = 0
   for along in 0..face.size() {
-    invariant count == agreeing_on(face, turn, border, side, along)
+    invariant agreeing == cells_on(face, turn, border, side, :agrees, along)
+    invariant drifting == cells_on(face, turn, border, side, :drifts, along)
 
     match verdict(face, turn, border, side, along) {
-      :agrees => count += 1
+      :agrees => agreeing += 1
+      :drifts => drifting += 1
       :clashes => return none
-      :drifts | :unknown => {}
+      :unknown => {}
     }
   }
 
-  count
+  Score { agreeing, drifting }
 }
 
-// Counts the edge cells that agree with the border. Returns none if even one clashes with it.
-pub fn agreement(face: Face, turn: Turn, border: Border) -> Int? {
+// Returns none if even one cell clashes with the border.
+pub fn score(face: Face, turn: Turn, border: Border) -> Score? {
   require face.size() == border.size()
   claim (result is not none) == meets(face, turn, border)
-  claim if result is some(count) { count == agreeing(face, turn, border) }
+  claim if result is some(found) {
+    found.agreeing == cells_that(:agrees, face, turn, border)
+      and found.drifting == cells_that(:drifts, face, turn, border)
+  }
 
-  top = try agreement_on(face, turn, border, :top)
-  right = try agreement_on(face, turn, border, :right)
-  bottom = try agreement_on(face, turn, border, :bottom)
-  left = try agreement_on(face, turn, border, :left)
-  top + right + bottom + left
+  top = try score_on(face, turn, border, :top)
+  right = try score_on(face, turn, border, :right)
+  bottom = try score_on(face, turn, border, :bottom)
+  left = try score_on(face, turn, border, :left)
+  Score {
+    agreeing: top.agreeing + right.agreeing + bottom.agreeing + left.agreeing,
+    drifting: top.drifting + right.drifting + bottom.drifting + left.drifting,
+  }
 }

@@ -5,8 +5,8 @@ fn border_of(top: Str, right: Str, bottom: Str, left: Str) -> Border {
 }
 
 test "each edge cell that meets its own color counts, so a corner counts on both its sides" {
-  expect agreement(face_of("ab cd"), :upright, border_of("ab", "bd", "cd", "ac")) == 8
-  expect agreement(face_of("ab cd"), :quarter, border_of("ca", "ab", "db", "cd")) == 8
+  expect score(face_of("ab cd"), :upright, border_of("ab", "bd", "cd", "ac"))?.agreeing == 8
+  expect score(face_of("ab cd"), :quarter, border_of("ca", "ab", "db", "cd"))?.agreeing == 8
 }
 
 test "one clash on any side rules a tile out" {
@@ -16,13 +16,19 @@ test "one clash on any side rules a tile out" {
     border_of("ab", "bd", "cx", "ac"),
     border_of("ab", "bd", "cd", "xc"),
   )
-  expect agreement(face_of("ab cd"), :upright, border) is none
+  expect score(face_of("ab cd"), :upright, border) is none
 }
 
 test "a chip on either tile, or on both, is neither agreement nor a clash" {
-  expect agreement(face_of("?b cd"), :upright, border_of("ab", "bd", "cd", "ac")) == 6
-  expect agreement(face_of("ab cd"), :upright, border_of("a?", "??", "??", "??")) == 1
-  expect agreement(face_of("?? ??"), :upright, border_of("??", "??", "??", "??")) == 0
+  expect score(face_of("?b cd"), :upright, border_of("ab", "bd", "cd", "ac"))?.agreeing == 6
+  expect score(face_of("ab cd"), :upright, border_of("a?", "??", "??", "??"))?.agreeing == 1
+  expect score(face_of("?? ??"), :upright, border_of("??", "??", "??", "??"))?.agreeing == 0
+}
+
+test "a drifting cell is counted by itself, and doesn't make up for a clash" {
+  border = Border { ..border_of("ba", "??", "c?", "??"), drift: 1 }
+  expect score(face_of("ab cd"), :upright, border) == Score { agreeing: 1, drifting: 2 }
+  expect score(face_of("ab dd"), :upright, border) is none
 }
 
 // The close-up's marks for a joint between these two edges.

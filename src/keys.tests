@@ -103,7 +103,8 @@ fn gap_row(model: Model, spot: Int) -> Text {
 fn offer_row(offer: Offer) -> Text {
   size = if offer.off == 0 { "exact" } else { "{offer.off}mm" }
   glaze = if offer.is_matte { "other" } else { "same" }
-  "d{offer.design} {90 * offer.turns}° {offer.agreement} {size} {glaze}"
+  edge = "{offer.agreement}{if offer.drifting == 0 { "" } else { "~{offer.drifting}" }}"
+  "d{offer.design} {90 * offer.turns}° {edge} {size} {glaze}"
 }
 
 fn Screen.pinned_elsewhere(self, design: Int) -> Int {
@@ -126,14 +127,21 @@ fn Screen.used_up(self) -> List<Text> {
 fn Screen.details(self, offer: Offer) -> List<Text> {
   tile = @model.stock[offer.design]
   location = if tile.crate == 0 { "" } else { ", {tile.location()}" }
+  rest = match offer.drifting {
+    0 => "{12 - offer.agreement} unknown"
+    1 => "1 drifts, {11 - offer.agreement} unknown"
+    count => "{count} drift, {12 - offer.agreement - count} unknown"
+  }
+
   [
     "d{offer.design}",
     "{tile.size_text(offer.turns)} mm, {tile.glaze()}",
     "{tile.copies - @pinned_elsewhere(offer.design)} of {tile.copies} free{location}",
     match offer.agreement {
-      0 => "No edge confirms it: all are unknown"
-      1 => "1 edge cell agrees, 11 unknown"
-      count => "{count} edge cells agree, {12 - count} unknown"
+      0 if offer.drifting == 0 => "No edge confirms it: all are unknown"
+      0 => "No edge confirms it: {rest}"
+      1 => "1 edge cell agrees, {rest}"
+      count => "{count} edge cells agree, {rest}"
     },
   ]
 }

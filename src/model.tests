@@ -138,7 +138,7 @@ fn Model.excess(self, spot: Int, design: Int, turns: Int) -> (Int, Int) {
   (tile.0 - gap.0, tile.1 - gap.1)
 }
 
-pub data Offer { design: Int, turns: Int, agreement: Int, off: Int, is_matte: Bool }
+pub data Offer { design: Int, turns: Int, agreement: Int, drifting: Int, off: Int, is_matte: Bool }
 
 pub fn Model.ranked(self, spot: Int) -> List<Offer> {
   var offers = List<Offer>()
@@ -149,14 +149,17 @@ pub fn Model.ranked(self, spot: Int) -> List<Offer> {
       if not seen.has(look) and @score(spot, design, turns) is some(agreement) {
         (wider, taller) = @excess(spot, design, turns)
         off = wider.abs() + taller.abs()
-        offers.push(Offer { design, turns, agreement, off, is_matte: tile.is_matte })
+        drifting = @joints(spot, design, turns).join("").count("~")
+        offers.push(Offer { design, turns, agreement, drifting, off, is_matte: tile.is_matte })
       }
 
       seen.add(look)
     }
   }
 
-  offers.sorted_by(each => (-each.agreement, each.off, each.is_matte, (each.design, each.turns)))
+  offers.sorted_by(
+    each => ((-each.agreement, each.drifting), each.off, each.is_matte, (each.design, each.turns))
+  )
 }
 
 pub fn name_of(spot: Int) -> Text { "{["A", "B", "C"][spot % 3]}{spot / 3 + 1}" }
@@ -280,6 +283,7 @@ test "pins, candidates and the pull list agree with the model" (
       design: each.pin.design,
       turns: each.pin.turn.degrees / 90,
       agreement: each.agreement,
+      drifting: each.drifting,
       off: each.millimeters_off,
       is_matte: not each.has_same_glaze,
     })

@@ -2,7 +2,7 @@
 import unicode
 import ./board { Board, Pin, pins_stay_allowed }
 import ./panel { Place }
-import ./joint { agreeing, agreement }
+import ./joint { cells_that, score }
 
 pub data Pull { design: Size, count: Int }
 
@@ -87,7 +87,7 @@ data Cautions { is_unconfirmed: Bool, extra_width: Int, extra_height: Int, other
 fn cautions(board: Board, gap: Place, pin: Pin) -> Cautions {
   require board.pins.get(gap) == pin
   spec tile = board.stock.value[pin.design]
-  claim result.is_unconfirmed == (agreeing(tile.face, pin.turn, board.border(gap)) == 0)
+  claim result.is_unconfirmed == (cells_that(:agrees, tile.face, pin.turn, board.border(gap)) == 0)
   claim result.other_glaze
     == if tile.glaze.key == board.panel.glaze.key { none } else { tile.glaze.name }
 
@@ -106,7 +106,7 @@ fn cautions(board: Board, gap: Place, pin: Pin) -> Cautions {
   size = design.dimensions.turned(pin.turn)
   hole = board.panel.gap_size(gap)
   Cautions {
-    is_unconfirmed: agreement(design.face, pin.turn, board.border(gap)) == 0,
+    is_unconfirmed: score(design.face, pin.turn, board.border(gap))?.agreeing == 0,
     extra_width: size.width - hole.width,
     extra_height: size.height - hole.height,
     other_glaze: if design.glaze.key == board.panel.glaze.key { none } else { design.glaze.name },

@@ -1,7 +1,7 @@
 // Finds the tiles that could fill a gap, and puts the best first.
 import ./board { Board, Pin, pins_stay_allowed }
 import ./face { Side, Turn }
-import ./joint { Border, agreeing, agreement, meets }
+import ./joint { Border, Score, cells_that, meets, score }
 import ./panel { Place, is_beside }
 import ./stock { Design }
 
@@ -9,11 +9,13 @@ pub data Candidate {
   pin: Pin,
   // The number of edge cells that continue a neighbor's color.
   agreement: Int,
+  // The number that find it a little to the side.
+  drifting: Int,
   millimeters_off: Int,
   has_same_glaze: Bool,
 }
 
-data Fit { turn: Turn, agreement: Int }
+data Fit { turn: Turn, score: Score }
 
 // The listed turn is this one, or a smaller one that can't be told from it.
 spec fn stands_for(design: Design, listed: Turn, turn: Turn) -> Bool {
@@ -25,7 +27,8 @@ fn fits(design: Design, border: Border) -> List<Fit> {
   require design.face.size() == border.size()
   claim every fit in result {
     meets(design.face, fit.turn, border)
-      and fit.agreement == agreeing(design.face, fit.turn, border)
+      and fit.score.agreeing == cells_that(:agrees, design.face, fit.turn, border)
+      and fit.score.drifting == cells_that(:drifts, design.face, fit.turn, border)
   }
 
   claim every turn: Turn {
@@ -43,9 +46,9 @@ fn fits(design: Design, border: Border) -> List<Fit> {
 
   var found = List<Fit>()
   for turn in Turn.all {
-    count = agreement(design.face, turn, border) else continue
+    counts = score(design.face, turn, border) else continue
     if found.any(fit => design.is_alike(fit.turn, turn)) { continue }
-    found.push(Fit { turn, agreement: count })
+    found.push(Fit { turn, score: counts })
   }
 
   found
@@ -61,7 +64,8 @@ spec fn is_scored(board: Board, gap: Place, candidate: Candidate) -> Bool {
     (design.dimensions.height, design.dimensions.width)
   }
 
-  candidate.agreement == agreeing(design.face, turn, board.border(gap))
+  candidate.agreement == cells_that(:agrees, design.face, turn, board.border(gap))
+    and candidate.drifting == cells_that(:drifts, design.face, turn, board.border(gap))
     and candidate.millimeters_off == (width - hole.width).abs() + (height - hole.height).abs()
     and candidate.has_same_glaze == (design.glaze.key == board.panel.glaze.key)
 }
@@ -134,7 +138,8 @@ fn unranked(board: Board, gap: Place) -> List<Candidate> {
     if board.spare_copies(at, gap) <= 0 { continue }
     scored = fits(design, border).map(fit => Candidate {
       pin: Pin { design: at, turn: fit.turn },
-      agreement: fit.agreement,
+      agreement: fit.score.agreeing,
+      drifting: fit.score.drifting,
       millimeters_off: design.dimensions.turned(fit.turn).distance(hole),
       has_same_glaze: design.glaze.key == board.panel.glaze.key,
     })
@@ -153,6 +158,7 @@ fn unranked(board: Board, gap: Place) -> List<Candidate> {
 
 spec fn is_better(first: Candidate, second: Candidate) -> Bool {
   if first.agreement != second.agreement { return first.agreement > second.agreement }
+  if first.drifting != second.drifting { return first.drifting < second.drifting }
   if first.millimeters_off != second.millimeters_off {
     return first.millimeters_off < second.millimeters_off
   }
@@ -160,8 +166,8 @@ spec fn is_better(first: Candidate, second: Candidate) -> Bool {
   first.has_same_glaze and not second.has_same_glaze
 }
 
-// Every tile that may be pinned in the gap: by edge agreement, then size, then glaze. Ties stay in
-// the stock's order.
+// Every tile that may be pinned in the gap: by most agreeing cells, then fewest drifting, then
+// size, then glaze. Ties stay in the stock's order.
 pub fn candidates(board: Board, gap: Place) -> List<Candidate> {
   require board.panel.is_gap(gap)
   claim every candidate in result {
@@ -194,7 +200,9 @@ pub fn candidates(board: Board, gap: Place) -> List<Candidate> {
   claim offers_own_pin(board, gap, result)
 
   var found = unranked(board, gap)
-  found.sort_by(each => (-each.agreement, each.millimeters_off, not each.has_same_glaze))
+  found.sort_by(
+    each => (-each.agreement, each.drifting, each.millimeters_off, not each.has_same_glaze)
+  )
   found
 }
 

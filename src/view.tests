@@ -1,6 +1,7 @@
 // A Session runs the view with no terminal, on the files in samples/.
 import unicode
 import ./board { Board }
+import ./helpers { lined_panel, lined_stock }
 import ./panel_file
 import ./ranking
 import ./stock_file
@@ -25,8 +26,8 @@ fn render(edit session: ui.Session, edit app: App) -> Text {
   session.render((edit provider) => with ui.View = edit provider { show(edit app) }).text()
 }
 
-fn screen_after(keys: Str, panel_text: Str = sample_panel) -> Text {
-  var app = app_of(sample_stock, panel_text), session = ui.Session.new((80, 24))
+fn screen_after(keys: Str, panel_text: Str = sample_panel, stock_text: Str = sample_stock) -> Text {
+  var app = app_of(stock_text, panel_text), session = ui.Session.new((80, 24))
   session.send_keys(keys, uses_alt: false)
   render(edit session, edit app)
 }
@@ -271,4 +272,79 @@ test "on 80 columns, the close-up has all of a candidate's joints up to 15 cells
   var app = app_of(stock, panel_with(" _")), session = ui.Session.new((80, 24))
   session.send_keys("z\r")
   expect (render(edit session, edit app).count("??") == 4 * cells) == (cells == 15)
+}
+
+fn lined_after(keys: Str, drift: Str = "drift 1") -> Text {
+  screen_after(keys, lined_panel(drift), lined_stock())
+}
+
+// The design, the turn and the Edge of each candidate on the screen.
+fn edges(screen: Str) -> List<Text> {
+  listed(screen).map(row => {
+    words = row.words().list()
+    words[..words.size - 2].join(" ")
+  })
+}
+
+const drifting_choices: List<Text> = [
+  "straight 0° 5", "thick 0° 4~1", "thick 180° 4~1", "worn 0° 3", "worn 180° 3", "aside 0° 3~2",
+  "aside 180° 3~2", "worn 90° 0",
+]
+
+test "of tiles that agree as much, the one that drifts least comes first" {
+  expect edges(lined_after("\r")) == drifting_choices
+
+  on_aside = lined_after("z\r" + down.repeat(5))
+  expect on_aside.contains("::====~~~~==::")
+  expect on_aside.contains("3 edge cells agree, 2 drift, 15 unknown")
+  expect on_aside.contains("Choices at A3: 23 → 8")
+}
+
+test "the panel's drift decides how far a line may be off" {
+  expect edges(lined_after("\r", each("", "drift 0")))
+    == ["straight 0° 5", "worn 0° 3", "worn 180° 3", "worn 90° 0"]
+  expect edges(lined_after("\r", each("drift 2", "drift 3")))
+    == drifting_choices[..7] + ["far 0° 3~2", "far 180° 3~2", "worn 90° 0"]
+}
+
+const pin_aside = "\r" + down.repeat(5) + "\r"
+const pin_aside_and_straight = pin_aside + "n\r" + down.repeat(4) + "\r"
+
+test "a line may drift against a pin, above it or below" {
+  expect edges(lined_after(pin_aside + "n\r")) == [
+    "aside 0° 5", "chipped 0° 4", "thick 0° 4~1", "far 0° 3~2", "straight 0° 3~2", "worn 180° 2~1",
+    "worn 0° 1~2", "worn 90° 0",
+  ]
+
+  again = pin_aside_and_straight + up + "\r"
+  expect edges(lined_after(again)) == [
+    "thick 0° 8~2", "thick 180° 8~2", "worn 0° 6", "worn 180° 6", "aside 0° 6~4", "aside 180° 6~4",
+  ]
+  expect lined_after(again + "\r").contains("A2 is pinned: aside, turned 0°.")
+}
+
+// Opens a gap below a tile that's all `above`, with a design in stock for each of these rows.
+fn screen_below(above: Str, rows: [Str], keys: Str) -> Text {
+  var stock = "color w white\ncolor b navy\n"
+  for at, row in rows {
+    stock.add("tile d{at}\n copies 1\n size 140 x 140\n glaze glossy\n")
+    stock.add(" {row}\n".repeat(row.size))
+  }
+
+  wall = panel_with(" t\n _\ndrift 1\ntile t\n") + " {above}\n".repeat(above.size)
+  screen_after("\r" + keys, wall, stock)
+}
+
+test "a tile whose cells only drift is still unconfirmed" {
+  screen = screen_below("bw", ["wb"], down)
+  expect edges(screen) == ["d0 180° 2", "d0 0° 0~2"]
+  expect screen.contains("No edge confirms it: 2 drift, 6 unknown")
+}
+
+test "large counts of drifting cells are shown in full, even far down the list" {
+  above = "w".repeat(12) + "bw".repeat(6)
+  rows = List.filled(30, above) + ["w".repeat(12) + "wb".repeat(6)]
+  screen = screen_below(above, rows.map(row => row[..]), "\x1b[F")
+  expect listed(screen).any(row => row.starts_with("d30 0° 12~12 exact same"))
+  expect screen.contains("│12 edge cells agree, 12 drift, 72 ") and screen.contains("│unknown ")
 }
