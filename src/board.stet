@@ -1,7 +1,7 @@
 // A panel, the stock, and the tiles that have been pinned in its gaps. Only this module can change
 // a pin, so the rules about pins hold whatever the rest of the program does.
 import ./face { Cell, Face, Side, Turn, opposite }
-import ./joint { Border, is_mismatch, meets, meets_on, score }
+import ./joint { Border, Verdict, cells_on, count_on, is_mismatch, meets, meets_on, score }
 import ./panel { Panel, Place, is_beside, reads_before }
 import ./stock { Design }
 
@@ -177,6 +177,38 @@ pub fn Board.border(self, place: Place) -> Border {
     left: @facing(place, :left),
     drift: @panel.drift,
   }
+}
+
+// Some of the cells on the joint with one neighbor.
+pub data JointCells { side: Side, neighbor: Place, count: Int }
+
+// The joints where cells of this tile would have this verdict, clockwise from the top.
+pub fn Board.joints_that(self, wanted: Verdict, gap: Place, pin: Pin) -> List<JointCells> {
+  require pin.design < @stock.value.size and wanted is not :unknown
+  spec face = @stock.value[pin.design].face
+  claim every each in result {
+    is_beside(gap, each.side, each.neighbor)
+      and each.count == cells_on(face, pin.turn, @border(gap), each.side, wanted, face.size())
+  }
+
+  claim every side: Side {
+    result.any(each => each.side == side)
+      == (cells_on(face, pin.turn, @border(gap), side, wanted, face.size()) > 0)
+  }
+
+  claim every later in 0..result.size {
+    every earlier in 0..later { Int(result[earlier].side) < Int(result[later].side) }
+  }
+
+  border = @border(gap)
+  var found = List<JointCells>()
+  for side in Side.all {
+    neighbor = gap.neighbor(side) else continue
+    count = count_on(@stock.value[pin.design].face, pin.turn, border, side, wanted)
+    if count > 0 { found.push(JointCells { side, neighbor, count }) }
+  }
+
+  found
 }
 
 proof fn pins_meet_their_borders(board: Board, gap: Place, pin: Pin, side: Side) {

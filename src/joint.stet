@@ -125,6 +125,20 @@ pub spec fn cells_that(wanted: Verdict, face: Face, turn: Turn, border: Border) 
     + cells_on(face, turn, border, :left, wanted, face.size())
 }
 
+pub fn count_on(face: Face, turn: Turn, border: Border, side: Side, wanted: Verdict) -> Int {
+  require face.size() == border.size()
+  claim result == cells_on(face, turn, border, side, wanted, face.size())
+
+  var count = 0
+  for along in 0..face.size() {
+    invariant count == cells_on(face, turn, border, side, wanted, along)
+
+    if verdict(face, turn, border, side, along) == wanted { count += 1 }
+  }
+
+  count
+}
+
 // The numbers of edge cells that agree, and that drift.
 pub data Score { agreeing: Int, drifting: Int }
 

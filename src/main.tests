@@ -171,6 +171,30 @@ test "a saved pin that drifts holds only while the panel allows that" with scena
   })
 }
 
+// The note that's printed for each pin, after these keys and q.
+fn lined_notes(keys: Str) -> List<Text> {
+  write_file("stock.txt", lined_stock())
+  write_file("panel.txt", lined_panel())
+  program = start_command("stock.txt panel.txt", has_piped_output: true, has_terminal: true)
+  press(program, "", "A2 is open")
+  program.type_text(keys + "q")
+  expect program.wait_for_exit(1s) == 0
+  program.stdout().lines().filter_map(line => line.cut_text("°").1.map(note => Text(note.trim())))
+}
+
+const down = "\x1b[B"
+
+test "two pins that drift against each other both say so, until one is unpinned" with scenarios {
+  with_samples(() => {
+    aside_and_straight = "\r" + down.repeat(5) + "\rn\r" + down.repeat(4) + "\r"
+    expect lined_notes(aside_and_straight) == [
+      "2 cells drift at A1, 2 cells drift at A3",
+      "2 cells drift at A2, 2 mm too narrow, 2 mm too short",
+    ]
+    expect lined_notes(aside_and_straight + "u") == ["2 cells drift at A1"]
+  })
+}
+
 test "a pins file that no longer holds is reported, and left alone" with scenarios {
   with_samples(() => {
     saved = one_pin + "pin C2 90 estrela\npin B3 270 estrela\n"

@@ -164,10 +164,23 @@ pub fn Model.ranked(self, spot: Int) -> List<Offer> {
 
 pub fn name_of(spot: Int) -> Text { "{["A", "B", "C"][spot % 3]}{spot / 3 + 1}" }
 
+// A phrase such as "2 cells drift at A1" for each joint that has this mark.
+pub fn phrases(spot: Int, joints: [Text], mark: Str, one: Str, many: Str) -> List<Text> {
+  var found = List<Text>()
+  for side, step in [-3, 1, 3, -1] {
+    count = joints[side].count(mark)
+    if count == 1 { found.push("1 cell {one} at {name_of(spot + step)}") }
+    if count > 1 { found.push("{count} cells {many} at {name_of(spot + step)}") }
+  }
+
+  found
+}
+
 fn Model.notes(self, spot: Int, design: Int, turns: Int) -> Text {
   (wider, taller) = @excess(spot, design, turns)
   var notes = List<Text>()
   if @score(spot, design, turns) == 0 { notes.push("no edge confirms it") }
+  notes.append(phrases(spot, @joints(spot, design, turns), "~", "drifts", "drift"))
   if wider > 0 { notes.push("{wider} mm too wide") }
   if wider < 0 { notes.push("{-wider} mm too narrow") }
   if taller > 0 { notes.push("{taller} mm too tall") }

@@ -1,6 +1,6 @@
 // The list that's taken to the store room: what to pull, and where each tile goes.
 import unicode
-import ./board { Board, Pin, pins_stay_allowed }
+import ./board { Board, JointCells, Pin, pins_stay_allowed }
 import ./panel { Place }
 import ./joint { cells_that, score }
 
@@ -82,12 +82,19 @@ fn pull_table(board: Board) -> Text {
 
 // What the setter should know about a tile before it goes in. The extra millimeters are negative if
 // the tile is smaller than its gap.
-data Cautions { is_unconfirmed: Bool, extra_width: Int, extra_height: Int, other_glaze: Text? }
+data Cautions {
+  is_unconfirmed: Bool,
+  drifts: List<JointCells>,
+  extra_width: Int,
+  extra_height: Int,
+  other_glaze: Text?,
+}
 
 fn cautions(board: Board, gap: Place, pin: Pin) -> Cautions {
   require board.pins.get(gap) == pin
   spec tile = board.stock.value[pin.design]
   claim result.is_unconfirmed == (cells_that(:agrees, tile.face, pin.turn, board.border(gap)) == 0)
+  claim result.drifts == board.joints_that(:drifts, gap, pin)
   claim result.other_glaze
     == if tile.glaze.key == board.panel.glaze.key { none } else { tile.glaze.name }
 
@@ -107,6 +114,7 @@ fn cautions(board: Board, gap: Place, pin: Pin) -> Cautions {
   hole = board.panel.gap_size(gap)
   Cautions {
     is_unconfirmed: score(design.face, pin.turn, board.border(gap))?.agreeing == 0,
+    drifts: board.joints_that(:drifts, gap, pin),
     extra_width: size.width - hole.width,
     extra_height: size.height - hole.height,
     other_glaze: if design.glaze.key == board.panel.glaze.key { none } else { design.glaze.name },
@@ -121,6 +129,10 @@ fn misfit(extra: Int, too_much: Str, too_little: Str) -> Text? {
 fn Cautions.text(self) -> Text {
   var notes = List<Text>()
   if @is_unconfirmed { notes.push("no edge confirms it") }
+  for each in @drifts {
+    notes.push("{each.count.with_noun("cell drifts", "cells drift")} at {each.neighbor.name()}")
+  }
+
   if misfit(@extra_width, "too wide", "too narrow") is some(note) { notes.push(note) }
   if misfit(@extra_height, "too tall", "too short") is some(note) { notes.push(note) }
   if @other_glaze is some(glaze) { notes.push("{glaze} glaze") }

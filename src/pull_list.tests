@@ -62,6 +62,20 @@ test note_for {
   150, 100, :quarter        => "50 mm too narrow, 50 mm too tall"
 }
 
+test "drifts go clockwise from the top, after the lack of an edge and before the size" {
+  var wall = panel_of(["_, ?? ba, _", "?b ?a, _, a? b?", "_, ab ??, _"])
+  wall.drift = 1
+  tile = Design {
+    ..design_of("checks", "ab ba"),
+    dimensions: Dimensions { width: 141, height: 140 },
+  }
+
+  var board = Board.new(wall, [tile])
+  board.pin(at("B2"), Pin { design: 0, turn: :upright })
+  drifts = ["B1", "C2", "B3", "A2"].map(name => "2 cells drift at {name}").join(", ")
+  expect text(board).contains("0°  no edge confirms it, {drifts}, 1 mm too wide\n")
+}
+
 test "a tile that was unpinned isn't pulled" {
   var board = sample_board()
   board.pin(at("B1"), Pin { design: 0, turn: :upright })
