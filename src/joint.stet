@@ -139,6 +139,13 @@ pub fn count_on(face: Face, turn: Turn, border: Border, side: Side, wanted: Verd
   count
 }
 
+pub fn count_cells(wanted: Verdict, face: Face, turn: Turn, border: Border) -> Int {
+  require face.size() == border.size()
+  claim result == cells_that(wanted, face, turn, border)
+
+  Side.all.sum(side => count_on(face, turn, border, side, wanted))
+}
+
 // The numbers of edge cells that agree, and that drift.
 pub data Score { agreeing: Int, drifting: Int }
 

@@ -2,6 +2,7 @@
 // model that turns grids of letters by rewriting them, and shares no code with the program.
 import ./board { Board, Pin }
 import ./face { Turn }
+import ./near_miss
 import ./panel { Place }
 import ./panel_file
 import ./pins_file
@@ -162,6 +163,27 @@ pub fn Model.ranked(self, spot: Int) -> List<Offer> {
   )
 }
 
+pub data Miss { design: Int, turns: Int, clashing: Int, agreement: Int }
+
+pub fn Model.missed(self, spot: Int) -> List<Miss> {
+  var tries = List<Miss>()
+  for design, tile in @stock {
+    if @pins.count((other, pin) => other != spot and pin.0 == design) >= tile.copies { continue }
+    for turns in 0..4 {
+      marks = @joints(spot, design, turns).join("")
+      tries.push(Miss { design, turns, clashing: marks.count("X"), agreement: marks.count("=") })
+    }
+  }
+
+  // Once all the tries are in order, a design's first is its best.
+  var best = List<Miss>()
+  for each in tries.sorted_by(miss => (miss.clashing, -miss.agreement, miss.design, miss.turns)) {
+    if not best.any(miss => miss.design == each.design) { best.push(each) }
+  }
+
+  best.filter(miss => miss.clashing > 0)
+}
+
 pub fn name_of(spot: Int) -> Text { "{["A", "B", "C"][spot % 3]}{spot / 3 + 1}" }
 
 // A phrase such as "2 cells drift at A1" for each joint that has this mark.
@@ -281,7 +303,7 @@ fn Model.take_step(edit self, edit board: Board, step: Step) {
   }
 }
 
-test "pins, candidates and the pull list agree with the model" (
+test "pins, candidates, near misses and the pull list agree with the model" (
   stock: [Salvaged; 4],
   spots: [Spot; 6],
   drift: Small,
@@ -302,6 +324,15 @@ test "pins, candidates and the pull list agree with the model" (
     })
 
     expect found == model.ranked(spot)
+
+    missed = near_miss.near_misses(board, place_of(spot)).map(each => Miss {
+      design: each.pin.design,
+      turns: each.pin.turn.degrees / 90,
+      clashing: each.clashing,
+      agreement: each.agreeing,
+    })
+
+    expect missed == model.missed(spot)
   }
 
   expect squeezed(pull_list.text(board)) == model.pull_list()
