@@ -1,7 +1,8 @@
 // The state of the interface, and what the restorer can do to it. It knows nothing about the
 // screen.
-import ./board { Board }
+import ./board { Board, Pin }
 import ./face { Side }
+import ./near_miss { NearMiss, near_misses }
 import ./panel { Place }
 import ./picture { Zoom }
 import ./pull_list
@@ -19,7 +20,14 @@ pub data Choice {
   narrowing: List<Narrowing>,
 }
 
-pub type Mode = browsing | choosing(Choice) | reading_pull_list(Frozen<List<Text>>)
+// The near misses for that gap, and the candidates as they were left.
+pub data Misses { listed: Frozen<List<NearMiss>>, selected: Size, choice: Choice }
+
+pub type Mode =
+  | browsing
+  | choosing(Choice)
+  | viewing_misses(Misses)
+  | reading_pull_list(Frozen<List<Text>>)
 
 // The whole state is copied for each key, so what's large in it is frozen.
 pub type App {
@@ -43,6 +51,15 @@ pub type App {
     @board.panel.is_gap(@cursor) and choice.candidates.value == ranking.candidates(@board, @cursor)
   }
   claim if @mode is :choosing(choice) {
+    choice.narrowing == narrowing_by(@board, @cursor, choice.candidates.value.get(choice.selected))
+      and choice.used_up_count == ranking.used_up_count(@board, @cursor)
+  }
+  claim if @mode is :viewing_misses(misses) {
+    @board.panel.is_gap(@cursor)
+      and misses.listed.value == near_misses(@board, @cursor)
+      and misses.choice.candidates.value == ranking.candidates(@board, @cursor)
+  }
+  claim if @mode is :viewing_misses(Misses { choice, .. }) {
     choice.narrowing == narrowing_by(@board, @cursor, choice.candidates.value.get(choice.selected))
       and choice.used_up_count == ranking.used_up_count(@board, @cursor)
   }
@@ -153,6 +170,54 @@ pub fn App.selected_candidate(self) -> Candidate? {
   choice.candidates.value.get(choice.selected)
 }
 
+pub fn App.show_near_misses(edit self) {
+  claim identical(@board, old @board) and @cursor == old @cursor
+  claim if (old @mode) is :choosing(choice) {
+    @mode is :viewing_misses(misses) and misses.selected == 0 and identical(misses.choice, choice)
+  }
+
+  :choosing(choice) = @mode else return
+  listed = Frozen.of(near_misses(@board, @cursor))
+  @mode = :viewing_misses(Misses { listed, selected: 0, choice })
+}
+
+pub fn App.select_near_miss(edit self, row: Size) {
+  claim identical(@board, old @board) and @cursor == old @cursor
+  claim if (old @mode) is :viewing_misses(before) {
+    @mode is :viewing_misses(misses) and identical(misses, Misses { ..before, selected: row })
+  }
+
+  if edit @mode is :viewing_misses(misses) and misses.selected != row {
+    misses.selected = row
+    @notice.clear()
+  }
+}
+
+pub fn App.selected_near_miss(self) -> NearMiss? {
+  :viewing_misses(misses) = @mode else return none
+  misses.listed.value.get(misses.selected)
+}
+
+pub fn App.refuse_near_miss(edit self) {
+  claim identical(self, App { ..old self, notice: @notice })
+
+  @notice = "This tile breaks a neighbor's line, so it can't be pinned."
+}
+
+pub fn App.show_candidates(edit self) {
+  claim identical(@board, old @board) and @cursor == old @cursor
+  claim if (old @mode) is :viewing_misses(misses) {
+    @mode is :choosing(choice) and identical(choice, misses.choice)
+  }
+
+  :viewing_misses(misses) = @mode else return
+  @mode = :choosing(misses.choice)
+  @notice.clear()
+}
+
+// The tile that's being tried at the cursor.
+pub fn App.previewed(self) -> Pin? { @selected_candidate()?.pin else @selected_near_miss()?.pin }
+
 pub fn App.show_pull_list(edit self) {
   claim identical(@board, old @board)
 
@@ -162,6 +227,7 @@ pub fn App.show_pull_list(edit self) {
 pub fn App.go_back(edit self) {
   claim identical(@board, old @board)
 
+  if @mode is :viewing_misses(_) { @notice.clear() }
   @mode = :browsing
 }
 

@@ -3,7 +3,7 @@
 import colors
 import extra/term_ui as ui
 import ./app { App }
-import ./model { Model, Offer, Salvaged, Small, Spot, name_of, squeezed }
+import ./model { Miss, Model, Offer, Salvaged, Small, Spot, name_of, phrases, squeezed }
 import ./view
 
 // Some keys are here twice, so that most runs get as far as pinning.
@@ -18,14 +18,31 @@ table Key     | typed: Str {
   escape      | "\x1b"
   next        | "n"
   unpin       | "u"
+  misses      | "m"
 }
 
-// `selected` is none unless a gap is open.
-data Screen { model: Model, cursor: Int, selected: Int? = none, notice: Text = "" }
+// `selected` is none unless a gap is open, and `selected_miss` unless its near misses are shown.
+data Screen {
+  model: Model,
+  cursor: Int,
+  selected: Int? = none,
+  selected_miss: Int? = none,
+  notice: Text = "",
+}
 
 fn open_gaps(model: Model) -> List<Int> { model.gaps().filter(spot => not model.pins.has(spot)) }
 
-fn Screen.offer(self) -> Offer? { @model.ranked(@cursor).get(try @selected) }
+fn Screen.offer(self) -> Offer? {
+  if @selected_miss is none { @model.ranked(@cursor).get(try @selected) } else { none }
+}
+
+fn Screen.miss(self) -> Miss? { @model.missed(@cursor).get(try @selected_miss) }
+
+// The design and the turns of the tile that's drawn at the cursor in place of any pin.
+fn Screen.preview(self) -> (Int, Int)? {
+  @offer().map(offer => (offer.design, offer.turns))
+    else @miss().map(miss => (miss.design, miss.turns))
+}
 
 fn Screen.move(edit self, down: Int, right: Int) {
   @cursor = 3 * (@cursor / 3 + down).clamp(0, 1) + (@cursor % 3 + right).clamp(0, 2)
@@ -50,7 +67,7 @@ fn Screen.press_on_panel(edit self, key: Key) {
     :left => @move(0, -1)
     :right => @move(0, 1)
     :enter | :enter_again => @open()
-    :escape => {}
+    :escape | :misses => {}
     :next => {
       open = open_gaps(@model)
       @cursor = open.first_where(spot => spot > @cursor) else open.first() else @cursor
@@ -63,7 +80,23 @@ fn Screen.press_on_panel(edit self, key: Key) {
   }
 }
 
+fn Screen.press_on_misses(edit self, key: Key, row: Int) {
+  match key {
+    :up => @selected_miss = max(row - 1, 0)
+    :down | :down_again => if row + 1 < @model.missed(@cursor).size { @selected_miss = row + 1 }
+    :enter | :enter_again => if @miss() is not none {
+      @notice = "This tile breaks a neighbor's line, so it can't be pinned."
+    }
+    :misses => @selected_miss = none
+    :escape => (@selected, @selected_miss) = (none, none)
+    :left | :right | :next | :unpin => {}
+  }
+
+  if @selected_miss != row { @notice = "" }
+}
+
 fn Screen.press(edit self, key: Key) {
+  if @selected_miss is some(miss_row) { return @press_on_misses(key, miss_row) }
   row = @selected else return @press_on_panel(key)
   match key {
     :up => @selected = max(row - 1, 0)
@@ -72,6 +105,7 @@ fn Screen.press(edit self, key: Key) {
       @model.pins[@cursor] = (offer.design, offer.turns)
       @selected = none
     }
+    :misses => @selected_miss = 0
     :escape => @selected = none
     :left | :right | :next | :unpin => {}
   }
@@ -87,7 +121,7 @@ fn Screen.status(self) -> Text {
     else => "is open: {width} x {height} mm, glossy"
   }
 
-  "{name_of(@cursor)} {state}.{if @offer() is none { "" } else { " Green joints agree." }}"
+  "{name_of(@cursor)} {state}.{if @preview() is none { "" } else { " Green joints agree." }}"
 }
 
 fn choices(count: Int) -> Text {
@@ -124,19 +158,24 @@ fn Screen.used_up(self) -> List<Text> {
   }
 }
 
-fn Screen.details(self, offer: Offer) -> List<Text> {
-  tile = @model.stock[offer.design]
+fn Screen.about(self, design: Int, turns: Int) -> List<Text> {
+  tile = @model.stock[design]
   location = if tile.crate == 0 { "" } else { ", {tile.location()}" }
+  [
+    "d{design}",
+    "{tile.size_text(turns)} mm, {tile.glaze()}",
+    "{tile.copies - @pinned_elsewhere(design)} of {tile.copies} free{location}",
+  ]
+}
+
+fn Screen.details(self, offer: Offer) -> List<Text> {
   rest = match offer.drifting {
     0 => "{12 - offer.agreement} unknown"
     1 => "1 drifts, {11 - offer.agreement} unknown"
     count => "{count} drift, {12 - offer.agreement - count} unknown"
   }
 
-  [
-    "d{offer.design}",
-    "{tile.size_text(offer.turns)} mm, {tile.glaze()}",
-    "{tile.copies - @pinned_elsewhere(offer.design)} of {tile.copies} free{location}",
+  @about(offer.design, offer.turns) + [
     match offer.agreement {
       0 if offer.drifting == 0 => "No edge confirms it: all are unknown"
       0 => "No edge confirms it: {rest}"
@@ -146,14 +185,14 @@ fn Screen.details(self, offer: Offer) -> List<Text> {
   ]
 }
 
-fn Screen.with_offer(self, offer: Offer) -> Model {
+fn Screen.with_tile(self, design: Int, turns: Int) -> Model {
   var tried = copy @model
-  tried.pins[@cursor] = (offer.design, offer.turns)
+  tried.pins[@cursor] = (design, turns)
   tried
 }
 
 fn Screen.consequences(self, offer: Offer) -> List<Text> {
-  tried = @with_offer(offer)
+  tried = @with_tile(offer.design, offer.turns)
   [(-1, 0), (0, 1), (1, 0), (0, -1)]
     .map(((down, right)) => (@cursor / 3 + down, @cursor % 3 + right))
     .filter(((row, column)) => 0 <= column < 3 and open_gaps(@model).has(3 * row + column))
@@ -163,12 +202,28 @@ fn Screen.consequences(self, offer: Offer) -> List<Text> {
     })
 }
 
+fn miss_row(miss: Miss) -> Text { "d{miss.design} {90 * miss.turns}° {miss.clashing}" }
+
+fn Screen.misses_side(self) -> List<Text> {
+  misses = @model.missed(@cursor)
+  title =
+    "{name_of(@cursor)}: {misses.size} near {if misses.size == 1 { "miss" } else { "misses" }}"
+  miss = @miss() else return [title, "There are no near misses."]
+  joints = @model.joints(@cursor, miss.design, miss.turns)
+  headings: List<Text> = [title, "Design Turn Clashes"]
+  headings
+    + misses.map(each => miss_row(each))
+    + @about(miss.design, miss.turns)
+    + phrases(@cursor, joints, "X", "clashes", "clash")
+}
+
 // The box at the right of the screen, from its title down.
 fn Screen.side(self) -> List<Text> {
   if @selected is none {
     return [@model.progress()] + @model.gaps().map(spot => gap_row(@model, spot))
   }
 
+  if @selected_miss is not none { return @misses_side() }
   offers = @model.ranked(@cursor)
   var lines: List<Text> = ["{name_of(@cursor)}: {choices(offers.size)}"]
   offer = @offer() else {
@@ -202,7 +257,7 @@ fn dot(lines: [Str], down: Int, across: Int) -> Text {
 }
 
 fn Screen.expect_tiles(self, lines: [Str]) {
-  model = if @offer() is some(offer) { @with_offer(offer) } else { @model }
+  model = if @preview() is some((design, turns)) { @with_tile(design, turns) } else { @model }
   for spot in 0..6 {
     for down, row in model.grid_at(spot / 3, spot % 3) {
       for across, letter in row {
@@ -220,9 +275,10 @@ fn Screen.expect_tiles(self, lines: [Str]) {
   }
 }
 
-fn Screen.expect_joints(self, lines: [Str], offer: Offer) {
+fn Screen.expect_joints(self, lines: [Str]) {
+  (design, turns) = @preview() else return
   (top, left) = (4 * (@cursor / 3), 4 * (@cursor % 3))
-  joints = @model.joints(@cursor, offer.design, offer.turns)
+  joints = @model.joints(@cursor, design, turns)
   for i in 0..3 {
     expect dot(lines, top, left + 1 + i) == joints[0][i..i + 1].repeat(2)
     expect dot(lines, top + 1 + i, left + 4) == joints[1][i..i + 1].repeat(2)
@@ -245,10 +301,10 @@ fn expect_screens(model: Model, keys: [Key]) {
     expect lines[lines.size - 2].trim() == screen.status()
     expect side_of(lines) == screen.side().join(" ")
     screen.expect_tiles(lines)
-    if screen.offer() is some(offer) {
-      expect squeezed(ui.highlighted_text(frame)) == [offer_row(offer)]
-      screen.expect_joints(lines, offer)
-    }
+    screen.expect_joints(lines)
+    row = screen.offer().map(offer => offer_row(offer))
+      else screen.miss().map(miss => miss_row(miss))
+    if row is some(selected) { expect squeezed(ui.highlighted_text(frame)) == [selected] }
   }
 }
 
@@ -262,7 +318,7 @@ test "after every key, the screen shows what the model says" (
 }
 
 // Random keys seldom pin enough to use a design up. This pins a tile in one gap after another, and
-// then walks around the panel and opens each again.
+// then walks around the panel and opens each again, with a look at its near misses.
 test "and it does so as a whole panel is filled" (
   stock: [Salvaged; 4],
   drift: Small,
@@ -277,7 +333,7 @@ test "and it does so as a whole panel is filled" (
   }
 
   for arrow in [Key.up, :left, :left, :down, :right, :right] {
-    keys.extend([arrow, :enter, :down, :escape])
+    keys.extend([arrow, :enter, :down, :misses, :down, :enter, :misses, :escape])
   }
 
   expect_screens(model, keys)

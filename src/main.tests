@@ -195,6 +195,14 @@ test "two pins that drift against each other both say so, until one is unpinned"
   })
 }
 
+test "a near miss is never pinned, and q still prints among them" with scenarios {
+  with_samples(() => {
+    at_misses = "\r" + down + down + "m\r"
+    expect lined_notes(at_misses).is_empty()
+    expect lined_notes(at_misses + "m\r\rm\r") == ["1 cell drifts at A1"]
+  })
+}
+
 test "a pins file that no longer holds is reported, and left alone" with scenarios {
   with_samples(() => {
     saved = one_pin + "pin C2 90 estrela\npin B3 270 estrela\n"

@@ -25,7 +25,7 @@ const bare_clay = [Color.rgb(0x94, 0x74, 0x5c), Color.rgb(0x5c, 0x48, 0x3a)]
 table verdict_mark(verdict: Verdict) -> Str {
   :agrees  => "="
   :drifts  => "~"
-  :clashes => "!"
+  :clashes => "X"
   :unknown => "?"
 }
 

@@ -82,6 +82,14 @@ test "a drifting cell's joint has a color of its own" {
   ]
 }
 
+test "a clashing cell's joint is red, and the others are as for a tile that fits" {
+  board = Board.new(panel_of(["wb wb, _"]), [design_of("corner", "ww bw")])
+  preview = Preview { pin: Pin { design: 0, turn: :upright }, border: board.border(at("B1")) }
+  scene = Scene { board, palette, cursor: at("B1"), preview }
+  expect dots(scene, (20, 3))[1..3] == ["+wbXww@", "+wb=bw@"]
+  expect scene.color_at(3, 1) == :rgb(0xff, 0x30, 0x30)
+}
+
 test "the close-up can be read with no color" {
   board = Board.new(panel_of(["wb w?, _, _"]), [design_of("corner", "wb bb")])
   preview = Preview { pin: Pin { design: 0, turn: :quarter }, border: board.border(at("B1")) }

@@ -18,6 +18,8 @@ pub fn show(edit app: App) {
       browsing_keys(edit app)
     }
     :choosing(choice) => beside_wall(edit app, (edit current) => chooser.show(edit current, choice))
+    :viewing_misses(misses) =>
+      beside_wall(edit app, (edit current) => chooser.show_near_misses(edit current, misses))
     :reading_pull_list(lines) => pull_list_page(edit app, lines.value)
   }
 
@@ -43,8 +45,7 @@ fn pull_list_page(edit app: App, lines: [Text]) {
 }
 
 fn wall(app: App) {
-  preview = app.selected_candidate()
-    .map(candidate => Preview { pin: candidate.pin, border: app.board.border(app.cursor) })
+  preview = app.previewed().map(pin => Preview { pin, border: app.board.border(app.cursor) })
   scene = Scene { board: app.board, palette: app.palette.value, cursor: app.cursor, preview }
   ui.panel(
     app.board.panel.title,
@@ -55,7 +56,7 @@ fn wall(app: App) {
 
 fn status(app: App) -> Text {
   if not app.notice.is_empty() { return app.notice }
-  legend = if app.selected_candidate() is none { "" } else { " Green joints agree." }
+  legend = if app.previewed() is none { "" } else { " Green joints agree." }
   describe_cursor(app) + legend
 }
 

@@ -225,7 +225,7 @@ test "a glaze is shown in its own letters, in lower case, however it compares" {
 
 // Any size of terminal is allowed, down to one that has no room for anything.
 test "no keys break the screen, or leave the panel" (choices: List<u8>, columns: u8, rows: u8) {
-  keys = [up, down, left, right, "\r", "\r", escape, "n", "n", "u", "p", "z", "\x1b[F"]
+  keys = [up, down, left, right, "\r", "\r", escape, "n", "n", "u", "p", "z", "m", "\x1b[F"]
   var app = app_of(sample_stock, sample_panel), session = ui.Session.new((columns % 100, rows % 30))
   for choice in choices.first_items(30) {
     session.send_keys(keys[choice % keys.size], uses_alt: false)
@@ -347,4 +347,62 @@ test "large counts of drifting cells are shown in full, even far down the list" 
   screen = screen_below(above, rows.map(row => row[..]), "\x1b[F")
   expect listed(screen).any(row => row.starts_with("d30 0° 12~12 exact same"))
   expect screen.contains("│12 edge cells agree, 12 drift, 72 ") and screen.contains("│unknown ")
+}
+
+const three_misses: List<Text> = ["far 90° 1", "plain 0° 1", "chipped 90° 1"]
+
+test "m shows the near misses, Enter pins none, and m returns to the selected candidate" {
+  at_thick = "z\r" + down + down
+  expect lined_after(at_thick).contains("m near misses")
+
+  screen = lined_after(at_thick + "m")
+  expect screen.contains("A2: 3 near misses") and listed(screen) == three_misses
+  expect screen.contains("::====XX====::") and screen.contains("│1 cell clashes at A1 ")
+  expect screen.contains("m candidates") and not screen.contains("enter pin")
+  expect lined_after(at_thick + "m" + down + "mm") == screen
+
+  expect lined_after(at_thick + "m\r").contains("This tile breaks a neighbor's line")
+  expect lined_after(at_thick + "m\r" + escape) == lined_after("z")
+  expect lined_after(at_thick + "m\r" + down + "m") == lined_after(at_thick)
+  expect lined_after(at_thick + "m\rm\r").contains("A2 is pinned: thick, turned 180°.")
+}
+
+test "a pinned gap has near misses too, and looking at them leaves the pins alone" {
+  at_pin = pin_aside_and_straight + up
+  expect listed(lined_after(at_pin + "\rm")) == ["plain 0° 2", "chipped 90° 2", "far 0° 4"]
+  expect lined_after(at_pin + "\rm\r" + escape + "p") == lined_after(at_pin + "p")
+}
+
+test "m works when nothing fits, and when nothing misses" {
+  misfits = lined_stock(["far", "plain", "chipped"])
+  expect screen_after("\r", lined_panel(), misfits).contains("Nothing in stock")
+  expect listed(screen_after("\rm", lined_panel(), misfits)) == three_misses
+
+  straight = lined_stock(["straight"])
+  expect screen_after("\rm", lined_panel(), straight).contains("There are no near misses.")
+  expect screen_after("\rm\r" + escape, lined_panel(), straight).contains("0 of 2 gaps pinned")
+}
+
+test "the samples' near misses clash less once lines may drift" {
+  (panel, xadrez, vento) = each((Text(sample_panel), 12, 20), ("{sample_panel}drift 1", 10, 15))
+  expect screen_after("nnnn\r", panel).contains("E3: 3 choices")
+  expect listed(screen_after("nnnn\r", panel)) == listed(screen_after("nnnn\r"))
+  expect listed(screen_after("nnnn\rm", panel)) == [
+    "rosa 180° 4",
+    "estrela verde 180° 8",
+    "folha 270° 8",
+    "xadrez 90° {xadrez}",
+    "vento 0° {vento}",
+  ]
+}
+
+test "z zooms among the near misses, and the picture follows the selected one" {
+  expect screen_after("nnnn\rmz") == screen_after("znnnn\rm")
+  expect picture_after("nnnn\rm" + down) != picture_after("nnnn\rm")
+}
+
+test "on a short terminal, the details leave room for three near misses" {
+  var app = app_of(sample_stock, sample_panel), session = ui.Session.new((80, each(8..=14)))
+  session.send_keys("nnnn\rm")
+  expect listed(render(edit session, edit app)).size >= 3
 }
