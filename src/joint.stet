@@ -71,8 +71,9 @@ fn finds_both_colors(face: Face, turn: Turn, border: Border, side: Side, along: 
   has_ours and has_theirs
 }
 
-// Compares one cell of the tile's edge with the cell that it touches.
-pub fn verdict(face: Face, turn: Turn, border: Border, side: Side, along: Size) -> Verdict {
+// Compares one cell of the tile's edge with the cell that it touches. As an ordinary call, it would
+// double the time that ranking takes.
+pub inline fn verdict(face: Face, turn: Turn, border: Border, side: Side, along: Size) -> Verdict {
   require face.size() == border.size() and along < face.size()
   claim result == verdict_at(face, turn, border, side, along)
 
@@ -89,7 +90,11 @@ pub fn verdict(face: Face, turn: Turn, border: Border, side: Side, along: Size) 
   (:painted(ours), :painted(theirs)) =
     (face.on_edge(turn, side, along), border.at(side, along)) else return :unknown
   if ours == theirs { return :agrees }
-  if finds_both_colors(face, turn, border, side, along) { :drifts } else { :clashes }
+  if border.drift > 0 and finds_both_colors(face, turn, border, side, along) {
+    :drifts
+  } else {
+    :clashes
+  }
 }
 
 pub spec fn meets_on(face: Face, turn: Turn, border: Border, side: Side) -> Bool {
