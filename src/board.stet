@@ -1,7 +1,9 @@
 // A panel, the stock, and the tiles that have been pinned in its gaps. Only this module can change
 // a pin, so the rules about pins hold whatever the rest of the program does.
 import ./face { Cell, Face, Side, Turn, opposite }
-import ./joint { Border, Verdict, cells_on, count_on, is_mismatch, meets, meets_on, score }
+import ./joint {
+  Border, Verdict, cells_on, count_on, is_mismatch, meets, meets_on, score, verdict_at,
+}
 import ./panel { Panel, Place, is_beside, reads_before }
 import ./stock { Design }
 
@@ -61,6 +63,7 @@ spec fn is_clash(
   side: Side,
   along: Size,
 ) -> Bool {
+  opaque
   ours = shown(panel, stock, pin, place, side, along)
   theirs = shown(panel, stock, other_pin, other, opposite(side), along)
   is_mismatch(ours, theirs)
@@ -211,6 +214,33 @@ pub fn Board.joints_that(self, wanted: Verdict, gap: Place, pin: Pin) -> List<Jo
   found
 }
 
+// Comparing a tile with its border finds just the clashes with a neighbor, and those are the same
+// from either side of the joint.
+proof fn clashes_are_mutual(
+  board: Board,
+  gap: Place,
+  pin: Pin,
+  side: Side,
+  other: Place,
+  along: Size,
+) {
+  require pin.design < board.stock.value.size and along < board.panel.grid_size
+  require is_beside(gap, side, other)
+
+  spec (panel, stock, other_pin) = (board.panel.value, board.stock.value, board.pins.get(other))
+  spec clashes =
+    verdict_at(stock[pin.design].face, pin.turn, board.border(gap), side, along) is :clashes
+  claim clashes == is_clash(panel, stock, pin, gap, other_pin, other, side, along)
+  claim clashes == is_clash(panel, stock, other_pin, other, pin, gap, opposite(side), along)
+
+  prove every near in 0..panel.grid_size {
+    shown(panel, stock, pin, gap, side, near)
+        == stock[pin.design].face.on_edge(pin.turn, side, near)
+      and shown(panel, stock, other_pin, other, opposite(side), near)
+        == board.border(gap).at(side, near)
+  }
+}
+
 proof fn pins_meet_their_borders(board: Board, gap: Place, pin: Pin, side: Side) {
   require board.pins.get(gap) == pin
 
@@ -218,8 +248,10 @@ proof fn pins_meet_their_borders(board: Board, gap: Place, pin: Pin, side: Side)
 
   if gap.neighbor(side) is some(other) {
     prove every along in 0..board.panel.grid_size {
-      shown(board.panel.value, board.stock.value, board.pins.get(gap), gap, side, along)
-        == board.stock.value[pin.design].face.on_edge(pin.turn, side, along)
+      verdict_at(board.stock.value[pin.design].face, pin.turn, board.border(gap), side, along)
+        is not :clashes
+    } by {
+      clashes_are_mutual(board, gap, pin, side, other, along)
     }
   }
 }
@@ -289,6 +321,22 @@ pub fn Board.pin(edit self, gap: Place, pin: Pin) {
   if @stock.value[pin.design].copies == 0 { fail Refusal.out_of_stock }
   if @spare_copies(pin.design, gap) <= 0 { fail Refusal.none_left }
   if score(@stock.value[pin.design].face, pin.turn, @border(gap)) is none { fail Refusal.clashes }
+
+  prove every side: Side, other: Place, along: Size {
+    if is_beside(gap, side, other) and along < @panel.grid_size {
+      not is_clash(@panel.value, @stock.value, pin, gap, @pins.get(other), other, side, along)
+    }
+  } by {
+    clashes_are_mutual(self, gap, pin, side, other, along)
+  }
+
+  prove every side: Side, other: Place, along: Size {
+    if is_beside(other, side, gap) and along < @panel.grid_size {
+      not is_clash(@panel.value, @stock.value, @pins.get(other), other, pin, gap, side, along)
+    }
+  } by {
+    clashes_are_mutual(self, gap, pin, opposite(side), other, along)
+  }
 
   if @pins.put(gap, pin) is some(replaced) { @pin_counts[replaced.design] -= 1 }
   @pin_counts[pin.design] += 1

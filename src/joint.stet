@@ -98,6 +98,7 @@ pub inline fn verdict(face: Face, turn: Turn, border: Border, side: Side, along:
 }
 
 pub spec fn meets_on(face: Face, turn: Turn, border: Border, side: Side) -> Bool {
+  opaque
   every along in 0..min(face.size(), border.size()) {
     verdict_at(face, turn, border, side, along) is not :clashes
   }

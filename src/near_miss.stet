@@ -78,6 +78,11 @@ pub fn near_misses(board: Board, gap: Place) -> List<NearMiss> {
   border = board.border(gap)
   var found = List<NearMiss>()
   for at, design in board.stock.value {
+    invariant every miss in found { miss.pin.design < at }
+    invariant every later in 0..found.size {
+      every earlier in 0..later { found[earlier].pin.design < found[later].pin.design }
+    }
+
     if board.spare_copies(at, gap) <= 0 { continue }
     if closest_miss(at, design.face, border) is some(miss) { found.push(miss) }
   }

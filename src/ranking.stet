@@ -25,6 +25,7 @@ spec fn stands_for(design: Design, listed: Turn, turn: Turn) -> Bool {
 // Of several turns that are alike, only the first is returned.
 fn fits(design: Design, border: Border) -> List<Fit> {
   require design.face.size() == border.size()
+  claim result.is_empty() == not any turn: Turn { meets(design.face, turn, border) }
   claim every fit in result {
     meets(design.face, fit.turn, border)
       and fit.score.agreeing == cells_that(:agrees, design.face, fit.turn, border)
@@ -291,6 +292,8 @@ pub fn used_up_count(board: Board, gap: Place) -> Int {
     invariant count == range_list(0, at).count(done => fits_but_is_taken(board, gap, border, done))
 
     is_used_up = design.copies > 0 and board.spare_copies(at, gap) == 0
+    prove fits_but_is_taken(board, gap, border, at)
+      == (is_used_up and not fits(design, border).is_empty())
     if is_used_up and not fits(design, border).is_empty() { count += 1 }
   }
 
