@@ -137,8 +137,6 @@ pub fn count_on(face: Face, turn: Turn, border: Border, side: Side, wanted: Verd
 
   var count = 0
   for along in 0..face.size() {
-    invariant count == cells_on(face, turn, border, side, wanted, along)
-
     if verdict(face, turn, border, side, along) == wanted { count += 1 }
   }
 

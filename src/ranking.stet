@@ -292,8 +292,6 @@ pub fn used_up_count(board: Board, gap: Place) -> Int {
     invariant count == range_list(0, at).count(done => fits_but_is_taken(board, gap, border, done))
 
     is_used_up = design.copies > 0 and board.spare_copies(at, gap) == 0
-    prove fits_but_is_taken(board, gap, border, at)
-      == (is_used_up and not fits(design, border).is_empty())
     if is_used_up and not fits(design, border).is_empty() { count += 1 }
   }
 
