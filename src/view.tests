@@ -323,6 +323,15 @@ test "a line may drift against a pin, above it or below" {
   expect lined_after(again + "\r").contains("A2 is pinned: aside, turned 0°.")
 }
 
+test "the pull list on the screen has the whole of a long note" {
+  words = lined_after(pin_aside_and_straight + "p").replace("│", " ").words().list().join(" ")
+  expect words.contains("2 cells drift at A2, 2 mm too narrow, 2 mm too short")
+
+  var app = app_of(lined_stock(), lined_panel()), session = ui.Session.new((60, 24))
+  session.send_keys(pin_aside_and_straight + "p")
+  expect render(edit session, edit app).contains("too short")
+}
+
 // Opens a gap below a tile that's all `above`, with a design in stock for each of these rows.
 fn screen_below(above: Str, rows: [Str], keys: Str) -> Text {
   var stock = "color w white\ncolor b navy\n"
