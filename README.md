@@ -13,25 +13,52 @@ To keep your pins between runs, and send the pull list to a file:
 
 Those have to be two files. If the output goes to the pins file, the program refuses to start.
 
-| Key | On the panel | In an open gap |
-|-|-|-|
-| Arrows | Move | Preview another candidate |
-| Enter | Open the gap | Pin the candidate |
-| Esc | | Go back |
-| n | Go to the next gap with no pin | |
-| u | Unpin | |
-| p | Show the pull list | |
-| z | Zoom to a close-up with letters, or back | The same |
-| q | Print the pull list and quit | The same |
+| Key | On the panel | In an open gap | Among its near misses |
+|-|-|-|-|
+| Arrows | Move | Preview another candidate | Preview another near miss |
+| Enter | Open the gap | Pin the candidate | Say why it can't be pinned |
+| m | | Show the near misses | Return to the candidates |
+| Esc | | Go back to the panel | The same |
+| n | Go to the next gap with no pin | | |
+| u | Unpin | | |
+| p | Show the pull list | | |
+| z | Zoom to a close-up with letters, or back | The same | The same |
+| q | Print the pull list and quit | The same | The same |
 
 Candidates are ranked by **Edge**, the number of edge cells that meet their own color, then by
-**Size**, the millimeters off in width plus those in height, then by whether the **Glaze** is the
-panel's. Below them is how many choices the selected one would leave for the gaps beside it. Around
-a preview, a joint is green (`==`) where the cells agree, and violet (`??`) where either is unknown.
-Chips are checkered brown, and pinned tiles have a turquoise frame.
+fewest that [drift](#drift), then by **Size**, the millimeters off in width plus those in height,
+then by whether the **Glaze** is the panel's. Below them is how many choices the selected one would
+leave for the gaps beside it. Around a preview, a joint is green (`==`) where the cells agree, and
+violet (`??`) where either is unknown. Chips are checkered brown, and pinned tiles have a turquoise
+frame.
 
 The close-up doesn't scroll within a tile. On 80 columns and 24 rows, it shows a candidate with all
 its joints up to 15 cells a side. For a larger grid, use a larger terminal, or the overview.
+
+## Drift
+Hand-painted lines seldom meet exactly. A line `drift 1`, `drift 2` or `drift 3` in the panel file
+lets them be that many cells off. Without one, the drift is 0.
+
+Two touching cells of different colors **drift** if each one's color is also on the other tile's
+edge, on that joint, within that many cells. Otherwise they **clash**, and one clash rules a tile
+out. The search stops at the joint's ends, and a chip stands for no color. With `drift 1`:
+
+    w w b w w     w w b w w     w w b w w     the tile above
+    = = ~ ~ =     = = X = X     = = X = =
+    w w w b w     w w w w b     w w w w w     the tile that's tried
+
+A drifting cell is neither agreement nor unknown. An Edge of `3~2` means that three cells agree and
+two drift, and of tiles with as many agreeing cells, the one with the fewest drifting comes first.
+Around a preview, a drifting cell's joint is amber (`~~`). The pull list notes each joint where a pin
+drifts, as in "2 cells drift at A1". If you lower the drift, a saved pin that then clashes stops the
+program from starting, and the message gives its line in the pins file.
+
+## Near misses
+To see why a tile was ruled out, or to find a slip in a grid, press m in an open gap. It lists the
+designs that have a copy free but clash at every turn. Each is shown at its turn with the fewest
+clashing cells, then the most agreeing, then the smallest. The list goes by fewest clashing cells,
+then most agreeing, then the stock's order. In the preview, a clashing cell's joint is red (`XX`),
+and the details say which neighbors it clashes with. A near miss can't be pinned.
 
 ## The files
 A **stock** file names its colors, and then lists its designs. In a grid, `?` is a missing or chipped
@@ -57,11 +84,13 @@ when the panel is finished and you no longer need its pins file. The program nev
 
 A **panel** file gives the size and glaze that its gaps need, draws the tiles that survive, and lays
 them out. It uses the stock's colors, and may add its own. In the layout, `/90` turns a tile
-clockwise, `_` is a gap, and `.` was never tiled. A `gap` line gives one gap a size of its own.
+clockwise, `_` is a gap, and `.` was never tiled. A `gap` line gives one gap a size of its own,
+and the `drift` line is optional.
 
     title Kitchen wall
     size 140 x 140
     glaze glossy
+    drift 1
 
     tile corner
       bbw
@@ -87,26 +116,29 @@ exit code is 1. It's a pins file too, so you can carry on from it with `--pins`.
 ## How sure it is
 Proved, for any stock and panel once they've been read:
 - No design is pinned more times than it has copies, and pinning never alters the stock or the panel.
-- No pinned tile has an edge cell of another color than the cell that it touches, on a surviving tile
-  or a pinned one.
+- No candidate and no pinned tile clashes with a surviving tile or a pinned one, whichever was pinned
+  first. With a drift of 0, any two different colors that touch are a clash.
 - Tiles are turned by quarter turns, and never mirrored.
 - An edge cell counts as agreement only if both cells are painted in one color, so a missing or
   chipped one never does.
 - A gap's candidates are exactly the tiles that can be pinned there, each listed once. Turns with the
   same painting and size are listed as the smallest of them.
-- They're in order of edge agreement, size and glaze. Ties go by the stock's order, and then by turn.
-  Which words count as one glaze is only tested.
-- An open gap's list is never out of date. Nor are the counts of choices, of those that a pin would
-  leave, and of designs that are used up, and they agree with the rules above.
+- They're in order of most agreeing cells, fewest drifting, size and glaze. Ties go by the stock's
+  order, and then by turn. Which words count as one glaze is only tested.
+- Each design with a free copy is among a gap's candidates or its near misses, and never both. A near
+  miss is listed once, at the turn and in the order given above, and its counts of cells are right.
+- An open gap's two lists are never out of date. Nor are the counts of choices, of those that a pin
+  would leave, and of designs that are used up, and they agree with the rules above.
 - A pinned gap opens with its own tile selected, at its turn or one that looks the same. Pinning sets
   the selected candidate, and neither that nor unpinning changes another gap. Moving, previewing,
-  zooming and going back change no pin.
+  zooming, looking at near misses and going back change no pin.
 - When a pin is refused, the reason is true. Its wording is only tested.
 - The counts of tiles to pull equal the pins, with each design counted once. Sorting and writing that
   table are only tested.
 - Each pin has one row in the pull list's table of gaps, and one line for the pins file, with its gap,
-  its design and its turn. The misfits that are worked out for it are right. Their wording, the gaps'
-  names, and joining the rows and lines into a text are only tested.
+  its design and its turn. The misfits that are worked out for it are right, and have every joint
+  where it drifts, with its neighbor and its number of cells. Their wording, the gaps' names, and
+  joining the rows and lines into a text are only tested.
 - A gap's comments are written just above its line, or alone if it's open. Finding which comments are
   a gap's, and keeping those at the top and the end, are only tested.
 - The pull list is printed only if the screen ends by quitting. That q is what quits, and that the
@@ -123,10 +155,10 @@ Only tested:
 - That only the pins file and its `.unsaved` files are written, and that output to the pins file is
   refused. It can't be noticed through a pipe, as in `--pins x | tee x`.
 - Which key does what, and all that's drawn. Random stocks, panels and keys are checked against a slow
-  model: the status line, the lists, a candidate's details, the close-up and the whole pull list. The
-  colors, scrolling and short terminals have examples.
+  model: the status line, the lists, the details of candidates and near misses, the close-up and the
+  whole pull list, at each drift. The colors, scrolling and short terminals have examples.
 - Speed. With 5,000 designs that all fit, and 1,800 gaps, a pin takes about 0.1 s, and with 20,000
-  designs about 0.4 s.
+  designs about 0.4 s. On a wall with `drift 3` where many cells drift, it took twice as long.
 
 Checked as it runs: that all grids are the same size, that each pin in a pins file obeys the rules,
 and that nobody else has changed that file before it's replaced. An edit in the instant between that
