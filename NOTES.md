@@ -23,6 +23,8 @@ None.
    ends, whether by q, Ctrl-C or a closed terminal.
 10. Each design with a free copy is among a gap's candidates or its near misses, and never both.
 11. Looking at near misses changes no pin.
+12. Reading the stock again changes no pin: each keeps its gap, its design, by name, and its turn.
+13. The screen and the pull list never mix an old stock with a new one.
 
 ## Other rules
 - Only the outermost cells are compared. A corner cell counts once for each of its two sides, and
@@ -70,7 +72,13 @@ None.
 - A comment above the `panel` line stays there even if a pin comes between them. One with neither
   that line nor a pin below it stays at the end. In the next run, the comments of a gap that was
   unpinned belong to whatever is then below them.
-- A mistake in a file is reported with its line, and the exit code is 1.
+- At the start, a mistake in a file is reported with its line, and the exit code is 1.
+- r takes the whole of the new stock or none of it. It takes none if a pin would then clash, have no
+  copy or have no design, and the status line names the first such pin in reading order.
+- r checks the new stock against the panel file as it was at the start, so it refuses colors and a
+  grid size that wouldn't start with that file. The panel's own colors stay.
+- What r says of a stock that it can't take names the file without its folder, and wraps if it's long.
+- r refuses a stock that's a pipe or a device, since reading that again could wait forever.
 - In a stock's tile, `copies`, `size`, `glaze` or `location` by itself is refused as needing a value,
   unless its letters are colors and the grid has room for it as a row.
 - A terminal with fewer than 256 colors, or with NO_COLOR set, starts in the close-up.
