@@ -351,3 +351,24 @@ pub fn Board.unpin(edit self, gap: Place) {
 
   if @pins.swap_remove(gap) is some(removed) { @pin_counts[removed.design] -= 1 }
 }
+
+// The new stock has no place for this pin. There's no refusal if it has no design of that name.
+pub data LostPin { gap: Place, design_name: Text, refusal: Refusal? }
+
+// The same panel and pins with another stock, in which each pin's design is found by its name. Only
+// a panel with no surviving tile can change its grid size.
+pub fn Board.restocked(self, take stock: List<Design>, grid_size: Size) -> Board {
+  require every design in stock { design.face.size() == grid_size }
+
+  var board = Board.new(Panel { ..@panel.value, grid_size }, stock)
+  for each in @pinned_gaps() {
+    (gap, design_name) = (each.gap, @stock.value[each.pin.design].name)
+    design = board.stock.value.find_where(other => other.name == design_name)
+      else fail LostPin { gap, design_name, refusal: none }
+    board.pin(gap, Pin { design, turn: each.pin.turn }) catch refusal {
+      fail LostPin { gap, design_name, refusal }
+    }
+  }
+
+  board
+}

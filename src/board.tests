@@ -47,3 +47,36 @@ test "a design with no copies is never pinned" {
   var board = Board.new(panel_of(["_"]), [design_of("blue", "bb bb", copies: 0)])
   expect board.pin(at("A1"), first) fails :out_of_stock
 }
+
+// Blue is pinned at B1, turned by a half, and upright at C1.
+fn two_blue_pins() -> Board {
+  stock: List<Design> = [design_of("blue", "bb bb", copies: 2), design_of("white", "ww ww")]
+  var board = Board.new(panel_of(["bb bb, _, _, _"]), stock)
+  board.pin(at("C1"), first)
+  board.pin(at("B1"), Pin { design: 0, turn: :half })
+  board
+}
+
+test "in a new stock, a pin's design is found by its name, and its copies are counted" {
+  stock: List<Design> = [design_of("navy", "bb bb"), design_of("blue", "b? bb", copies: 3)]
+  board = two_blue_pins().restocked(stock, 2)
+  expect board.pins
+    == Map.of_pairs([(at("B1"), Pin { design: 1, turn: :half }), (at("C1"), second)])
+  expect board.spare_copies(0, at("D1")) == 1 and board.spare_copies(1, at("D1")) == 1
+}
+
+test "a new stock is refused at the first pin that it has no place for" {
+  (design, gap, refusal): (Design, Text, Refusal?) = each(
+    (design_of("Blue", "bb bb", copies: 2), "B1", none),
+    (design_of("blue", "bb bb", copies: 0), "B1", :out_of_stock),
+    (design_of("blue", "bb bb", copies: 1), "C1", :none_left),
+    (design_of("blue", "bw bb", copies: 2), "B1", :clashes),
+    // This still meets the wall, but not the other pin.
+    (design_of("blue", "wb bb", copies: 2), "C1", :clashes),
+  )
+  expect two_blue_pins().restocked([design], 2) fails LostPin {
+    gap: at(gap),
+    design_name: "blue",
+    refusal,
+  }
+}
