@@ -114,13 +114,28 @@ shared port Written = Memory { get, set }
 
 default Written = Memory {}
 
+// A design is known by its name, since its position changes when the stock is read again.
+type NamedPins = Map<Place, (Text, Turn)>
+
+fn named_pins(board: Board) -> Frozen<NamedPins> {
+  var named = NamedPins()
+  for gap, pin in board.pins { named[gap] = (board.stock.value[pin.design].name, pin.turn) }
+  Frozen.of(named)
+}
+
+fn has_pin(named: NamedPins, board: Board, gap: Place, pin: Pin) -> Bool {
+  named.get(gap) is some((name, turn))
+    and name == board.stock.value[pin.design].name
+    and turn == pin.turn
+}
+
 pub type PinsFile {
   path: Path,
   comments: Frozen<Comments>,
   // The pins that the run began with.
-  opened: Frozen<Map<Place, Pin>>,
+  opened: Frozen<NamedPins>,
   // The pins that were last read or saved.
-  saved: Map<Place, Pin>,
+  saved: Frozen<NamedPins>,
   // The file may not have those, so it's saved again even if the pins have since been put back.
   is_in_doubt: Bool = false,
 }
@@ -130,10 +145,15 @@ pub fn PinsFile.open(take path: Path, edit board: Board) -> PinsFile {
   contents: Text? = io.read_text(path) catch io.Error { reason: :missing, .. } { none }
   comments = restore(contents else "", edit board)
   Written.set(Versions { texts: if contents is some(held) { [held] } else { [] } })
-  PinsFile { path, comments: Frozen.of(comments), opened: Frozen.of(board.pins), saved: board.pins }
+  opened = named_pins(board)
+  PinsFile { path, comments: Frozen.of(comments), opened, saved: opened }
 }
 
-pub fn PinsFile.is_behind(self, board: Board) -> Bool { @saved != board.pins or @is_in_doubt }
+pub fn PinsFile.is_behind(self, board: Board) -> Bool {
+  @is_in_doubt
+    or @saved.value.size != board.pins.size
+    or not board.pins.all((gap, pin) => has_pin(@saved.value, board, gap, pin))
+}
 
 fn PinsFile.path_of(self, spare: Int) -> Path {
   match spare {
@@ -201,7 +221,7 @@ pub fn PinsFile.save(edit self, board: Board) {
     while not @replace_own(latest) { @move_to_spare() }
   })
 
-  @saved = board.pins
+  @saved = named_pins(board)
   @is_in_doubt = false
 }
 
@@ -211,7 +231,7 @@ pub fn PinsFile.check_new_pins(edit self, board: Board) {
   held = io.read_text(@path_of(Written.get().spare)) catch _ { "" }
   lines = Set.of(held.lines().map(line => "{line}\n"))
   is_lost = board.pins.any((gap, pin) => {
-    @opened.value.get(gap) != pin and not lines.has(pin_line(board, gap))
+    not has_pin(@opened.value, board, gap, pin) and not lines.has(pin_line(board, gap))
   })
 
   if is_lost { @is_in_doubt = true }
