@@ -7,6 +7,7 @@ import ./panel { Place }
 import ./picture { Zoom }
 import ./pull_list
 import ./ranking { Candidate, Narrowing }
+import ./stock { Design }
 import ./stock_file { Palette }
 
 // The candidates for the gap at the cursor. No pin changes while they're shown, so they can't go
@@ -40,7 +41,7 @@ pub type App {
   pub zoom: Zoom = :overview,
   // What the last key did, or why it did nothing.
   pub readonly notice: Text = "",
-  // The counts that have been worked out since a pin last changed.
+  // The counts that have been worked out since a pin or the stock last changed.
   choice_counts: Map<Place, Size> = Map(),
 }
   // Nothing that's remembered is out of date.
@@ -63,7 +64,7 @@ pub type App {
     choice.narrowing == narrowing_by(@board, @cursor, choice.candidates.value.get(choice.selected))
       and choice.used_up_count == ranking.used_up_count(@board, @cursor)
   }
-  claim every method { @board.is_same_job(old @board) }
+  claim every method except [restock] { @board.is_same_job(old @board) }
 
 // Starts at the first gap that's still open.
 pub fn App.new(take board: Board, take palette: Palette) -> App {
@@ -263,3 +264,16 @@ pub fn App.unpin(edit self) {
     @notice = "Nothing is pinned at {@cursor.name()}."
   }
 }
+
+// The colors change along with the designs, and nothing that came from the old stock is kept.
+pub fn App.restock(edit self, take stock: List<Design>, grid_size: Size, take palette: Palette) {
+  require @mode is :browsing
+  require every design in stock { design.face.size() == grid_size }
+
+  @board = @board.restocked(stock, grid_size)
+  @choice_counts.clear()
+  @palette = Frozen.of(palette)
+  @notice = "Read the stock again: {@board.stock.value.size.with_noun("design", "designs")}."
+}
+
+pub fn App.refuse_stock(edit self, take reason: Text) { @notice = reason }

@@ -360,7 +360,7 @@ pub data LostPin { gap: Place, design_name: Text, refusal: Refusal? }
 pub fn Board.restocked(self, take stock: List<Design>, grid_size: Size) -> Board {
   require every design in stock { design.face.size() == grid_size }
 
-  var board = Board.new(Panel { ..@panel.value, grid_size }, stock)
+  var board = Board.new(Panel { ..copy @panel.value, grid_size }, stock)
   for each in @pinned_gaps() {
     (gap, design_name) = (each.gap, @stock.value[each.pin.design].name)
     design = board.stock.value.find_where(other => other.name == design_name)

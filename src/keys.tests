@@ -290,12 +290,15 @@ fn Screen.expect_joints(self, lines: [Str]) {
 fn expect_screens(model: Model, keys: [Key]) {
   var screen = Screen { model, cursor: model.gaps().first() else 0 }
   palette = Map.of_pairs([('w', colors.rgb(255, 255, 255)), ('b', colors.rgb(0, 0, 255))])
-  var app = App.new(model.load(), palette), session = ui.Session.new((76, 34))
+  var app = App.new(model.load(), palette), session = ui.Session.new((80, 34))
   app.zoom = :close_up
   for key in keys {
     screen.press(key)
     session.send_keys(key.typed, uses_alt: false)
-    frame = session.render((edit provider) => with ui.View = edit provider { view.show(edit app) })
+    frame = session.render((edit provider) => with ui.View = edit provider {
+      view.show(edit app, (edit _) => {})
+    })
+
     text = frame.text()
     lines = text.lines()
     expect lines[lines.size - 2].trim() == screen.status()

@@ -16,6 +16,7 @@ import ./outline { Mistake }
 import ./panel_file
 import ./pins_file { PinsFile }
 import ./pull_list
+import ./reread { Sources }
 import ./stock_file
 import ./view
 
@@ -41,8 +42,7 @@ type State {
 const save_interval = 250ms
 
 fn in_file(file: cli.File, mistake: Mistake) -> Failure {
-  line = if mistake.line_number is some(number) { ":{number}" } else { "" }
-  Failure { message: "{file.path().display()}{line}: {mistake.message}" }
+  Failure { message: mistake.in_file(file.path().display()) }
 }
 
 fn read_text(file: cli.File) -> Text {
@@ -66,7 +66,7 @@ fn open_pins(file: cli.File, edit board: Board) -> PinsFile {
   }
 }
 
-fn load(options: Options) -> State {
+fn load(options: Options) -> (State, Sources) {
   (stock_text, panel_text) = (read_text(options.stock), read_text(options.panel))
   salvage = stock_file.read(stock_text) catch mistake { fail in_file(options.stock, mistake) }
   var palette = salvage.palette
@@ -76,7 +76,8 @@ fn load(options: Options) -> State {
 
   var board = Board.new(wall, salvage.designs)
   pins = if options.pins is some(file) { open_pins(file, edit board) } else { none }
-  State { app: App.new(board, palette), pins }
+  sources = Sources { stock: options.stock.path(), panel: options.panel.path(), panel_text }
+  (State { app: App.new(board, palette), pins }, sources)
 }
 
 fn moved(name: Str, reason: Str) -> Failure {
@@ -150,7 +151,7 @@ const time_to_stop = 5s
 
 // Takes over the terminal, runs the view until it ends, and then puts the terminal back. The
 // screen is shown even if standard output is redirected, which then gets only the pull list.
-fn run_on_screen(edit state: State) -> ui.Ending {
+fn run_on_screen(edit state: State, sources: Sources) -> ui.Ending {
   (ending, received) = terminal.take_over_output(() => {
     terminal.full_screen(time_to_stop, screen => with ScreenIo = screen.io() {
       // The overview is nothing but color, and needs more than the basic 16.
@@ -163,7 +164,7 @@ fn run_on_screen(edit state: State) -> ui.Ending {
         edit state,
         options,
         (edit draft, edit provider) => with ui.View = edit provider {
-          view.show(edit draft.app)
+          view.show(edit draft.app, (edit app) => sources.read_stock_again(edit app))
           autosave(edit draft)
         },
       )
@@ -197,8 +198,10 @@ fn run(options: Options) -> u8 {
   // Every write goes through the function that leaves other programs' files alone.
   claim never uses files except [files.read, pins_file.write]
 
-  var state = load(options)
-  ending = run_on_screen(edit state) catch e { fail state.failure("can't use the terminal: {e}") }
+  var (state, sources) = load(options)
+  ending = run_on_screen(edit state, sources) catch e {
+    fail state.failure("can't use the terminal: {e}")
+  }
 
   // The output may go to a printer, so there's none after Ctrl-C.
   if ending is :quit {

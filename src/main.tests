@@ -398,7 +398,7 @@ test "however slow the keys are, none is handled while a pin has waited 250 ms" 
   var last_in_step = Clock.monotonic(), waits = List<Duration>()
   session.send_keys(keys, uses_alt: false)
   _ = session.render((edit provider) => with ui.View = edit provider {
-    view.show(edit state.app)
+    view.show(edit state.app, (edit _) => {})
     autosave(edit state)
     ui.intercept_keys(_ => {
       saved = Fs.files.get("p")?.utf8_lossy() else "panel Stair at Rua das Flores\n"

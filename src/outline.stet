@@ -4,6 +4,11 @@ import unicode
 // A mistake that has no line is about the whole file.
 pub data Mistake { line_number: Int?, message: Text }
 
+pub fn Mistake.in_file(self, name: Str) -> Text {
+  line = if @line_number is some(number) { ":{number}" } else { "" }
+  "{name}{line}: {@message}"
+}
+
 // `text` is the whole line, which is `keyword` and then `rest`.
 pub data Line { number: Int, text: Text, keyword: Text, rest: Text }
 

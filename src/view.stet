@@ -10,12 +10,14 @@ import ./pull_list
 
 const gap_list_width = 30
 
-pub fn show(edit app: App) {
+// `reread` is called for the key that reads the stock again.
+pub fn show(edit app: App, reread: fn(edit App)) {
   mode = app.mode
   match mode {
     :browsing => {
       beside_wall(edit app, (edit current) => gap_list(edit current))
       browsing_keys(edit app)
+      if ui.is_pressed(:char('r'), help: "reread") { reread(edit app) }
     }
     :choosing(choice) => beside_wall(edit app, (edit current) => chooser.show(edit current, choice))
     :viewing_misses(misses) =>

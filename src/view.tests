@@ -22,8 +22,15 @@ fn app_of(stock_text: Str, panel_text: Str) -> App {
   App.new(Board.new(damaged, salvage.designs), palette)
 }
 
+// No test here presses r, which needs files.
+fn frame_of(edit session: ui.Session, edit app: App) -> tui.Frame {
+  session.render((edit provider) => with ui.View = edit provider {
+    show(edit app, (edit _) => {})
+  })
+}
+
 fn render(edit session: ui.Session, edit app: App) -> Text {
-  session.render((edit provider) => with ui.View = edit provider { show(edit app) }).text()
+  frame_of(edit session, edit app).text()
 }
 
 fn screen_after(keys: Str, panel_text: Str = sample_panel, stock_text: Str = sample_stock) -> Text {
@@ -104,7 +111,7 @@ test "a tile that nothing confirms is offered with a warning" {
 fn styled_after(keys: Str, has_style: fn(Style) -> Bool) -> List<Text> {
   var app = app_of(sample_stock, sample_panel), session = ui.Session.new((80, 24))
   session.send_keys(keys)
-  frame = session.render((edit provider) => with ui.View = edit provider { show(edit app) })
+  frame = frame_of(edit session, edit app)
   frame.runs()
     .flat_map(runs => runs.filter(run => has_style(run.style)))
     .flat_map(run => run.text.words().map(word => Text(word)))
@@ -165,7 +172,7 @@ test "a gap that nothing fits says so, and Enter pins nothing" {
 fn picture_after(keys: Str) -> List<List<tui.Run>> {
   var app = app_of(sample_stock, sample_panel), session = ui.Session.new((80, 24))
   session.send_keys(keys)
-  frame = session.render((edit provider) => with ui.View = edit provider { show(edit app) })
+  frame = frame_of(edit session, edit app)
   var part = tui.Frame.new((36, 20))
   part.put_frame(0, 0, frame)
   part.runs()
@@ -254,7 +261,7 @@ test "at any height, whatever Enter would pin is highlighted on the screen" {
   keys = ["\r", down, up, "\r", "nn"]
   for step in 0..5 * keys.size {
     session.send_keys(keys[step % keys.size])
-    frame = session.render((edit provider) => with ui.View = edit provider { show(edit app) })
+    frame = frame_of(edit session, edit app)
     pin = app.selected_candidate()?.pin else continue
     row = ui.highlighted_text(frame).words().list().join(" ")
     expect row.starts_with("{app.board.stock.value[pin.design].name} {pin.turn.degrees}°")

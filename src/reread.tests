@@ -1,0 +1,240 @@
+// Runs the real main on copies of the samples, and edits them while it runs.
+import extra/tui
+import server/scenarios {
+  HostProcess, becomes_true, read_file, remove_file, start_command, wait, write_file,
+}
+import ./main
+import ./model { squeezed }
+
+const sample_stock: Str = embed "../samples/stock.txt"
+const sample_panel: Str = embed "../samples/panel.txt"
+
+fn grid_at_line(first: Size) -> Text { sample_stock.lines()[first - 1..first + 7].join("\n") }
+
+const estrela_grid = grid_at_line(16)
+
+const nova =
+  "tile nova\n  copies 1\n  size 138 x 138\n  glaze glossy\n  location crate 9\n{estrela_grid}\n"
+
+const nova_last = sample_stock + nova
+const nova_first = sample_stock.replace("tile estrela\n", "{nova}tile estrela\n")
+
+fn with_line(stock: Str, number: Size, text: Str) -> Text {
+  var lines = stock.lines()
+  lines[number - 1] = text
+  lines.join("\n")
+}
+
+const escape = "\x1b"
+const two_pins = "\r\rn\r\r"
+
+fn with_samples(steps: fn()) {
+  scenarios.run(
+    main.main,
+    autostart: false,
+    settings: ["TERM=xterm-256color", "COLORTERM=truecolor"],
+    () => {
+      write_file("stock.txt", sample_stock)
+      write_file("panel.txt", sample_panel)
+      steps()
+    },
+  )
+}
+
+fn frame(program: HostProcess) -> tui.Frame {
+  var pane = tui.Pane.new(80, 24, 0)
+  _ = pane.push(program.terminal_output().bytes)
+  pane.frame(0)
+}
+
+fn start(arguments: Str = "stock.txt panel.txt") -> HostProcess {
+  program = start_command(arguments, has_piped_output: true, has_terminal: true)
+  expect becomes_true(1s, () => frame(program).text().contains("Rua das Flores"))
+  program
+}
+
+// Types the keys, and returns the screen.
+fn press(program: HostProcess, keys: Str) -> Text {
+  program.type_text(keys)
+  wait(100ms)
+  frame(program).text()
+}
+
+fn reread(program: HostProcess, stock: Str) -> Text {
+  write_file("stock.txt", stock)
+  press(program, "r")
+}
+
+fn status(screen: Str) -> Text { screen.lines()[22].trim() }
+
+// The rows of the box at the right.
+fn side(screen: Str) -> List<Text> {
+  squeezed(screen.lines().filter_map(line => line.split_text("│").get(3)).join("\n"))
+}
+
+// Each gap's number of choices, or ✓ if it's pinned.
+fn counts(screen: Str) -> Text { side(screen).map(row => row.words().list()[1]).join(" ") }
+
+fn listed(screen: Str) -> List<Text> { side(screen).filter(row => row.contains("°")) }
+
+// The pull list's rows for tiles to pull and for pins, after q.
+fn quit(program: HostProcess) -> List<Text> {
+  program.type_text("q")
+  expect program.wait_for_exit(1s) == 0
+  squeezed(program.stdout()).filter(line => line.starts_with("[ ]") or line.contains("°"))
+}
+
+const two_estrelas: List<Text> = [
+  "[ ] 2 estrela crate 1 140 x 140 glossy 0",
+  "B2 estrela 0°",
+  "C2 estrela 90°",
+]
+
+test "the line of keys names r, and fits in 80 columns" with scenarios {
+  with_samples(() => {
+    expect press(start(), "").lines()[23]
+      == "z zoom  enter open  u unpin  n next gap  p pull list  r reread  q print and quit"
+  })
+}
+
+test "a new design is offered after r, and not before" with scenarios {
+  with_samples(() => {
+    program = start()
+    write_file("stock.txt", nova_last)
+    expect press(program, "\r").contains("B2: 5 choices")
+    expect counts(press(program, escape)) == "5 5 5 5 3"
+
+    screen = press(program, "r")
+    expect status(screen) == "Read the stock again: 9 designs." and counts(screen) == "6 6 6 6 4"
+    expect listed(press(program, "nnnn\r"))[0] == "nova 180° 24 exact same"
+  })
+}
+
+test "r counts the designs, even if the file hasn't changed" with scenarios {
+  with_samples(() => {
+    program = start()
+    expect status(press(program, "r")) == "Read the stock again: 8 designs."
+    expect status(reread(program, sample_stock.cut_text("tile estrela\n").0 + nova))
+      == "Read the stock again: 1 design."
+  })
+}
+
+test "pins keep their designs, wherever those now stand" with scenarios {
+  with_samples(() => {
+    program = start()
+    expect counts(press(program, two_pins)) == "✓ ✓ 2 2 2"
+    screen = reread(program, nova_first)
+    expect side(screen)[..2] == ["B2 ✓ estrela", "C2 ✓ estrela"] and counts(screen) == "✓ ✓ 3 3 3"
+    expect quit(program) == two_estrelas
+  })
+}
+
+test "a pinned design has its new copies, size and location" with scenarios {
+  with_samples(() => {
+    program = start()
+    _ = press(program, two_pins)
+    stock = sample_stock.replace(
+      "tile estrela\n  copies 2\n  size 140 x 140\n  glaze glossy\n  location crate 1\n",
+      "tile estrela\n  copies 3\n  size 140 x 143\n  glaze glossy\n  location crate 12\n",
+    )
+    expect counts(reread(program, stock)) == "✓ ✓ 3 3 3"
+    expect quit(program) == [
+      "[ ] 2 estrela crate 12 140 x 143 glossy 1",
+      "B2 estrela 0° 3 mm too tall",
+      "C2 estrela 90° 3 mm too wide",
+    ]
+  })
+}
+
+test "the cursor and the zoom stay, and a mended grid is no longer a near miss" with scenarios {
+  with_samples(() => {
+    program = start()
+    _ = press(program, "nnnnz")
+    rosa_grid = grid_at_line(86)
+    expect reread(program, sample_stock.replace(rosa_grid, estrela_grid)).contains("::::")
+
+    screen = press(program, "\r")
+    expect screen.contains("E3: 4 choices")
+    expect listed(screen).map(row => row.cut_text("°").0)
+      == ["estrela do Porto 0", "estrela 180", "rosa 180", "estrela lascada 90"]
+    expect listed(press(program, "m")).map(row => row.cut_text("°").0)
+      == ["estrela verde 180", "folha 270", "xadrez 90", "vento 0"]
+  })
+}
+
+test "a stock that has a mistake or is missing isn't taken, and r can be tried again"
+    with scenarios {
+  with_samples(() => {
+    program = start()
+    _ = press(program, two_pins)
+    screen = reread(program, with_line(nova_last, 12, "  copies many"))
+    expect status(screen) == "stock.txt:12: expected a whole number of copies"
+    expect counts(screen) == "✓ ✓ 2 2 2"
+
+    remove_file("stock.txt")
+    expect status(press(program, "r")) == "stock.txt: no such file or folder"
+    if each(false, true) { expect counts(reread(program, nova_last)) == "✓ ✓ 3 3 3" }
+    expect quit(program) == two_estrelas
+  })
+}
+
+test "r works only on the panel, and doesn't read the panel file" with scenarios {
+  with_samples(() => {
+    program = start()
+    write_file("stock.txt", nova_last)
+    write_file("panel.txt", sample_panel.replace("Stair at", "Hall at"))
+    for keys in ["\r", "m", escape + "p"] {
+      before = press(program, keys)
+      expect press(program, "r") == before and not before.contains("reread")
+    }
+
+    expect counts(press(program, escape)) == "5 5 5 5 3"
+    screen = press(program, "r")
+    expect counts(screen) == "6 6 6 6 4" and screen.contains("Stair at Rua das Flores")
+  })
+}
+
+test "r saves nothing, and later pins are saved as before" with scenarios {
+  with_samples(() => {
+    saved = "pin B2 0 estrela\n\n# check in daylight\npin C2 90 estrela\n"
+    write_file("p", saved)
+    program = start("stock.txt panel.txt --pins p")
+    _ = reread(program, nova_first)
+    wait(1s)
+    if each(false, true) {
+      _ = press(program, "nn\r\r")
+      _ = quit(program)
+      expect read_file("p")
+        == "panel Stair at Rua das Flores\n{saved.replace("\n\n", "\n")}pin E3 180 nova\n"
+    } else {
+      expect quit(program) == two_estrelas and read_file("p") == saved
+    }
+
+    expect read_file("p.unsaved") is none
+  })
+}
+
+// How many characters have this color behind them.
+fn count_of(program: HostProcess, color: tui.Color) -> Int {
+  frame(program)
+    .runs()
+    .sum(
+      runs => runs.filter(run => run.style.background == color).sum(run => run.text.char_count())
+    )
+}
+
+test "the surviving tiles are drawn in the new colors" with scenarios {
+  with_samples(() => {
+    program = start()
+    (old_blue, new_blue) = (tui.Color.rgb(0x1d, 0x3f, 0x94), tui.Color.rgb(0, 0, 0x80))
+    _ = press(program, each("", "z"))
+    blue_cells = count_of(program, old_blue)
+    stock = sample_stock
+      .replace("color w #f3efe2\n", "")
+      .replace("color m #6a3058\n", "color m #6a3058\ncolor w #f3efe2\n")
+      .replace("#1d3f94", "#000080")
+    expect counts(reread(program, stock)) == "5 5 5 5 3"
+    expect blue_cells > 0 and count_of(program, new_blue) == blue_cells
+    expect count_of(program, old_blue) == 0
+  })
+}
