@@ -30,6 +30,11 @@ pub type Mode =
   | viewing_misses(Misses)
   | reading_pull_list(Frozen<List<Text>>)
 
+// What the last key did, or why it did nothing. One that doesn't wrap is cut to a row.
+pub data Notice { text: Text = "", wraps: Bool = false }
+
+fn Notice.clear(edit self) { self = Notice {} }
+
 // The whole state is copied for each key, so what's large in it is frozen.
 pub type App {
   pub readonly board: Board,
@@ -39,8 +44,7 @@ pub type App {
   pub readonly cursor: Place,
   pub readonly mode: Mode = :browsing,
   pub zoom: Zoom = :overview,
-  // What the last key did, or why it did nothing.
-  pub readonly notice: Text = "",
+  pub readonly notice: Notice = Notice {},
   // The counts that have been worked out since a pin or the stock last changed.
   choice_counts: Map<Place, Size> = Map(),
 }
@@ -119,7 +123,7 @@ pub fn App.go_to_next_open_gap(edit self) {
     @cursor = gap
     @notice.clear()
   } else {
-    @notice = "No gap is still open."
+    @notice = Notice { text: "No gap is still open." }
   }
 }
 
@@ -141,7 +145,7 @@ pub fn App.open_gap(edit self) {
   }
 
   if not @board.panel.is_gap(@cursor) {
-    @notice = "There's no gap at {@cursor.name()}."
+    @notice = Notice { text: "There's no gap at {@cursor.name()}." }
     return
   }
 
@@ -202,7 +206,7 @@ pub fn App.selected_near_miss(self) -> NearMiss? {
 pub fn App.refuse_near_miss(edit self) {
   claim identical(self, App { ..old self, notice: @notice })
 
-  @notice = "This tile breaks a neighbor's line, so it can't be pinned."
+  @notice = Notice { text: "This tile breaks a neighbor's line, so it can't be pinned." }
 }
 
 pub fn App.show_candidates(edit self) {
@@ -257,11 +261,11 @@ pub fn App.unpin(edit self) {
   }
 
   if @board.pins.get(@cursor) is some(pin) {
-    @notice = "Put {@board.stock.value[pin.design].name} back in stock."
+    @notice = Notice { text: "Put {@board.stock.value[pin.design].name} back in stock." }
     @board.unpin(@cursor)
     @choice_counts.clear()
   } else {
-    @notice = "Nothing is pinned at {@cursor.name()}."
+    @notice = Notice { text: "Nothing is pinned at {@cursor.name()}." }
   }
 }
 
@@ -273,7 +277,11 @@ pub fn App.restock(edit self, take stock: List<Design>, grid_size: Size, take pa
   @board = @board.restocked(stock, grid_size)
   @choice_counts.clear()
   @palette = Frozen.of(palette)
-  @notice = "Read the stock again: {@board.stock.value.size.with_noun("design", "designs")}."
+  @notice = Notice {
+    text: "Read the stock again: {@board.stock.value.size.with_noun("design", "designs")}.",
+  }
 }
 
-pub fn App.refuse_stock(edit self, take reason: Text) { @notice = reason }
+pub fn App.refuse_stock(edit self, take reason: Text) {
+  @notice = Notice { text: reason, wraps: true }
+}

@@ -16,7 +16,14 @@ fn file_name(path: Path) -> Text {
 }
 
 fn Sources.stock_text(self) -> Text {
-  io.read_text(@stock) catch e {
+  {
+    // With nobody writing to it, a read would wait forever.
+    if io.stat(@stock)?.kind is some(:pipe | :socket | :char_device | :block_device) {
+      fail Refused { reason: "{file_name(@stock)}: a pipe or a device can't be read again" }
+    }
+
+    io.read_text(@stock)
+  } catch io.Error(e) {
     fail Refused { reason: io.Error { ..e, path: file_name(@stock) }.unquoted() }
   }
 }

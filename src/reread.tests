@@ -65,7 +65,12 @@ fn reread(program: HostProcess, stock: Str) -> Text {
   press(program, "r")
 }
 
-fn status(screen: Str) -> Text { screen.lines()[22].trim() }
+// What's between the boxes and the line of keys.
+fn status(screen: Str) -> Text {
+  squeezed(
+    screen.lines()[..23].filter(line => not line.chars.any(char => char is '─'..='╿')).join("\n")
+  ).join(" ")
+}
 
 // The rows of the box at the right.
 fn side(screen: Str) -> List<Text> {
@@ -236,5 +241,134 @@ test "the surviving tiles are drawn in the new colors" with scenarios {
     expect counts(reread(program, stock)) == "5 5 5 5 3"
     expect blue_cells > 0 and count_of(program, new_blue) == blue_cells
     expect count_of(program, old_blue) == 0
+  })
+}
+
+// The rows above the status line, with their colors.
+fn picture(program: HostProcess) -> List<List<tui.Run>> { frame(program).runs().first_items(22) }
+
+test "nothing is taken from a stock that doesn't suit the pins or the panel" with scenarios {
+  stock = nova_first.replace("#1d3f94", "#000080")
+  (edited, reason): (Text, Text) = each(
+    (
+      stock.replace("tile estrela\n", "tile sol\n"),
+      "estrela can't stay pinned at B2: the stock has no such design",
+    ),
+    (
+      stock.replace("copies 2", "copies 1"),
+      "estrela can't stay pinned at C2: every copy is pinned elsewhere",
+    ),
+    (
+      stock.replace("copies 2", "copies 0"),
+      "estrela can't stay pinned at B2: the stock has no copies of it",
+    ),
+    (
+      stock.replace("yyobwwlb", "byobwwlb"),
+      "estrela can't stay pinned at B2: it breaks a neighbor's lines",
+    ),
+    (
+      stock.replace("color y", "color Y").replace("y", "Y"),
+      "The stock doesn't suit panel.txt:6: no color is named y",
+    ),
+    (
+      "color w red\ntile t\n copies 1\n size 1 x 1\n glaze tin\n w",
+      "The stock doesn't suit panel.txt:5: this tile has 8 rows, but the first in stock has 1",
+    ),
+    ("", "stock.txt: there are no tiles"),
+  )
+  with_samples(() => {
+    program = start()
+    _ = press(program, two_pins)
+    before = picture(program)
+    expect status(reread(program, edited)) == reason
+    _ = press(program, "\r" + escape)
+    expect picture(program) == before and quit(program) == two_estrelas
+  })
+}
+
+test "the panel's own colors stay, and a stock can't take their letters or shades" with scenarios {
+  with_samples(() => {
+    write_file("panel.txt", sample_panel.replace("yoo??wwl", "yoorrwwl") + "color r #ff0000\n")
+    program = start()
+    before = picture(program)
+    expect count_of(program, tui.Color.rgb(255, 0, 0)) > 0
+    write_file("panel.txt", sample_panel)
+    (color, said) = each(
+      ("", "Read the stock again: 8 designs."),
+      ("color r red", "Read the stock again: 8 designs."),
+      ("color r pink", "The stock doesn't suit panel.txt:43: r is already #ffc0cb"),
+      ("color x red", "The stock doesn't suit panel.txt:43: that color is already x"),
+    )
+    expect status(reread(program, sample_stock + color)) == said and picture(program) == before
+  })
+}
+
+test "a panel with no surviving tile takes a stock with finer grids" with scenarios {
+  with_samples(() => {
+    tile = "color w white\ntile t\n copies 2\n size 1 x 1\n glaze tin\n"
+    write_file("stock.txt", tile + " w")
+    write_file("panel.txt", "title Rua das Flores\nsize 1 x 1\nglaze tin\nlayout\n _ _")
+    program = start()
+    _ = press(program, "\r\rn")
+    expect counts(reread(program, tile + " ww\n ww")) == "✓ 1"
+    expect press(program, "\r").contains("2 edge cells agree, 6 unknown")
+  })
+}
+
+test "the whole reason is shown, however long the file's path is" with scenarios {
+  with_samples(() => {
+    name = "salvaged-tiles-from-the-stair-at-rua-das-flores.txt"
+    path = "{"archive/".repeat(10)}{name}"
+    write_file(path, sample_stock)
+    program = start("{path} panel.txt")
+    write_file(path, with_line(sample_stock, 13, "  size large"))
+    expect status(press(program, "r"))
+      == "{name}:13: expected a width and a height in whole millimeters, such as 140 x 138"
+
+    write_file(path, "word".repeat(1000))
+    expect counts(press(program, "r")) == "5 5 5 5 3"
+    remove_file(path)
+    expect status(press(program, "r")) == "{name}: no such file or folder"
+  })
+}
+
+test "a design can leave the stock once it's unpinned, even before that's saved" with scenarios {
+  with_samples(() => {
+    write_file("p", "pin B2 0 estrela\n")
+    program = start("stock.txt panel.txt --pins p")
+
+    // Nova stands where estrela did, and is pinned at the same turn.
+    write_file("stock.txt", sample_stock.replace("tile estrela\n", "tile nova\n"))
+    program.type_text("\x1b[Dur\r\r")
+    expect quit(program) == ["[ ] 1 nova crate 1 140 x 140 glossy 1", "B2 nova 0°"]
+    expect read_file("p") == "panel Stair at Rua das Flores\npin B2 0 nova\n"
+  })
+}
+
+test "r doesn't read the pins file, or take its pins for new ones" with scenarios {
+  with_samples(() => {
+    write_file("p", "pin B2 0 estrela\npin C2 90 estrela\n")
+    program = start("stock.txt panel.txt --pins p")
+    write_file("p", "pin B2 0 estrela verde\n")
+    _ = reread(program, nova_first)
+    expect quit(program) == two_estrelas
+    expect read_file("p") == "pin B2 0 estrela verde\n" and read_file("p.unsaved") is none
+  })
+}
+
+test "whatever fails as r reads, the pull list is all of one stock" with scenarios {
+  with_samples(() => {
+    program = start()
+    _ = press(program, two_pins)
+    write_file(
+      "stock.txt",
+      nova_first.replace("copies 2", "copies 3").replace("crate 1", "crate 7"),
+    )
+    simulate(() => _ = press(program, "r"))
+    if program.wait_for_exit(5s) is not none { return }  // The fault ended it.
+
+    is_new = counts(press(program, "")) != "✓ ✓ 2 2 2"
+    pull = if is_new { "[ ] 2 estrela crate 7 140 x 140 glossy 1" } else { two_estrelas[0] }
+    expect quit(program) == [Text(pull)] + two_estrelas[1..]
   })
 }

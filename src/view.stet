@@ -10,6 +10,9 @@ import ./pull_list
 
 const gap_list_width = 30
 
+// A mistake may quote a line of any length, which mustn't push the panel off the screen.
+const most_status_rows = 3
+
 // `reread` is called for the key that reads the stock again.
 pub fn show(edit app: App, reread: fn(edit App)) {
   mode = app.mode
@@ -35,7 +38,12 @@ fn beside_wall(edit app: App, side: fn(edit App)) {
     side(edit app)
   })
 
-  ui.label(status(app))
+  if app.notice.wraps {
+    ui.column(height: :at_most(most_status_rows), () => ui.text(status(app)))
+  } else {
+    ui.label(status(app))
+  }
+
   if ui.is_pressed(:char('z'), help: "zoom") { app.toggle_zoom() }
 }
 
@@ -57,7 +65,7 @@ fn wall(app: App) {
 }
 
 fn status(app: App) -> Text {
-  if not app.notice.is_empty() { return app.notice }
+  if not app.notice.text.is_empty() { return app.notice.text }
   legend = if app.previewed() is none { "" } else { " Green joints agree." }
   describe_cursor(app) + legend
 }

@@ -51,3 +51,19 @@ for contents in ["", ONE_PIN]:  # As the shell leaves it after > and after >>.
     Path("x").write_text(contents)
     for pins in ["x", "jobs/../x", "soft", "hard", "/dev/stdout"]:
         expect_refusal(pins, "./x")
+
+
+# An editor may save by renaming a new file over the old one.
+with Run("stock.txt", "panel.txt") as run:
+    run.press("", "0 of 5")
+    Path("new.txt").write_text(Path("stock.txt").read_text().split("tile folha")[0])
+    os.rename("new.txt", "stock.txt")
+    run.press("r", "B2  4 choices")
+
+    # Nobody writes to this pipe.
+    os.remove("stock.txt")
+    os.mkfifo("stock.txt")
+    run.press("r", "device")
+    os.remove("stock.txt")
+    run.press("q")
+    assert run.finish() == 0
