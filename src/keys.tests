@@ -1,9 +1,12 @@
 // Presses random keys on the random stocks and panels of model.tests, and checks the screen after
 // each one against what the model says that it should show.
 import colors
+import system
 import extra/term_ui as ui
 import ./app { App }
-import ./model { Miss, Model, Offer, Salvaged, Small, Spot, name_of, phrases, squeezed }
+import ./model { Edit, Miss, Model, Offer, Salvaged, Small, Spot, name_of, phrases, squeezed }
+import ./pull_list
+import ./reread { Sources }
 import ./view
 
 // Some keys are here twice, so that most runs get as far as pinning.
@@ -19,11 +22,14 @@ table Key     | typed: Str {
   next        | "n"
   unpin       | "u"
   misses      | "m"
+  reread      | "r"
 }
 
 // `selected` is none unless a gap is open, and `selected_miss` unless its near misses are shown.
 data Screen {
   model: Model,
+  // The stock that the file has now.
+  on_disk: Model,
   cursor: Int,
   selected: Int? = none,
   selected_miss: Int? = none,
@@ -68,13 +74,14 @@ fn Screen.press_on_panel(edit self, key: Key) {
     :right => @move(0, 1)
     :enter | :enter_again => @open()
     :escape | :misses => {}
+    :reread => @notice = @model.take_stock(@on_disk)
     :next => {
       open = open_gaps(@model)
       @cursor = open.first_where(spot => spot > @cursor) else open.first() else @cursor
       @notice = if open.is_empty() { "No gap is still open." } else { "" }
     }
     :unpin => @notice = match @model.pins.swap_remove(@cursor) {
-      some((design, _)) => "Put d{design} back in stock."
+      some((design, _)) => "Put {@model.names[design]} back in stock."
       none => "Nothing is pinned at {name_of(@cursor)}."
     }
   }
@@ -89,7 +96,7 @@ fn Screen.press_on_misses(edit self, key: Key, row: Int) {
     }
     :misses => @selected_miss = none
     :escape => (@selected, @selected_miss) = (none, none)
-    :left | :right | :next | :unpin => {}
+    :left | :right | :next | :unpin | :reread => {}
   }
 
   if @selected_miss != row { @notice = "" }
@@ -107,7 +114,7 @@ fn Screen.press(edit self, key: Key) {
     }
     :misses => @selected_miss = 0
     :escape => @selected = none
-    :left | :right | :next | :unpin => {}
+    :left | :right | :next | :unpin | :reread => {}
   }
 }
 
@@ -115,7 +122,7 @@ fn Screen.status(self) -> Text {
   if not @notice.is_empty() { return @notice }
   (width, height) = @model.gap_size(@cursor)
   state = match (@model.pins.get(@cursor), @model.spots[@cursor]) {
-    (some((design, turns)), _) => "is pinned: d{design}, turned {90 * turns}°"
+    (some((design, turns)), _) => "is pinned: {@model.names[design]}, turned {90 * turns}°"
     (_, :untiled) => "was never tiled"
     (_, :survivor(_, _)) => "is still on the wall"
     else => "is open: {width} x {height} mm, glossy"
@@ -129,16 +136,16 @@ fn choices(count: Int) -> Text {
 }
 
 fn gap_row(model: Model, spot: Int) -> Text {
-  if model.pins.get(spot) is some((design, _)) { return "{name_of(spot)} ✓ d{design}" }
+  if model.pins.get(spot) is some((design, _)) { return "{name_of(spot)} ✓ {model.names[design]}" }
   count = model.ranked(spot).size
   "{name_of(spot)} {if count == 0 { "nothing fits" } else { choices(count) }}"
 }
 
-fn offer_row(offer: Offer) -> Text {
+fn Screen.offer_row(self, offer: Offer) -> Text {
   size = if offer.off == 0 { "exact" } else { "{offer.off}mm" }
   glaze = if offer.is_matte { "other" } else { "same" }
   edge = "{offer.agreement}{if offer.drifting == 0 { "" } else { "~{offer.drifting}" }}"
-  "d{offer.design} {90 * offer.turns}° {edge} {size} {glaze}"
+  "{@model.names[offer.design]} {90 * offer.turns}° {edge} {size} {glaze}"
 }
 
 fn Screen.pinned_elsewhere(self, design: Int) -> Int {
@@ -162,7 +169,7 @@ fn Screen.about(self, design: Int, turns: Int) -> List<Text> {
   tile = @model.stock[design]
   location = if tile.crate == 0 { "" } else { ", {tile.location()}" }
   [
-    "d{design}",
+    @model.names[design],
     "{tile.size_text(turns)} mm, {tile.glaze()}",
     "{tile.copies - @pinned_elsewhere(design)} of {tile.copies} free{location}",
   ]
@@ -202,7 +209,9 @@ fn Screen.consequences(self, offer: Offer) -> List<Text> {
     })
 }
 
-fn miss_row(miss: Miss) -> Text { "d{miss.design} {90 * miss.turns}° {miss.clashing}" }
+fn Screen.miss_row(self, miss: Miss) -> Text {
+  "{@model.names[miss.design]} {90 * miss.turns}° {miss.clashing}"
+}
 
 fn Screen.misses_side(self) -> List<Text> {
   misses = @model.missed(@cursor)
@@ -212,7 +221,7 @@ fn Screen.misses_side(self) -> List<Text> {
   joints = @model.joints(@cursor, miss.design, miss.turns)
   headings: List<Text> = [title, "Design Turn Clashes"]
   headings
-    + misses.map(each => miss_row(each))
+    + misses.map(each => @miss_row(each))
     + @about(miss.design, miss.turns)
     + phrases(@cursor, joints, "X", "clashes", "clash")
 }
@@ -234,7 +243,7 @@ fn Screen.side(self) -> List<Text> {
   }
 
   lines.push("Design Turn Edge Size Glaze")
-  lines + offers.map(each => offer_row(each)) + @used_up() + @details(offer) + @consequences(offer)
+  lines + offers.map(each => @offer_row(each)) + @used_up() + @details(offer) + @consequences(offer)
 }
 
 // The words in the box at the right, without its frame. A long line may have been wrapped.
@@ -287,16 +296,22 @@ fn Screen.expect_joints(self, lines: [Str]) {
   }
 }
 
-fn expect_screens(model: Model, keys: [Key]) {
-  var screen = Screen { model, cursor: model.gaps().first() else 0 }
+with Fs, Disk, FileInfo, FileControl = system.FakeDisk.new()
+
+// Before each key, the stock file is the stock in use with the next of the edits.
+fn expect_screens(model: Model, keys: [Key], edits: [Edit]) {
+  sources = Sources { stock: "stock", panel: "panel", panel_text: model.panel_text() }
+  var screen = Screen { model, on_disk: model, cursor: model.gaps().first() else 0 }
   palette = Map.of_pairs([('w', colors.rgb(255, 255, 255)), ('b', colors.rgb(0, 0, 255))])
   var app = App.new(model.load(), palette), session = ui.Session.new((80, 34))
   app.zoom = :close_up
-  for key in keys {
+  for at, key in keys {
+    screen.on_disk = screen.model.edited(edits[at % edits.size])
+    Fs.files["stock"] = screen.on_disk.stock_text().into_bytes()
     screen.press(key)
     session.send_keys(key.typed, uses_alt: false)
     frame = session.render((edit provider) => with ui.View = edit provider {
-      view.show(edit app, (edit _) => {})
+      view.show(edit app, (edit current) => sources.read_stock_again(edit current))
     })
 
     text = frame.text()
@@ -305,8 +320,12 @@ fn expect_screens(model: Model, keys: [Key]) {
     expect side_of(lines) == screen.side().join(" ")
     screen.expect_tiles(lines)
     screen.expect_joints(lines)
-    row = screen.offer().map(offer => offer_row(offer))
-      else screen.miss().map(miss => miss_row(miss))
+    if key is :reread {
+      expect squeezed(pull_list.text(app.board)) == screen.model.pull_list()
+    }
+
+    row = screen.offer().map(offer => screen.offer_row(offer))
+      else screen.miss().map(miss => screen.miss_row(miss))
     if row is some(selected) { expect squeezed(ui.highlighted_text(frame)) == [selected] }
   }
 }
@@ -316,16 +335,19 @@ test "after every key, the screen shows what the model says" (
   spots: [Spot; 6],
   drift: Small,
   keys: [Key; 30],
+  edits: [Edit; 5],
 ) {
-  expect_screens(Model { stock, spots, drift }, keys)
+  expect_screens(Model { stock, spots, drift }, keys, edits)
 }
 
 // Random keys seldom pin enough to use a design up. This pins a tile in one gap after another, and
-// then walks around the panel and opens each again, with a look at its near misses.
+// then walks around the panel and opens each again, with a look at its near misses. Then it reads
+// one edit of the stock after another.
 test "and it does so as a whole panel is filled" (
   stock: [Salvaged; 4],
   drift: Small,
   rows: [Small; 6],
+  edits: [Edit; 6],
 ) {
   var model = Model { stock, spots: [Spot.gap; 6], drift }, keys = List<Key>()
   for edit tile in model.stock { tile.copies = 1 + tile.copies % 2 }
@@ -339,5 +361,6 @@ test "and it does so as a whole panel is filled" (
     keys.extend([arrow, :enter, :down, :misses, :down, :enter, :misses, :escape])
   }
 
-  expect_screens(model, keys)
+  for _ in edits { keys.extend([Key.reread, :enter, :misses, :escape, :left]) }
+  expect_screens(model, keys, edits)
 }

@@ -39,6 +39,7 @@ pub data Model {
   spots: [Spot; 6],
   drift: Small,
   pins: Map<Int, (Int, Int)> = Map(),
+  names: List<Text> = ["d0", "d1", "d2", "d3"],
 }
 
 pub fn grid(paint: [Paint; 9], turns: Int) -> Grid {
@@ -229,14 +230,14 @@ pub fn Model.pull_list(self) -> List<Text> {
         count = @pins.count((_, pin) => pin.0 == design)
         if tile.crate != crate or count == 0 { continue }
         details = "{tile.location()} {tile.size_text(0)} {tile.glaze()}"
-        lines.push("[ ] {count} d{design} {details} {tile.copies - count}")
+        lines.push("[ ] {count} {@names[design]} {details} {tile.copies - count}")
       }
     }
 
     lines.push("Gap Design Turn Note")
     for spot in @gaps() {
       (design, turns) = @pins.get(spot) else continue
-      lines.push("{name_of(spot)} d{design} {90 * turns}° {@notes(spot, design, turns)}")
+      lines.push("{name_of(spot)} {@names[design]} {90 * turns}° {@notes(spot, design, turns)}")
     }
 
     lines.push("Turns are clockwise, from the way that the tile is drawn in the stock file.")
@@ -249,14 +250,18 @@ pub fn Model.pull_list(self) -> List<Text> {
 
 fn grid_text(paint: [Paint; 9]) -> Text { grid(paint, 0).map(row => " {row.join("")}\n").join("") }
 
-pub fn Model.load(self) -> Board {
+pub fn Model.stock_text(self) -> Text {
   var stock_text = "color w white\ncolor b blue\n"
   for design, tile in @stock {
-    stock_text.add("tile d{design}\n copies {tile.copies}\n size {tile.size_text(0)}\n")
+    stock_text.add("tile {@names[design]}\n copies {tile.copies}\n size {tile.size_text(0)}\n")
     if tile.crate > 0 { stock_text.add(" location {tile.location()}\n") }
     stock_text.add(" glaze {tile.glaze()}\n{grid_text(tile.paint)}")
   }
 
+  stock_text
+}
+
+pub fn Model.panel_text(self) -> Text {
   var panel_text = "title Model\nsize 141 x 140\nglaze glossy\ndrift {@drift}\n", layout = "layout"
   for at, spot in @spots {
     if at % 3 == 0 { layout.add("\n") }
@@ -274,9 +279,58 @@ pub fn Model.load(self) -> Board {
     }
   }
 
-  salvage = stock_file.read(stock_text)
+  panel_text + layout
+}
+
+pub fn Model.load(self) -> Board {
+  salvage = stock_file.read(@stock_text())
   var palette = salvage.palette
-  Board.new(panel_file.read(panel_text + layout, edit palette, 3), salvage.designs)
+  Board.new(panel_file.read(@panel_text(), edit palette, 3), salvage.designs)
+}
+
+// What's done to the stock file before it's read again.
+pub type Edit =
+  | swap(Small, Small)
+  | rename(Small)
+  | recount(Small, Small)
+  | repaint(Small, u8, Paint)
+  | redo(Small, Salvaged)
+
+// The same panel with the edited stock, and no pins.
+pub fn Model.edited(self, change: Edit) -> Model {
+  var model = Model { ..self, pins: Map() }
+  match change {
+    :swap(first, second) => {
+      model.stock.swap(first, second)
+      model.names.swap(first, second)
+    }
+    :rename(design) => model.names[design] = "e{model.names[design][1..]}"
+    :recount(design, copies) => model.stock[design].copies = copies
+    :repaint(design, cell, paint) => model.stock[design].paint[cell % 9] = paint
+    :redo(design, tile) => model.stock[design] = tile
+  }
+
+  model
+}
+
+// Takes the other's stock if every pin holds with it, and returns what the status line says.
+pub fn Model.take_stock(edit self, take other: Model) -> Text {
+  for spot in @gaps() {
+    (was, turns) = @pins.get(spot) else continue
+    lost = "{@names[was]} can't stay pinned at {name_of(spot)}"
+    design = other.names.find(@names[was]) else return "{lost}: the stock has no such design"
+    copies = other.stock[design].copies
+    if copies == 0 { return "{lost}: the stock has no copies of it" }
+    if other.pins.count((_, pin) => pin.0 == design) == copies {
+      return "{lost}: every copy is pinned elsewhere"
+    }
+
+    if other.score(spot, design, turns) is none { return "{lost}: it breaks a neighbor's lines" }
+    other.pins[spot] = (design, turns)
+  }
+
+  self = other
+  "Read the stock again: 4 designs."
 }
 
 fn place_of(spot: Int) -> Place { Place { row: spot / 3, column: spot % 3 } }
