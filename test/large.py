@@ -40,6 +40,13 @@ def write_files():
     return len(gaps)
 
 
+def add_a_first_design():
+    with open("stock.txt") as file:
+        stock = file.read()
+    with open("stock.txt", "w") as file:
+        file.write(f"tile new\n  copies 1\n  size 140 x 140\n  glaze glossy\n{grid()}{stock}")
+
+
 def press(keys, expected):
     began = time.monotonic()
     run.press(keys, expected)
@@ -52,11 +59,13 @@ with Run("stock.txt", "panel.txt", "--pins", "wall.pins") as run:
     for count in range(1, COPIES + 2):
         press("\r", "Glaze")
         press("\rn", f"{already_pinned + count} of")
+    add_a_first_design()
+    press("r", f"{4 * DESIGNS:,} choices")  # It makes up for the one that ran out.
     press("p", "Leaves")
     run.press("q")
     assert run.finish() == 0
 
-# The best design was pinned until it ran out, and then the next.
+# The best design was pinned until it ran out, and then the next. Both kept their pins through r.
 with open("list.txt") as file:
     pulls = [line.split()[2:4] for line in file if line.startswith("[ ]")]
 assert pulls[:2] == [[str(COPIES), "d0"], ["1", "d1"]], pulls[:2]
