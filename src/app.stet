@@ -3,7 +3,7 @@
 import ./board { Board, Pin }
 import ./face { Side }
 import ./near_miss { NearMiss, near_misses }
-import ./panel { Place }
+import ./panel { Panel, Place }
 import ./picture { Zoom }
 import ./pull_list
 import ./ranking { Candidate, Narrowing }
@@ -68,7 +68,9 @@ pub type App {
     choice.narrowing == narrowing_by(@board, @cursor, choice.candidates.value.get(choice.selected))
       and choice.used_up_count == ranking.used_up_count(@board, @cursor)
   }
-  claim every method except [restock] { @board.is_same_job(old @board) }
+  claim every method except [restock] {
+    @board.is_same_job(old @board) and identical(@palette, old @palette)
+  }
 
 // Starts at the first gap that's still open.
 pub fn App.new(take board: Board, take palette: Palette) -> App {
@@ -272,7 +274,18 @@ pub fn App.unpin(edit self) {
 // The colors change along with the designs, and nothing that came from the old stock is kept.
 pub fn App.restock(edit self, take stock: List<Design>, grid_size: Size, take palette: Palette) {
   require @mode is :browsing
-  require every design in stock { design.face.size() == grid_size }
+  proved require every design in stock { design.face.size() == grid_size }
+  claim @board.has_pins_of(old @board) and @cursor == old @cursor and @zoom == old @zoom
+  claim identical(@board.panel.value, Panel {
+    ..(old @board).panel.value,
+    grid_size: @board.panel.grid_size,
+  })
+
+  claim if succeeds {
+    identical(@board.stock.value, old stock) and identical(@palette.value, old palette)
+  }
+
+  claim if fails { identical(self, old self) }
 
   @board = @board.restocked(stock, grid_size)
   @choice_counts.clear()
@@ -283,5 +296,7 @@ pub fn App.restock(edit self, take stock: List<Design>, grid_size: Size, take pa
 }
 
 pub fn App.refuse_stock(edit self, take reason: Text) {
+  claim identical(self, App { ..old self, notice: @notice })
+
   @notice = Notice { text: reason, wraps: true }
 }

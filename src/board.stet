@@ -352,16 +352,39 @@ pub fn Board.unpin(edit self, gap: Place) {
   if @pins.swap_remove(gap) is some(removed) { @pin_counts[removed.design] -= 1 }
 }
 
+// The same gaps are pinned, each with a design of the same name and at the same turn.
+pub spec fn Board.has_pins_of(self, other: Board) -> Bool {
+  every gap: Place { @named_pin(gap) == other.named_pin(gap) }
+}
+
+spec fn Board.named_pin(self, gap: Place) -> (Str, Turn)? {
+  pin = try @pins.get(gap)
+  design = try @stock.value.get(pin.design)
+  (design.name, pin.turn)
+}
+
 // The new stock has no place for this pin. There's no refusal if it has no design of that name.
 pub data LostPin { gap: Place, design_name: Text, refusal: Refusal? }
 
 // The same panel and pins with another stock, in which each pin's design is found by its name. Only
 // a panel with no surviving tile can change its grid size.
 pub fn Board.restocked(self, take stock: List<Design>, grid_size: Size) -> Board {
-  require every design in stock { design.face.size() == grid_size }
+  proved require every design in stock { design.face.size() == grid_size }
+  claim if succeeds { result.has_pins_of(self) }
+  claim if succeeds {
+    identical(result.stock.value, old stock)
+      and identical(result.panel.value, Panel { ..@panel.value, grid_size })
+  }
 
   var board = Board.new(Panel { ..copy @panel.value, grid_size }, stock)
-  for each in @pinned_gaps() {
+  pinned = @pinned_gaps()
+  for at, each in pinned {
+    invariant every done in 0..at {
+      board.named_pin(pinned[done].gap) == @named_pin(pinned[done].gap)
+    }
+
+    invariant every place, _ in board.pins { @pins.has(place) }
+
     (gap, design_name) = (each.gap, @stock.value[each.pin.design].name)
     design = board.stock.value.find_where(other => other.name == design_name)
       else fail LostPin { gap, design_name, refusal: none }

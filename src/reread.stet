@@ -29,6 +29,8 @@ fn Sources.stock_text(self) -> Text {
 }
 
 fn Sources.take_stock(self, edit app: App) {
+  claim if fails { identical(app, old app) }
+
   text = @stock_text()
   salvage = stock_file.read(text) catch mistake {
     fail Refused { reason: mistake.in_file(file_name(@stock)) }
@@ -49,6 +51,9 @@ fn Sources.take_stock(self, edit app: App) {
 // Takes the whole of the new stock, or else none of it, and says which.
 pub fn Sources.read_stock_again(self, edit app: App) {
   require app.mode is :browsing
+  claim app.board.has_pins_of((old app).board)
+  claim app.cursor == (old app).cursor and app.zoom == (old app).zoom
+  claim never uses files except [files.read]
 
   @take_stock(edit app) catch refused { app.refuse_stock(refused.reason) }
 }

@@ -121,6 +121,10 @@ fn read_design(section: Section, palette: Palette, grid_size: Size) -> Design {
 }
 
 pub fn read(text: Str) -> StockFile {
+  claim if succeeds {
+    every design in result.designs { design.face.size() == result.grid_size }
+  }
+
   sections = outline.sections(text)
   outline.check_sections(sections, ["color"], ["tile"])
   var palette = Palette(), designs = List<Design>(), names = Set<Text>()
