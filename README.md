@@ -22,6 +22,7 @@ Those have to be two files. If the output goes to the pins file, the program ref
 | n | Go to the next gap with no pin | | |
 | u | Unpin | | |
 | p | Show the pull list | | |
+| r | Read the stock file again | | |
 | z | Zoom to a close-up with letters, or back | The same | The same |
 | q | Print the pull list and quit | The same | The same |
 
@@ -59,6 +60,18 @@ designs that have a copy free but clash at every turn. Each is shown at its turn
 clashing cells, then the most agreeing, then the smallest. The list goes by fewest clashing cells,
 then most agreeing, then the stock's order. In the preview, a clashing cell's joint is red (`XX`),
 and the details say which neighbors it clashes with. A near miss can't be pinned.
+
+## Reading the stock again
+After you edit the stock file, press r on the panel. The counts of choices, the candidates, the near
+misses, the pull list and the colors then all come from the new stock. Your pins, the cursor and the
+zoom stay. A design is known by its name, wherever it now stands in the file. The panel file and the
+pins file aren't read again, and r saves nothing.
+
+If the new stock can't be taken, you go on with the one that you had, and the status line says why:
+- The file is missing or has a mistake.
+- A pin wouldn't hold, since its design was renamed or removed, has too few copies, or would clash.
+  Unpin it or mend the file, and press r again.
+- The stock's colors or the size of its grids don't suit the panel file, as that was at the start.
 
 ## The files
 A **stock** file names its colors, and then lists its designs. In a grid, `?` is a missing or chipped
@@ -132,7 +145,11 @@ Proved, for any stock and panel once they've been read:
 - A pinned gap opens with its own tile selected, at its turn or one that looks the same. Pinning sets
   the selected candidate, and neither that nor unpinning changes another gap. Moving, previewing,
   zooming, looking at near misses and going back change no pin.
-- When a pin is refused, the reason is true. Its wording is only tested.
+- Reading the stock again leaves every pin with its gap, its design's name and its turn, and leaves
+  the cursor, the zoom and the wall's tiles alone. The designs and the colors are replaced together
+  or not at all, and the rules here hold for whichever stock is then in use. That they're the ones
+  in the file, and that a stock is refused only for a true reason, are only tested.
+- When a new pin is refused, the reason is true. Its wording is only tested.
 - The counts of tiles to pull equal the pins, with each design counted once. Sorting and writing that
   table are only tested.
 - Each pin has one row in the pull list's table of gaps, and one line for the pins file, with its gap,
@@ -152,13 +169,16 @@ Only tested:
 - Saving, which is tried with two runs at once, an editor, signals, Ctrl-Z, a closed terminal, keys
   typed ahead, a failing disk and a power loss. Random edits and endings are checked to leave every
   pin in a file, and random pins files to keep every comment in its place.
+- That r by itself saves nothing, and that pins are saved as before after it.
 - That only the pins file and its `.unsaved` files are written, and that output to the pins file is
   refused. It can't be noticed through a pipe, as in `--pins x | tee x`.
 - Which key does what, and all that's drawn. Random stocks, panels and keys are checked against a slow
   model: the status line, the lists, the details of candidates and near misses, the close-up and the
-  whole pull list, at each drift. The colors, scrolling and short terminals have examples.
+  whole pull list, at each drift, and after r with random edits of the stock. The colors, scrolling
+  and short terminals have examples.
 - Speed. With 5,000 designs that all fit, and 1,800 gaps, a pin takes about 0.1 s, and with 20,000
-  designs about 0.4 s. On a wall with `drift 3` where many cells drift, it took twice as long.
+  designs about 0.4 s. On a wall with `drift 3` where many cells drift, it took twice as long. With
+  20,000 designs and 900 pins, r takes about 0.5 s.
 
 Checked as it runs: that all grids are the same size, that each pin in a pins file obeys the rules,
 and that nobody else has changed that file before it's replaced. An edit in the instant between that
