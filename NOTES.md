@@ -48,7 +48,8 @@ None.
   order, and their clashes are listed top, right, bottom, left.
 - What Enter says about a near miss stays until another is selected, or the list is left.
 - A pinned gap can be opened again. Its own copy counts as free there, and a new pin replaces the old.
-  If a pins file gave it a turn that's listed as a smaller one, pinning it again takes the smaller.
+  If a pins file or r left it at a turn that's listed as a smaller one, pinning it again takes the
+  smaller.
 - The pull list is sorted by location as text, but with each run of the digits 0 to 9 by its value,
   so crate 3 comes before crate 10. Locations that then tie, as 03 and 3 do, go by their text, and
   one location's tiles stay in the stock's order.

@@ -61,7 +61,7 @@ fn Screen.open(edit self) {
     return
   }
 
-  pin = @model.pins.get(@cursor)
+  pin = @model.listed_pin(@cursor)
   @selected = @model.ranked(@cursor).find_where(each => pin == (each.design, each.turns)) else 0
   @notice = ""
 }

@@ -164,6 +164,14 @@ pub fn Model.ranked(self, spot: Int) -> List<Offer> {
   )
 }
 
+// The pin here, at the smallest turn that has the same painting and size.
+pub fn Model.listed_pin(self, spot: Int) -> (Int, Int)? {
+  (design, turns) = try @pins.get(spot)
+  tile = @stock[design]
+  looks = List.filled_by(4, each => (grid(tile.paint, each), tile.size(each)))
+  (design, try looks.find(looks[turns]))
+}
+
 pub data Miss { design: Int, turns: Int, clashing: Int, agreement: Int }
 
 pub fn Model.missed(self, spot: Int) -> List<Miss> {

@@ -315,6 +315,20 @@ test "a panel with no surviving tile takes a stock with finer grids" with scenar
   })
 }
 
+test "a pin keeps its turn, even if its new grid makes that look like a smaller one"
+    with scenarios {
+  with_samples(() => {
+    tile = "color w white\ntile t\n copies 1\n size 1 x 2\n glaze tin\n ww\n"
+    write_file("stock.txt", tile + " w?")
+    write_file("panel.txt", "title Rua das Flores\nsize 1 x 2\nglaze tin\nlayout\n _")
+    program = start()
+    _ = press(program, "\r\x1b[F\r")
+    _ = reread(program, tile + " ww")
+    expect press(program, "\r").contains("│2 x 1 mm, tin ")
+    expect status(press(program, escape)) == "A1 is pinned: t, turned 270°."
+  })
+}
+
 test "the whole reason is shown, however long the file's path is" with scenarios {
   with_samples(() => {
     name = "salvaged-tiles-from-the-stair-at-rua-das-flores.txt"
