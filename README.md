@@ -128,7 +128,8 @@ exit code is 1. It's a pins file too, so you can carry on from it with `--pins`.
 
 ## How sure it is
 Proved, for any stock and panel once they've been read:
-- No design is pinned more times than it has copies, and pinning never alters the stock or the panel.
+- No design is pinned on this panel more times than it has copies. Pins on other panels aren't
+  counted. Pinning never alters the stock or the panel.
 - No candidate and no pinned tile clashes with a surviving tile or a pinned one, whichever was pinned
   first. With a drift of 0, any two different colors that touch are a clash.
 - Tiles are turned by quarter turns, and never mirrored.
@@ -140,28 +141,31 @@ Proved, for any stock and panel once they've been read:
   order, and then by turn. Which words count as one glaze is only tested.
 - Each design with a free copy is among a gap's candidates or its near misses, and never both. A near
   miss is listed once, at the turn and in the order given above, and its counts of cells are right.
-- An open gap's two lists are never out of date. Nor are the counts of choices, of those that a pin
-  would leave, and of designs that are used up, and they agree with the rules above.
-- A pinned gap opens with its own tile selected, at its turn or one that looks the same. Pinning sets
-  the selected candidate, and neither that nor unpinning changes another gap. Moving, previewing,
-  zooming, looking at near misses and going back change no pin.
-- Reading the stock again leaves every pin with its gap, its design's name and its turn, and leaves
-  the cursor, the zoom and the wall's tiles alone. The designs and the colors are replaced together
-  or not at all, and the rules here hold for whichever stock is then in use. That they're the ones
-  in the file, and that a stock is refused only for a true reason, are only tested.
-- When a new pin is refused, the reason is true. Its wording is only tested.
-- The counts of tiles to pull equal the pins, with each design counted once. Sorting and writing that
-  table are only tested.
+- The candidates and near misses are never out of date. Nor are these counts: a gap's choices, the
+  choices that a pin would leave beside it, and the designs that fit but are pinned elsewhere.
+- A pinned gap opens with its own tile selected, at its turn or one that looks the same.
+- Pinning sets the selected candidate, and neither that nor unpinning changes another gap. Moving,
+  previewing, zooming, looking at near misses and going back change no pin.
+- Reading the stock again leaves every pin with its gap, its design's name and its turn. The cursor,
+  the zoom and the surviving tiles' grids stay as they are.
+- It replaces the designs and the colors together or not at all, and the rules here still hold. That
+  they're the ones in the file, and that a stock is refused only for a true reason, are only tested.
+- If a pin in a pins file is refused for a clash or for lack of a copy, that reason is true. The
+  other reasons, such as a design or a gap that isn't found, are only tested.
+- The number of each design to pull is the number of its pins, and no design is listed twice. Sorting
+  that table and filling in its columns are only tested.
 - Each pin has one row in the pull list's table of gaps, and one line for the pins file, with its gap,
-  its design and its turn. The misfits that are worked out for it are right, and have every joint
-  where it drifts, with its neighbor and its number of cells. Their wording, the gaps' names, and
-  joining the rows and lines into a text are only tested.
-- A gap's comments are written just above its line, or alone if it's open. Finding which comments are
-  a gap's, and keeping those at the top and the end, are only tested.
+  its design and its turn.
+- The facts in a pin's note are right: whether any edge confirms it, how many cells drift at each
+  neighbor, how far off its size is, and whether its glaze differs.
+- In the pins file, a gap's comments are written just above its line, or alone if it's open. Finding
+  which comments are a gap's, and keeping those at the top and the end, are only tested.
 - The pull list is printed only if the screen ends by quitting. That q is what quits, and that the
   list is of the final pins, are only tested.
 
-The proofs are about calls that finish, so they don't rule out a crash or running out of memory.
+The proofs stop short of the final text: the wording of messages and notes, gap names such as B2, and
+joining the rows and lines are only tested. They also don't rule out a crash or running out of memory,
+or cover saving, where [REVIEWS.md](REVIEWS.md) has two ways to lose a pin.
 
 Only tested:
 - Reading the three files, however their accents and spaces are typed, and that saved pins come back
