@@ -66,3 +66,60 @@ All of it was on the built program, in a terminal.
   terminals down to 20 x 4, and panels with no gaps.
 - 20,000 designs with 10,000 gaps and 9,000 pins, and 2,000 designs of 64 cells a side. Starting,
   opening a gap, pinning, r and printing each took about half a second or less.
+
+## 2027-01-09, second review, at 09e7383
+Two more bugs, both minor. The code hasn't changed since the review above, so its three are still
+open. This one looked at what's drawn, at held keys, and at other ways for a run to end.
+
+### Bugs
+**4. The closing message can say that the pins are in a file that isn't there.**
+- Input: with the samples, start with `--pins x`, where x has `pin B2 0 estrela` and
+  `pin C2 90 estrela`. Add `# note` to x in an editor. Press Up and u, which unpins B2, and wait a
+  second for `x.unsaved` to appear. Remove `x.unsaved`, and press q or Ctrl-C.
+- Right: `x.unsaved` is made again, with the pin at C2. NOTES.md says that a removed one is, and it's
+  what happens if the run made a pin in place of the unpin. If this counts as an edit that's "let
+  be", the message is still untrue.
+- Seen: "the pins are in x.unsaved, since another program has changed their file", and exit code 1.
+  There's no such file. x still has B2 pinned, so the unpin is saved nowhere.
+
+**5. On a panel of 10 or more rows, the close-up of a 15-cell tile loses its right joint.**
+- Input: a stock with one design, whose grid is 15 rows of 15 `b`, and a panel whose layout is 10 rows
+  of one `_`. On 80 columns and 24 rows, press z and Enter.
+- Right: all four joints, which is 60 marks. README.md says that at this size the close-up "shows a
+  candidate with all its joints up to 15 cells a side". With 9 rows in the layout, it does.
+- Seen: 45 marks. The right joint is missing, and nothing shows that it was cut off. The same goes
+  for a near miss: its details said "1 cell clashes at C2", but there was no `XX` on that side.
+
+### For the owner to decide
+None of these is plainly ruled out, but each could hurt. All were tried.
+- **Where should the pins go if their folder is renamed during a run?** Start with `--pins j/x`,
+  rename j, pin a tile, and press Ctrl-C. It says "can't save the pins" and exits with 1, and that pin
+  is in no file, though the disk can be written. Rule 9 promises a file, but NOTES.md also says that
+  an `.unsaved` file is made only if it can be.
+- **Should a held arrow key keep up on a large job?** With 5,000 designs that all fit, 1,800 gaps and
+  80 x 24, 50 presses of Down on the panel take 5 s. With 20,000 designs and 160 x 50, they take 29 s,
+  and later keys wait behind them. With 200 designs they take under a second.
+- **Should an invisible character make another glaze?** Put a zero-width space after estrela's
+  `glossy`, as pasted text may have. Its Glaze is then "other", and the pull list warns of "glossy
+  glaze" on a glossy panel. A soft hyphen in the panel's glaze gives the same warning.
+- **Should a pins file whose lines end in CR alone be refused?** If it begins with a comment, the whole
+  file is taken for that comment, and the run starts with no pins and no message.
+- **Should a pin be saved before it's drawn?** If the terminal has stopped taking output, and SIGTERM
+  comes just after a pin, the program is cut off after its grace period, and that pin isn't saved.
+  Closing such a terminal does save it.
+- **Should saving keep more of the pins file's setup?** A save parts it from a hard link, which keeps
+  the old pins. A file of mode 600 keeps its mode, but its `.unsaved` file is 644.
+
+### What else was tried, and held
+All of it was on the built program, in a terminal.
+- 200 random jobs of 70 steps each against a separate model, with grids of 1 to 20 cells, every drift,
+  both zooms and resizing. After each step, the color of every cell and every preview's joint on the
+  screen was right, as was the highlighted candidate or near miss. So were each pull list's notes,
+  counts, columns and order.
+- SIGTERM, SIGINT, SIGQUIT and SIGHUP just after a pin, and a closed terminal with SIGHUP ignored.
+  Ctrl-Z and then an editor's stale save, followed by `fg`, `bg`, `kill`, `exit` or a closed terminal.
+  Each left the pin in a file.
+- `--pins` given the stock, a folder, a pipe, a broken link or a name of 250 letters, and a pins file
+  that was moved away or was too large to write. Each saved, or said why not.
+- Names with Chinese, emoji and `#`, huge sizes and counts, NO_COLOR, a dumb terminal, one with no size,
+  Esc with another key straight after it, and scrolling a pull list with 899 open gaps.
