@@ -122,13 +122,65 @@ test "pins that were refused aren't later taken for the run's own, and erased" w
   })
 }
 
-test "two runs that make the same pin both succeed" with scenarios {
+fn expect_pins_to_have_moved(program: HostProcess) {
+  expect program.wait_for_exit(2s) == 1
+  expect program.stderr().ends_with(
+    "tilegap: the pins are in stair.pins.unsaved, since another program has changed their file\n"
+  )
+}
+
+const swap_for_verde = "\r" + down + "\r"
+const verde_pin = "panel Stair at Rua das Flores\npin B2 0 estrela verde\n"
+
+test "another run's file is left alone, even if it has just the pin that this one makes"
+    with scenarios {
+  (keys, unsaved) = each((swap_for_verde, verde_pin), ("", one_pin))
+  with_samples(() => {
+    (first, second) = (start(with_pins), start(with_pins))
+    first.type_text("\r\rq")
+    expect first.wait_for_exit(1s) == 0
+    second.type_text("\r\r")
+    wait(1s)
+    second.type_text(keys + "q")
+    expect_pins_to_have_moved(second)
+    expect read_file("stair.pins") == one_pin and read_file("stair.pins.unsaved") == unsaved
+  })
+}
+
+test "of two runs that save the same pin at once, only one gets the file" with scenarios {
   with_samples(() => {
     (first, second) = (start(with_pins), start(with_pins))
     first.type_text("\r\rq")
     second.type_text("\r\rq")
-    expect first.wait_for_exit(2s) == 0 and second.wait_for_exit(2s) == 0
-    expect read_file("stair.pins") == one_pin
+    expect [first.wait_for_exit(2s) else -1, second.wait_for_exit(2s) else -1].sorted() == [0, 1]
+    expect read_file("stair.pins") == one_pin and read_file("stair.pins.unsaved") == one_pin
+  })
+}
+
+test "another program's file isn't taken for a save that failed" with scenarios {
+  with_samples(() => {
+    program = start(with_pins)
+    is_written_first = each(false, true)
+    if is_written_first { write_file("stair.pins", one_pin) }
+    main_host().edit_disk(disk => disk.free_bytes = 0)
+    press(program, "\r\r", "can't save the pins")
+    main_host().edit_disk(disk => disk.free_bytes = 1 << 20)
+    if not is_written_first { write_file("stair.pins", one_pin) }
+    program.type_text(swap_for_verde + "q")
+    expect_pins_to_have_moved(program)
+    expect read_file("stair.pins") == one_pin and read_file("stair.pins.unsaved") == verde_pin
+  })
+}
+
+test "saving the file from an editor with no change is harmless" with scenarios {
+  with_samples(() => {
+    program = start(with_pins)
+    program.type_text("\r\r")
+    wait(1s)
+    write_file("stair.pins", one_pin)
+    program.type_text("n\r\rq")
+    expect program.wait_for_exit(1s) == 0 and read_file("stair.pins.unsaved") is none
+    expect read_file("stair.pins") == one_pin + "pin C2 90 estrela\n"
   })
 }
 
