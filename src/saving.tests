@@ -1,0 +1,110 @@
+// Tries every short story of pins, saves and another program's edits, and looks at the files that
+// each one leaves. Random steps, as in edits.tests, seldom come in the few orders that matter.
+import io
+import system { FakeDisk }
+import ./app { App }
+import ./board { Board }
+import ./helpers { design_of, panel_of }
+import ./pins_file { PinsFile }
+
+with Fs, Disk, FileInfo, FileControl = FakeDisk.new()
+
+// The cursor stays at A1, and the other program edits whichever file the run is saving to.
+type Step =
+  | pin
+  | unpin
+  | save
+  | save_to_full_disk
+  | add_note
+  // As an editor does if it opened the file before the pins were saved.
+  | take_out_pins
+  // As another run does if it has made the same pins.
+  | write_same_pins
+  | remove
+
+const pin_at_a1 = "pin A1 0 d"
+
+fn contents(name: Str) -> Text? { Fs.files.get(name)?.utf8_lossy() }
+
+data Story {
+  app: App,
+  file: PinsFile,
+  // The lines of the pins that the run has.
+  pins: Set<Text>,
+  // What each file had when the run last read or wrote it.
+  ours: Map<Text, Text>,
+  // What the other program has changed each file to.
+  theirs: Map<Text, Text> = Map(),
+}
+
+fn text_with(pins: Set<Text>) -> Text {
+  "panel Stair\n" + pins.keys().sorted().map(line => "{line}\n").join("")
+}
+
+// With no pins, there's no file either.
+fn Story.new(take pins: Set<Text>) -> Story {
+  var ours = Map<Text, Text>()
+  if not pins.is_empty() { ours["p"] = text_with(pins) }
+  for name, text in ours { Fs.write_file(name, text) }
+
+  var board = Board.new(panel_of(["_, _"]), [design_of("d", "bb bb", copies: 2)])
+  file = PinsFile.open("p", edit board)
+  var app = App.new(board, Map())
+  app.move(:left)
+  Story { app, file, pins, ours }
+}
+
+fn Story.file_in_use(self) -> Text { @file.spare_name() else "p" }
+
+fn Story.edit_file(edit self, text: Str) {
+  name = @file_in_use()
+  Fs.write_file(name, text)
+  if @ours.get(name) == text { @theirs.swap_remove(name) } else { @theirs[name] = text }
+}
+
+// Whatever the other program changed is as it left it, and anything else is the run's.
+fn Story.check_files(edit self) {
+  for name, text in @theirs { expect contents(name) == text }
+  name = @file_in_use()
+  if not @theirs.has(name) and contents(name) is some(text) { @ours[name] = text }
+}
+
+fn Story.take_step(edit self, step: Step) {
+  match step {
+    :pin => {
+      @app.open_gap()
+      @app.pin_selected()
+      @pins.add(pin_at_a1)
+    }
+    :unpin => {
+      @app.unpin()
+      @pins.swap_remove(pin_at_a1)
+    }
+    :save => @file.save(@app.board)
+    :save_to_full_disk => {
+      Fs.free_bytes = 0
+      @file.save(@app.board) catch io.Error { reason: :full, .. } {}
+      Fs.free_bytes = 1 << 20
+    }
+    :add_note => @edit_file("{contents(@file_in_use()) else ""}# note\n")
+    :take_out_pins => @edit_file("panel Stair\n# older\n")
+    :write_same_pins => @edit_file(text_with(@pins))
+    :remove => {
+      Fs.files.swap_remove(@file_in_use())
+      @theirs.swap_remove(@file_in_use())
+    }
+  }
+
+  @check_files()
+}
+
+fn Story.end(edit self) {
+  @file.check_new_pins(@app.board)
+  @take_step(:save)
+}
+
+test "no story of four steps and an ending overwrites another program's change" {
+  var story = Story(Set.of(each([], [Text(pin_at_a1), "pin B1 0 d"])))
+  for _ in 0..4 { story.take_step(each(Step.all)) }
+  story.end()
+}
