@@ -157,6 +157,20 @@ test "of two runs that save the same pin at once, only one gets the file" with s
   })
 }
 
+test "a run that waits for another's slow save doesn't take that for its own" with scenarios {
+  with_samples(() => {
+    (first, second) = (start(with_pins), start(with_pins))
+    scenarios.set_disk_fault(:slow(each(600ms, 800ms, 1200ms)))
+    first.type_text("\r\rq")
+    second.type_text("\r\r")
+    expect first.wait_for_exit(5s) == 0
+    scenarios.set_disk_fault(:ok)
+    second.type_text(swap_for_verde + "q")
+    expect_pins_to_have_moved(second)
+    expect read_file("stair.pins") == one_pin and read_file("stair.pins.unsaved") == verde_pin
+  })
+}
+
 test "another program's file isn't taken for a save that failed" with scenarios {
   with_samples(() => {
     program = start(with_pins)

@@ -97,10 +97,15 @@ pub fn restore(saved: Str, edit board: Board) -> Comments {
 
 data ChangedElsewhere {}
 
-// The file that saves go to, and what it may hold if nobody else has written to it. A save that
-// fails may still have replaced it, so there can be several texts. `spare` is 0 for the pins file
-// itself, and counts the .unsaved names from 1.
-data Versions { spare: Int = 0, texts: List<Text> = [] }
+// The file that saves go to, and what it may hold if nobody else has written to it.
+data Versions {
+  // This is 0 for the pins file itself, and counts the .unsaved names from 1.
+  spare: Int = 0,
+  // What the run last read or wrote there.
+  known: Text? = none,
+  // A save that fails may still have replaced the file, so its text is kept until that's been seen.
+  tried: Text? = none,
+}
 
 // It's kept apart from the screen's state, since that's put back after a panic, and a file isn't.
 type Memory { versions: Versions = Versions {} }
@@ -144,7 +149,7 @@ pub type PinsFile {
 pub fn PinsFile.open(take path: Path, edit board: Board) -> PinsFile {
   contents: Text? = io.read_text(path) catch io.Error { reason: :missing, .. } { none }
   comments = restore(contents else "", edit board)
-  Written.set(Versions { texts: if contents is some(held) { [held] } else { [] } })
+  Written.set(Versions { known: contents })
   opened = named_pins(board)
   PinsFile { path, comments: Frozen.of(comments), opened, saved: opened }
 }
@@ -183,30 +188,56 @@ fn create_if_missing(path: Path, contents: Str) -> Bool {
   true
 }
 
-fn write(path: Path, latest: Str, replaceable: [Text]) {
+// A file that's missing can be made again.
+fn is_replaceable(held: [u8]?, known: Text?) -> Bool { held is none or held == known?.bytes }
+
+fn write(path: Path, latest: Str, known: Text?) {
   if create_if_missing(path, latest) { return }
   io.update(path, wait: 1s, held => {
-    if held is some(bytes) and not replaceable.any(each => each.bytes == bytes) {
-      fail ChangedElsewhere {}
-    }
-
+    if not is_replaceable(held, known) { fail ChangedElsewhere {} }
     copy latest.bytes
   })
 }
 
-// Returns false, and leaves the file alone, if another run or an editor has written to it.
-fn PinsFile.replace_own(self, latest: Text) -> Bool {
+// Reads the file that saves go to, and so learns whether a save that failed had replaced it. A pipe
+// counts as no file, since reading one could wait forever.
+fn PinsFile.look(self) -> List<u8>? {
   own = Written.get()
-  var trying = copy own
-  trying.texts.push_unique(latest)
-  Written.set(trying)
-  write(@path_of(own.spare), latest, trying.texts) catch ChangedElsewhere(_) {
-    // Nothing was written, so this text isn't ours if it turns up in the file later.
-    Written.set(own)
-    return false
+  path = @path_of(own.spare)
+  held = if io.stat(path)?.kind == :file { io.read(path) } else { none }
+  was_replaced = own.tried is some(tried) and held is some(bytes) and bytes == tried.bytes
+  Written.set(Versions {
+    ..own,
+    known: if was_replaced { own.tried } else { own.known },
+    tried: none,
+  })
+
+  held
+}
+
+// Returns false, and leaves the file alone, if another run or an editor has changed it, even to
+// `latest`.
+fn PinsFile.replace_own(self, latest: Text) -> Bool {
+  // Without a look on each side of a write that fails, their text could be taken for that write's.
+  held = @look()
+  own = Written.get()
+  if not is_replaceable(held, own.known) { return false }
+
+  Written.set(Versions { ..own, tried: latest })
+  write(@path_of(own.spare), latest, own.known) catch e {
+    match e {
+      ChangedElsewhere(_) => {
+        Written.set(own)
+        return false
+      }
+      io.Error(problem) => {
+        _ = @look()
+        fail problem
+      }
+    }
   }
 
-  Written.set(Versions { ..own, texts: [latest] })
+  Written.set(Versions { ..own, known: latest })
   true
 }
 
