@@ -382,6 +382,44 @@ test "an edit after the last save is a failure only if it takes a new pin out" w
   })
 }
 
+const left = "\x1b[D"
+
+test "a pin that's made again is the run's, and survives an editor's older text" with scenarios {
+  (away, back) = each(("u", "\r\r"), (swap_for_verde, "\r\x1b[A\r"))
+  with_samples(() => {
+    write_file("stair.pins", one_pin)
+    program = start(with_pins)
+    program.type_text(left + away)
+    wait(1s)
+    older = "{read_file("stair.pins") else ""}# note\n"
+    program.type_text(back)
+    wait(1s)
+    write_file("stair.pins", older)
+    program.type_text(each("q", "\x03"))
+    expect_pins_to_have_moved(program)
+    expect read_file("stair.pins") == older and read_file("stair.pins.unsaved") == one_pin
+  })
+}
+
+test "a pin that's made again with no save between is the run's too" with scenarios {
+  with_samples(() => {
+    typed = "pin b2 0 estrela\n"
+    write_file("stair.pins", typed)
+    program = start(with_pins)
+    program.type_text(left + each("u\r\r", "\r\r"))
+    wait(1s)
+    if each(true, false) {
+      write_file("stair.pins", "# note\n")
+      program.type_text("q")
+      expect_pins_to_have_moved(program)
+      expect read_file("stair.pins") == "# note\n" and read_file("stair.pins.unsaved") == one_pin
+    } else {
+      program.type_text("q")
+      expect program.wait_for_exit(1s) == 0 and read_file("stair.pins") == typed
+    }
+  })
+}
+
 test "an empty file that appears during a run is another program's" with scenarios {
   with_samples(() => {
     program = start(with_pins)
