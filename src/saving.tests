@@ -31,6 +31,8 @@ data Story {
   file: PinsFile,
   // The lines of the pins that the run has.
   pins: Set<Text>,
+  // Whether the run has made a pin at A1, and left it there.
+  has_made_pin: Bool = false,
   // What each file had when the run last read or wrote it.
   ours: Map<Text, Text>,
   // What the other program has changed each file to.
@@ -75,10 +77,12 @@ fn Story.take_step(edit self, step: Step) {
       @app.open_gap()
       @app.pin_selected()
       @pins.add(pin_at_a1)
+      @has_made_pin = true
     }
     :unpin => {
       @app.unpin()
       @pins.swap_remove(pin_at_a1)
+      @has_made_pin = false
     }
     :save => @file.save(@app.board)
     :save_to_full_disk => {
@@ -103,8 +107,11 @@ fn Story.end(edit self) {
   @take_step(:save)
 }
 
-test "no story of four steps and an ending overwrites another program's change" {
+test "no story of four steps and an ending loses another program's change, or a pin" {
   var story = Story(Set.of(each([], [Text(pin_at_a1), "pin B1 0 d"])))
   for _ in 0..4 { story.take_step(each(Step.all)) }
   story.end()
+
+  saved = contents(story.file_in_use()) else ""
+  if story.has_made_pin { expect saved.lines().has(pin_at_a1) }
 }
