@@ -41,6 +41,8 @@ pub type App {
   pub readonly palette: Frozen<Palette>,
   // In reading order.
   pub readonly gaps: Frozen<List<Place>>,
+  // The gaps where this run has made a pin, even the one that was there already.
+  pub readonly pinned_in_run: Set<Place> = Set(),
   pub readonly cursor: Place,
   pub readonly mode: Mode = :browsing,
   pub zoom: Zoom = :overview,
@@ -71,6 +73,7 @@ pub type App {
   claim every method except [restock] {
     @board.is_same_job(old @board) and identical(@palette, old @palette)
   }
+  claim every method { @pinned_in_run.has_all(old @pinned_in_run) }
 
 // Starts at the first gap that's still open.
 pub fn App.new(take board: Board, take palette: Palette) -> App {
@@ -240,7 +243,7 @@ pub fn App.go_back(edit self) {
 
 pub fn App.pin_selected(edit self) {
   claim if (old self).selected_candidate() is some(selected) {
-    @board.pins.get(old @cursor) == selected.pin
+    @board.pins.get(old @cursor) == selected.pin and @pinned_in_run.has(old @cursor)
   } else {
     identical(self, old self)
   }
@@ -251,6 +254,7 @@ pub fn App.pin_selected(edit self) {
 
   candidate = @selected_candidate() else return
   @board.pin(@cursor, candidate.pin) catch _ { panic("every candidate can be pinned") }
+  @pinned_in_run.add(@cursor)
   @choice_counts.clear()
   @mode = :browsing
 }

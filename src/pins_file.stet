@@ -137,8 +137,6 @@ fn has_pin(named: NamedPins, board: Board, gap: Place, pin: Pin) -> Bool {
 pub type PinsFile {
   path: Path,
   comments: Frozen<Comments>,
-  // The pins that the run began with.
-  opened: Frozen<NamedPins>,
   // The pins that were last read or saved.
   saved: Frozen<NamedPins>,
   // The file may not have those, so it's saved again even if the pins have since been put back.
@@ -150,8 +148,7 @@ pub fn PinsFile.open(take path: Path, edit board: Board) -> PinsFile {
   contents: Text? = io.read_text(path) catch io.Error { reason: :missing, .. } { none }
   comments = restore(contents else "", edit board)
   Written.set(Versions { known: contents })
-  opened = named_pins(board)
-  PinsFile { path, comments: Frozen.of(comments), opened, saved: opened }
+  PinsFile { path, comments: Frozen.of(comments), saved: named_pins(board) }
 }
 
 pub fn PinsFile.is_behind(self, board: Board) -> Bool {
@@ -256,14 +253,14 @@ pub fn PinsFile.save(edit self, board: Board) {
   @is_in_doubt = false
 }
 
-// An edit since the last save may have taken out pins that this run made. If so, or if the file
-// can't be read to see, this makes another save due.
-pub fn PinsFile.check_new_pins(edit self, board: Board) {
-  held = io.read_text(@path_of(Written.get().spare)) catch _ { "" }
-  lines = Set.of(held.lines().map(line => "{line}\n"))
-  is_lost = board.pins.any((gap, pin) => {
-    not has_pin(@opened.value, board, gap, pin) and not lines.has(pin_line(board, gap))
-  })
+// An edit since the last save may have taken out pins that this run made, which are those in
+// `pinned_in_run`. If so, or if the file can't be read to see, this makes another save due.
+pub fn PinsFile.check_new_pins(edit self, board: Board, pinned_in_run: Set<Place>) {
+  held = @look() catch _ { none }
+  if held is some(bytes) and is_replaceable(bytes, Written.get().known) { return }
 
-  if is_lost { @is_in_doubt = true }
+  lines = Set.of((held?.utf8() else "").lines().map(line => "{line}\n"))
+  if board.pins.any((gap, _) => pinned_in_run.has(gap) and not lines.has(pin_line(board, gap))) {
+    @is_in_doubt = true
+  }
 }

@@ -103,7 +103,7 @@ fn Story.take_step(edit self, step: Step) {
 }
 
 fn Story.end(edit self) {
-  @file.check_new_pins(@app.board)
+  @file.check_new_pins(@app.board, @app.pinned_in_run)
   @take_step(:save)
 }
 
