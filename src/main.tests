@@ -4,8 +4,8 @@ import tasks
 import unix
 import extra/tui
 import server/scenarios {
-  HostProcess, becomes_true, main_host, power_loss, read_file, run_command, start_command, wait,
-  write_file,
+  HostProcess, becomes_true, main_host, power_loss, read_file, remove_file, run_command,
+  start_command, wait, write_file,
 }
 import ./helpers { lined_panel, lined_stock }
 
@@ -417,6 +417,75 @@ test "a pin that's made again with no save between is the run's too" with scenar
       program.type_text("q")
       expect program.wait_for_exit(1s) == 0 and read_file("stair.pins") == typed
     }
+  })
+}
+
+const up = "\x1b[A"
+const both_pins = one_pin + "pin C2 90 estrela\n"
+const second_pin = "panel Stair at Rua das Flores\npin C2 90 estrela\n"
+
+// Returns once the unpin of B2 has gone to the .unsaved file.
+fn unpin_after_a_note() -> HostProcess {
+  write_file("stair.pins", both_pins)
+  program = start(with_pins)
+  write_file("stair.pins", both_pins + "# note\n")
+  program.type_text(up + "u")
+  wait(1s)
+  expect read_file("stair.pins.unsaved") == second_pin
+  program
+}
+
+test "an .unsaved file that's removed is made again, even after just an unpin" with scenarios {
+  with_samples(() => {
+    program = unpin_after_a_note()
+    remove_file("stair.pins.unsaved")
+    program.type_text(each("q", "\x03"))
+    expect_pins_to_have_moved(program)
+    expect read_file("stair.pins") == both_pins + "# note\n"
+    expect read_file("stair.pins.unsaved") == second_pin
+  })
+}
+
+test "the file that the closing message names has even the pins that the run began with"
+    with scenarios {
+  (edited, name): (Text, Text) =
+    each(("# older\n", "stair.pins.unsaved-2"), (second_pin + "# note\n", "stair.pins.unsaved"))
+  with_samples(() => {
+    program = unpin_after_a_note()
+    write_file("stair.pins.unsaved", edited)
+    program.type_text("q")
+    expect program.wait_for_exit(1s) == 1 and program.stderr().contains("the pins are in {name},")
+    expect read_file("stair.pins.unsaved") == edited
+    expect (read_file(name) else "").starts_with(second_pin)
+  })
+}
+
+test "a pins file that's removed is made again, if the run has saved" with scenarios {
+  (keys, saved): (Text, Text?) = each((up + "u", second_pin), (up, none))
+  with_samples(() => {
+    write_file("stair.pins", both_pins)
+    program = start(with_pins)
+    program.type_text(keys)
+    wait(1s)
+    remove_file("stair.pins")
+    program.type_text("q")
+    expect program.wait_for_exit(1s) == 0
+    expect read_file("stair.pins") == saved and read_file("stair.pins.unsaved") is none
+  })
+}
+
+// README.md gives this limit.
+test "an edit after an unpin is let be, even if it puts the pin back" with scenarios {
+  with_samples(() => {
+    write_file("stair.pins", both_pins)
+    program = start(with_pins)
+    program.type_text(up + "u")
+    wait(1s)
+    edited = concat([each(both_pins, ""), each([u8('#')], [u8(0xff)])])
+    write_file("stair.pins", edited)
+    program.type_text("q")
+    expect program.wait_for_exit(1s) == 0 and read_file("stair.pins.unsaved") is none
+    expect scenarios.read_file_bytes("stair.pins") == edited
   })
 }
 
