@@ -33,6 +33,9 @@ data Story {
   pins: Set<Text>,
   // Whether the run has made a pin at A1, and left it there.
   has_made_pin: Bool = false,
+  // Whether a save has come while the pins weren't those that the run began with.
+  has_saved: Bool = false,
+  first_pins: Set<Text>,
   // What each file had when the run last read or wrote it.
   ours: Map<Text, Text>,
   // What the other program has changed each file to.
@@ -53,7 +56,7 @@ fn Story.new(take pins: Set<Text>) -> Story {
   file = PinsFile.open("p", edit board)
   var app = App.new(board, Map())
   app.move(:left)
-  Story { app, file, pins, ours }
+  Story { app, file, pins, first_pins: pins, ours }
 }
 
 fn Story.file_in_use(self) -> Text { @file.spare_name() else "p" }
@@ -84,7 +87,10 @@ fn Story.take_step(edit self, step: Step) {
       @pins.swap_remove(pin_at_a1)
       @has_made_pin = false
     }
-    :save => @file.save(@app.board)
+    :save => {
+      @file.save(@app.board)
+      if @pins != @first_pins { @has_saved = true }
+    }
     :save_to_full_disk => {
       Fs.free_bytes = 0
       @file.save(@app.board) catch io.Error { reason: :full, .. } {}
@@ -102,16 +108,20 @@ fn Story.take_step(edit self, step: Step) {
   @check_files()
 }
 
-fn Story.end(edit self) {
-  @file.check_new_pins(@app.board, @app.pinned_in_run)
-  @take_step(:save)
-}
-
 test "no story of four steps and an ending loses another program's change, or a pin" {
   var story = Story(Set.of(each([], [Text(pin_at_a1), "pin B1 0 d"])))
   for _ in 0..4 { story.take_step(each(Step.all)) }
-  story.end()
+  was_gone = contents(story.file_in_use()) is none
+  story.file.check_new_pins(story.app.board, story.app.pinned_in_run)
+  story.take_step(:save)
 
-  saved = contents(story.file_in_use()) else ""
-  if story.has_made_pin { expect saved.lines().has(pin_at_a1) }
+  saved = contents(story.file_in_use())
+  lines = (saved else "").lines()
+  if story.has_made_pin { expect lines.has(pin_at_a1) }
+  if story.has_saved and was_gone { expect saved == text_with(story.pins) }
+
+  // The closing message says that the pins are in this one.
+  if story.file.spare_name() is not none {
+    expect saved is not none and story.pins.all(line => lines.has(line))
+  }
 }
