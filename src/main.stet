@@ -102,7 +102,7 @@ fn State.save(edit self) {
 
 // Nothing is tried again after this, so a file that can't be written is given up for a new one.
 fn State.save_at_end(edit self) {
-  if edit @pins is some(file) { file.check_new_pins(@app.board, @app.pinned_in_run) }
+  if edit @pins is some(file) { file.check_at_end(@app.board, @app.pinned_in_run) }
   @save()
 
   if not @is_behind() { return }

@@ -141,6 +141,7 @@ pub type PinsFile {
   saved: Frozen<NamedPins>,
   // The file may not have those, so it's saved again even if the pins have since been put back.
   is_in_doubt: Bool = false,
+  has_saved: Bool = false,
 }
 
 // Puts the file's pins on the board. A missing file has none.
@@ -251,16 +252,23 @@ pub fn PinsFile.save(edit self, board: Board) {
 
   @saved = named_pins(board)
   @is_in_doubt = false
+  @has_saved = true
 }
 
-// An edit since the last save may have taken out pins that this run made, which are those in
-// `pinned_in_run`. If so, or if the file can't be read to see, this makes another save due.
-pub fn PinsFile.check_new_pins(edit self, board: Board, pinned_in_run: Set<Place>) {
+// Makes another save due if, since the last one, the file has gone, can't be read, or has lost a
+// pin that it has to have. The pins file has to have those that this run made. An .unsaved file has
+// to have them all, since the closing message says that it does.
+pub fn PinsFile.check_at_end(edit self, board: Board, pinned_in_run: Set<Place>) {
   held = @look() catch _ { none }
-  if held is some(bytes) and is_replaceable(bytes, Written.get().known) { return }
+  own = Written.get()
+  if held is some(bytes) and is_replaceable(bytes, own.known) { return }
 
+  is_spare = own.spare > 0
+  is_gone = held is none and (@has_saved or is_spare)
   lines = Set.of((held?.utf8() else "").lines().map(line => "{line}\n"))
-  if board.pins.any((gap, _) => pinned_in_run.has(gap) and not lines.has(pin_line(board, gap))) {
-    @is_in_doubt = true
-  }
+  has_lost_pin = board.pins.any((gap, _) => {
+    (is_spare or pinned_in_run.has(gap)) and not lines.has(pin_line(board, gap))
+  })
+
+  if is_gone or has_lost_pin { @is_in_doubt = true }
 }

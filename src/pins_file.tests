@@ -86,7 +86,7 @@ test "a save is due when a pin's design has another name, and not when it has mo
   var board = sample_board()
   var file = PinsFile.open("p", edit board)
   board = board.restocked([design_of("blue", "bb bb"), design_of("navy", "bb bb")], 2)
-  file.check_new_pins(board, Set())
+  file.check_at_end(board, Set())
   expect not file.is_behind(board)
 
   // Navy stands where blue did.

@@ -112,7 +112,7 @@ test "no story of four steps and an ending loses another program's change, or a 
   var story = Story(Set.of(each([], [Text(pin_at_a1), "pin B1 0 d"])))
   for _ in 0..4 { story.take_step(each(Step.all)) }
   was_gone = contents(story.file_in_use()) is none
-  story.file.check_new_pins(story.app.board, story.app.pinned_in_run)
+  story.file.check_at_end(story.app.board, story.app.pinned_in_run)
   story.take_step(:save)
 
   saved = contents(story.file_in_use())
