@@ -264,7 +264,7 @@ test "nothing is taken from a stock that doesn't suit the pins or the panel" wit
     ),
     (
       stock.replace("yyobwwlb", "byobwwlb"),
-      "estrela can't stay pinned at B2: it breaks a neighbor's lines",
+      "estrela can't stay pinned at B2: it clashes at B1, A2",
     ),
     (
       stock.replace("color y", "color Y").replace("y", "Y"),
@@ -283,6 +283,25 @@ test "nothing is taken from a stock that doesn't suit the pins or the panel" wit
     expect status(reread(program, edited)) == reason
     _ = press(program, "\r" + escape)
     expect picture(program) == before and quit(program) == two_estrelas
+  })
+}
+
+test "of two pins that would clash, the first is named, with each neighbor that it clashes with"
+    with scenarios {
+  right_slip = with_line(sample_stock, 20, "  wwwblbwy")
+  (edited, neighbors) = each(
+    (right_slip, "C2"),
+    (with_line(sample_stock, 44, "  ylbwywlb"), "C2"),
+    (with_line(sample_stock, 16, "  yyobywlb"), "B1"),
+    (with_line(right_slip, 16, "  yyobywlb"), "B1, C2"),
+  )
+  with_samples(() => {
+    program = start()
+    _ = press(program, "\r\rn\r\x1b[B\r")
+    expect status(reread(program, edited))
+      == "estrela can't stay pinned at B2: it clashes at {neighbors}"
+    expect quit(program)[2..]
+      == ["B2 estrela 0°", "C2 estrela do Porto 270° 2 mm too narrow, 3 mm too short"]
   })
 }
 
