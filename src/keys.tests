@@ -4,7 +4,9 @@ import colors
 import system
 import extra/term_ui as ui
 import ./app { App }
-import ./model { Edit, Miss, Model, Offer, Salvaged, Small, Spot, name_of, phrases, squeezed }
+import ./model {
+  Edit, Miss, Model, Offer, Paint, Salvaged, Small, Spot, name_of, phrases, squeezed,
+}
 import ./pull_list
 import ./reread { Sources }
 import ./view
@@ -363,4 +365,37 @@ test "and it does so as a whole panel is filled" (
 
   for _ in edits { keys.extend([Key.reread, :enter, :misses, :escape, :left]) }
   expect_screens(model, keys, edits)
+}
+
+// Random stocks seldom get pins side by side that an edit then sets against each other. Here every
+// design is plain, so the pins can go anywhere, until two edits at once are read.
+test "r gives the model's reason for refusing a stock, on a panel that's full of pins" (
+  designs: [Small; 6],
+  turns: [Small; 6],
+  drift: Small,
+  edits: [(Edit, Edit); 8],
+) {
+  plain = Salvaged {
+    paint: [Paint.white; 9],
+    copies: 3,
+    extra_width: 0,
+    extra_height: 0,
+    is_matte: false,
+    crate: 0,
+  }
+
+  var model = Model { stock: [plain; 4], spots: [Spot.gap; 6], drift }
+  var board = model.load()
+  for spot in 0..6 {
+    model.take_step(edit board, :pin(u8(spot), u8(designs[spot]), turns[spot]))
+  }
+
+  sources = Sources { stock: "stock", panel: "panel", panel_text: model.panel_text() }
+  for (first, second) in edits {
+    var app = App.new(board, Map()), expected = copy model
+    on_disk = model.edited(first).edited(second)
+    Fs.files["stock"] = on_disk.stock_text().into_bytes()
+    sources.read_stock_again(edit app)
+    expect app.notice.text == expected.take_stock(on_disk)
+  }
 }

@@ -31,7 +31,7 @@ pub data Salvaged {
 }
 
 pub type Spot = gap | measured_gap | untiled | survivor([Paint; 9], Small)
-type Step = pin(u8, u8, Small) | unpin(u8)
+pub type Step = pin(u8, u8, Small) | unpin(u8)
 
 // The panel is two rows of three.
 pub data Model {
@@ -321,20 +321,29 @@ pub fn Model.edited(self, change: Edit) -> Model {
   model
 }
 
-// Takes the other's stock if every pin holds with it, and returns what the status line says.
+// Takes the other's stock if every pin holds with it, and returns what the status line says. All the
+// pins are laid before any is judged.
 pub fn Model.take_stock(edit self, take other: Model) -> Text {
+  for spot, (was, turns) in @pins {
+    if other.names.find(@names[was]) is some(design) { other.pins[spot] = (design, turns) }
+  }
+
   for spot in @gaps() {
-    (was, turns) = @pins.get(spot) else continue
+    (was, _) = @pins.get(spot) else continue
     lost = "{@names[was]} can't stay pinned at {name_of(spot)}"
-    design = other.names.find(@names[was]) else return "{lost}: the stock has no such design"
+    (design, turns) = other.pins.get(spot) else return "{lost}: the stock has no such design"
     copies = other.stock[design].copies
     if copies == 0 { return "{lost}: the stock has no copies of it" }
-    if other.pins.count((_, pin) => pin.0 == design) == copies {
+    if other.pins.count((earlier, pin) => earlier < spot and pin.0 == design) == copies {
       return "{lost}: every copy is pinned elsewhere"
     }
 
-    if other.score(spot, design, turns) is none { return "{lost}: it breaks a neighbor's lines" }
-    other.pins[spot] = (design, turns)
+    var neighbors = List<Text>()
+    for side, marks in other.joints(spot, design, turns) {
+      if marks.contains("X") { neighbors.push(name_of(spot + [-3, 1, 3, -1][side])) }
+    }
+
+    if not neighbors.is_empty() { return "{lost}: it clashes at {neighbors.join(", ")}" }
   }
 
   self = other
@@ -343,7 +352,7 @@ pub fn Model.take_stock(edit self, take other: Model) -> Text {
 
 fn place_of(spot: Int) -> Place { Place { row: spot / 3, column: spot % 3 } }
 
-fn Model.take_step(edit self, edit board: Board, step: Step) {
+pub fn Model.take_step(edit self, edit board: Board, step: Step) {
   match step {
     :unpin(where_to) => {
       @pins.swap_remove(where_to % 6)
