@@ -135,26 +135,39 @@ pub fn Board.laid(self, pin: Pin) -> Laid {
   Laid { face: @stock.value[pin.design].face, turn: pin.turn }
 }
 
-// The tile that survived at this place, or is pinned there.
-pub fn Board.tile_at(self, place: Place) -> Laid? {
-  if @pins.get(place) is some(pin) { return @laid(pin) }
+// The tile that survived at this place, or that these pins put there.
+fn Board.tile_among(self, pins: Map<Place, Pin>, place: Place) -> Laid? {
+  if pins.get(place) is some(pin) { return @laid(pin) }
 
   :survivor(face, turn) = try @panel.slots.get(place) else return none
   Laid { face: face.value, turn }
 }
 
-// An open gap shows only unknown cells, and so does a place that's off the panel.
-fn Board.on_edge(self, place: Place, side: Side, along: Size) -> Cell {
-  require along < @panel.grid_size
-  claim result == shown(@panel.value, @stock.value, @pins.get(place), place, side, along)
+pub fn Board.tile_at(self, place: Place) -> Laid? { @tile_among(@pins, place) }
 
-  tile = @tile_at(place) else return :unknown
+// An open gap shows only unknown cells, and so does a place that's off the panel.
+fn Board.on_edge(self, pins: Map<Place, Pin>, place: Place, side: Side, along: Size) -> Cell {
+  require along < @panel.grid_size
+  claim result == shown(@panel.value, @stock.value, pins.get(place), place, side, along)
+
+  tile = @tile_among(pins, place) else return :unknown
   tile.face.on_edge(tile.turn, side, along)
 }
 
-fn Board.facing(self, place: Place, side: Side) -> List<Cell> {
+fn Board.facing(self, pins: Map<Place, Pin>, place: Place, side: Side) -> List<Cell> {
   other = place.neighbor(side) else return List.filled(@panel.grid_size, Cell.unknown)
-  List.filled_by(@panel.grid_size, along => @on_edge(other, opposite(side), along))
+  List.filled_by(@panel.grid_size, along => @on_edge(pins, other, opposite(side), along))
+}
+
+// These pins stand in for the board's own, and needn't obey the rules.
+fn Board.border_among(self, pins: Map<Place, Pin>, place: Place) -> Border {
+  Border {
+    top: @facing(pins, place, :top),
+    right: @facing(pins, place, :right),
+    bottom: @facing(pins, place, :bottom),
+    left: @facing(pins, place, :left),
+    drift: @panel.drift,
+  }
 }
 
 // The cells that a tile in this place has to meet.
@@ -173,13 +186,7 @@ pub fn Board.border(self, place: Place) -> Border {
     }
   }
 
-  Border {
-    top: @facing(place, :top),
-    right: @facing(place, :right),
-    bottom: @facing(place, :bottom),
-    left: @facing(place, :left),
-    drift: @panel.drift,
-  }
+  @border_among(@pins, place)
 }
 
 // Some of the cells on the joint with one neighbor.
@@ -363,8 +370,34 @@ spec fn Board.named_pin(self, gap: Place) -> (Str, Turn)? {
   (design.name, pin.turn)
 }
 
-// The new stock has no place for this pin. There's no refusal if it has no design of that name.
-pub data LostPin { gap: Place, design_name: Text, refusal: Refusal? }
+// The pins whose designs another stock has, by name, with their positions in that one.
+fn Board.pins_in(self, stock: [Design]) -> Map<Place, Pin> {
+  claim every gap, pin in result {
+    pin.design < stock.size and @named_pin(gap) == (stock[pin.design].name[..], pin.turn)
+  }
+
+  var found = Map<Place, Pin>()
+  for gap, pin in @pins {
+    name = @stock.value[pin.design].name
+    design = stock.find_where(other => other.name == name) else continue
+    found[gap] = Pin { design, turn: pin.turn }
+  }
+
+  found
+}
+
+// The neighbors that a tile would clash with among these pins, clockwise from the top.
+fn Board.clashes_among(self, pins: Map<Place, Pin>, gap: Place, pin: Pin) -> List<Place> {
+  (tile, border) = (@laid(pin), @border_among(pins, gap))
+  Side.all
+    .filter(side => count_on(tile.face, tile.turn, border, side, :clashes) > 0)
+    .filter_map(side => gap.neighbor(side))
+}
+
+pub type Loss = no_design | clashes_at(List<Place>) | refused(Refusal)
+
+// The first pin, in reading order, that the new stock has no place for.
+pub data LostPin { gap: Place, design_name: Text, loss: Loss }
 
 // The same panel and pins with another stock, in which each pin's design is found by its name. Only
 // a panel with no surviving tile can change its grid size.
@@ -377,6 +410,7 @@ pub fn Board.restocked(self, take stock: List<Design>, grid_size: Size) -> Board
   }
 
   var board = Board.new(Panel { ..copy @panel.value, grid_size }, stock)
+  carried = @pins_in(board.stock.value)
   pinned = @pinned_gaps()
   for at, each in pinned {
     invariant every done in 0..at {
@@ -386,11 +420,15 @@ pub fn Board.restocked(self, take stock: List<Design>, grid_size: Size) -> Board
     invariant every place, _ in board.pins { @pins.has(place) }
 
     (gap, design_name) = (each.gap, @stock.value[each.pin.design].name)
-    design = board.stock.value.find_where(other => other.name == design_name)
-      else fail LostPin { gap, design_name, refusal: none }
-    board.pin(gap, Pin { design, turn: each.pin.turn }) catch refusal {
-      fail LostPin { gap, design_name, refusal }
+    pin = carried.get(gap) else fail LostPin { gap, design_name, loss: :no_design }
+
+    // The board has only the earlier pins so far, and this one may clash with a later one.
+    neighbors = board.clashes_among(carried, gap, pin)
+    if not neighbors.is_empty() and board.spare_copies(pin.design, gap) > 0 {
+      fail LostPin { gap, design_name, loss: :clashes_at(neighbors) }
     }
+
+    board.pin(gap, pin) catch refusal { fail LostPin { gap, design_name, loss: :refused(refusal) } }
   }
 
   board

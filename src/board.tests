@@ -66,17 +66,17 @@ test "in a new stock, a pin's design is found by its name, and its copies are co
 }
 
 test "a new stock is refused at the first pin that it has no place for" {
-  (design, gap, refusal): (Design, Text, Refusal?) = each(
-    (design_of("Blue", "bb bb", copies: 2), "B1", none),
-    (design_of("blue", "bb bb", copies: 0), "B1", :out_of_stock),
-    (design_of("blue", "bb bb", copies: 1), "C1", :none_left),
-    (design_of("blue", "bw bb", copies: 2), "B1", :clashes),
+  (design, gap, loss): (Design, Text, Loss) = each(
+    (design_of("Blue", "bb bb", copies: 2), "B1", :no_design),
+    (design_of("blue", "bb bb", copies: 0), "B1", :refused(:out_of_stock)),
+    (design_of("blue", "bb bb", copies: 1), "C1", :refused(:none_left)),
+    (design_of("blue", "bw bb", copies: 2), "B1", :clashes_at([at("A1")])),
     // This still meets the wall, but not the other pin.
-    (design_of("blue", "wb bb", copies: 2), "C1", :clashes),
+    (design_of("blue", "wb bb", copies: 2), "B1", :clashes_at([at("C1")])),
   )
   expect two_blue_pins().restocked([design], 2) fails LostPin {
     gap: at(gap),
     design_name: "blue",
-    refusal,
+    loss,
   }
 }

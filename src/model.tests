@@ -321,8 +321,8 @@ pub fn Model.edited(self, change: Edit) -> Model {
   model
 }
 
-// Takes the other's stock if every pin holds with it, and returns what the status line says. All the
-// pins are laid before any is judged.
+// Takes the other's stock if every pin holds with it, and returns what the status line says. All
+// the pins are laid before any is judged.
 pub fn Model.take_stock(edit self, take other: Model) -> Text {
   for spot, (was, turns) in @pins {
     if other.names.find(@names[was]) is some(design) { other.pins[spot] = (design, turns) }

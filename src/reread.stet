@@ -43,7 +43,12 @@ fn Sources.take_stock(self, edit app: App) {
   }
 
   app.restock(salvage.designs, salvage.grid_size, palette) catch lost {
-    why = lost.refusal?.message else "the stock has no such design"
+    why: Text = match lost.loss {
+      :no_design => "the stock has no such design"
+      :clashes_at(neighbors) => "it clashes at {neighbors.map(place => place.name()).join(", ")}"
+      :refused(refusal) => refusal.message
+    }
+
     fail Refused { reason: "{lost.design_name} can't stay pinned at {lost.gap.name()}: {why}" }
   }
 }
