@@ -281,6 +281,26 @@ test "on 80 columns, the close-up has all of a candidate's joints up to 15 cells
   expect (render(edit session, edit app).count("??") == 4 * cells) == (cells == 15)
 }
 
+fn blue_rows(count: Int, cells: Int) -> Text { " {"b".repeat(cells)}\n".repeat(count) }
+
+fn blue_stock(cells: Int) -> Text {
+  details = "copies 1\n size 140 x 140\n glaze glossy"
+  "color b navy\ncolor w white\ntile plain\n {details}\n{blue_rows(cells, cells)}"
+}
+
+test "a tile of 15 cells has all four joints, however many rows the panel has" {
+  wall = panel_with(" _\n".repeat(each(9, 10, 100)))
+  expect screen_after("z\r", wall, blue_stock(15)).count("??") == 60
+}
+
+test "and a clash on its right joint shows" {
+  spot = "tile spot\n{blue_rows(7, 15)} w{"b".repeat(14)}\n{blue_rows(7, 15)}"
+  wall = panel_with(" spot spot\n".repeat(9) + " _ spot\n") + spot
+  screen = screen_after("z\rm", wall, blue_stock(15))
+  expect screen.contains("1 cell clashes at B10")
+  expect (screen.count("XX"), screen.count("=="), screen.count("??")) == (1, 29, 30)
+}
+
 fn lined_after(keys: Str, drift: Str = "drift 1") -> Text {
   screen_after(keys, lined_panel(drift), lined_stock())
 }
