@@ -1,7 +1,7 @@
 import colors
 import ./board { Pin }
-import ./helpers { at, design_of, panel_of }
-import ./panel { Panel }
+import ./helpers { at, design_of, panel_of, usual_size }
+import ./panel { Panel, Slot }
 
 const palette = Map.of_pairs([('b', colors.rgb(0, 0, 255)), ('w', colors.rgb(255, 255, 255))])
 
@@ -130,4 +130,40 @@ test "far into a wall, the headings still match the names on the pull list" {
   text = frame.text()
   expect text.lines()[0].trim() == "AA AB"
   expect text.lines()[1..].filter_map(line => line.first_bytes(2).to_int()) == [11, 12]
+}
+
+// Draws a panel with one gap, as blue tiles are tried there, and counts the dots of its joints.
+fn joints_shown(cells: Int, rows: Size, gap: Place, size: (Int, Int), zoom: Zoom) -> Int {
+  slots = Map.of_pairs([(gap, Slot.gap(usual_size))])
+  wall = Panel { ..panel_of(["_"]), rows, columns: 30, grid_size: cells, slots }
+  board = Board.new(wall, [design_of("blue", "{"b".repeat(cells)} ".repeat(cells))])
+  preview = Preview { pin: Pin { design: 0, turn: :upright }, border: board.border(gap) }
+  scene = Scene { board, palette, cursor: gap, preview }
+  if zoom is :overview { return dots(scene, size).sum(line => line.count("@")) - 4 }
+
+  var frame = Frame.new(size)
+  scene.draw(edit frame, zoom)
+  frame.text().count("??")
+}
+
+type Cells = Int where 1 <= it <= 16
+type Slack = Int where 0 <= it <= 5
+type Digits = Int where 1 <= it <= 5
+
+test "wherever a tile has room beside a margin of two, all of its joints show" (
+  cells: Cells,
+  digits: Digits,
+  row: u16,
+  column: u8,
+  slack: (Slack, Slack),
+  zoom: Zoom,
+) {
+  rows = 10.pow(digits - 1)
+  gap = Place { row: row % rows, column: column % 30 }
+  size = match zoom {
+    :overview => (2 + (cells + 2) + slack.0, 1 + (cells + 2).ceil_div(2) + slack.1)
+    :close_up => (2 + 2 * (cells + 2) + slack.0, 1 + (cells + 2) + slack.1)
+  }
+
+  expect joints_shown(cells, rows, gap, size, zoom) == 4 * cells
 }
