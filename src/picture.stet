@@ -166,11 +166,21 @@ fn heading_style(is_at_cursor: Bool) -> Style {
   Style { bold: is_at_cursor, dim: not is_at_cursor }
 }
 
+const narrowest_margin = 2
+
+// The columns for the rows' numbers. Long numbers give way, if a whole tile and its joints then
+// fit.
+fn Scene.margin(self, columns: Int, zoom: Zoom) -> Int {
+  wanted = "{@board.panel.rows} ".size
+  beside_tile = columns - (@pitch() + 1) * zoom.columns_per_dot
+  if beside_tile >= narrowest_margin { min(wanted, beside_tile) } else { wanted }
+}
+
 // Draws the tiles around the cursor, with the columns' letters above and the rows' numbers beside.
 pub fn Scene.draw(self, edit frame: Frame, zoom: Zoom) {
   wall = @board.panel.value
   pitch = @pitch()
-  margin = "{wall.rows} ".size
+  margin = @margin(frame.columns, zoom)
   if frame.columns <= margin or frame.rows <= 1 { return }
 
   var dots = Frame.new((frame.columns - margin, frame.rows - 1))
@@ -192,8 +202,15 @@ pub fn Scene.draw(self, edit frame: Frame, zoom: Zoom) {
 
   for row in 0..wall.rows {
     y = row * pitch + pitch / 2 - top
-    if y >= 0 {
-      frame.put(0, 1 + y / zoom.dots_per_row, "{row + 1}", heading_style(row == @cursor.row))
+    if y < 0 { continue }
+
+    (number, line) = ("{row + 1}", 1 + y / zoom.dots_per_row)
+    style = heading_style(row == @cursor.row)
+    if number.size <= margin {
+      frame.put(0, line, number, style)
+    } else if number.size < pitch / zoom.dots_per_row and line + number.size <= frame.rows {
+      // It's written downward, and only if it can't be cut short or run into the next.
+      for at, digit in number.char_list() { frame.put(0, line + at, "{digit}", style) }
     }
   }
 }

@@ -293,7 +293,14 @@ test "a tile of 15 cells has all four joints, however many rows the panel has" {
   expect screen_after("z\r", wall, blue_stock(15)).count("??") == 60
 }
 
-test "and a clash on its right joint shows" {
+test "the row's number is still whole, even where it has to be written downward" {
+  (row, margin): (Int, List<Text>) = each((9, ["9"]), (10, ["10"]), (123, ["1", "2", "3"]))
+  screen = screen_after("z\r", panel_with(" .\n".repeat(row - 1) + " _"), blue_stock(15))
+  starts = screen.lines()[1..21].map(line => Text(line.trim_prefix("│").first_bytes(2).trim()))
+  expect starts.filter(start => not start.is_empty()) == margin and screen.count("??") == 60
+}
+
+test "a clash on its right joint shows too" {
   spot = "tile spot\n{blue_rows(7, 15)} w{"b".repeat(14)}\n{blue_rows(7, 15)}"
   wall = panel_with(" spot spot\n".repeat(9) + " _ spot\n") + spot
   screen = screen_after("z\rm", wall, blue_stock(15))
