@@ -1,7 +1,9 @@
 # Notes
 
 ## Open questions
-None.
+- Does opening a pinned gap and pinning the same tile, with no unpin, make that pin the run's? It's
+  taken to. That saves nothing by itself, but if the pins file is then removed or loses the line, the
+  pins are saved at the end, though no pin changed.
 
 ## Rules that must always hold
 1. A tile that I'm offered as a candidate, or have pinned, never clashes with a tile beside it, whether
@@ -11,20 +13,21 @@ None.
 2. A tile is turned, but never mirrored.
 3. A missing or chipped area never counts as agreement, even against another one, and never turns a
    clash into a drift.
-4. I never pin a design more times than I have copies.
+4. I never pin a design more times than I have copies. That's counted for one panel at a time.
 5. No tile that fits is kept from me, whichever way it has to be turned, and the best come first: by
    most agreeing cells, then fewest drifting, then size, then glaze.
 6. The pull list has exactly the tiles that I pinned, each with its gap and its turn, and every joint
    where a pin drifts.
 7. A pin that was saved comes back as it was.
-8. A save never loses a comment of mine, and never overwrites a file that another program wrote
+8. A save never loses a comment of mine, and never overwrites a file that another program changed
    during the run or an earlier `.unsaved` file.
-9. With `--pins`, and a disk that can be written, every pin that I made is in a file when the program
-   ends, whether by q, Ctrl-C or a closed terminal.
+9. With `--pins`, when the program ends, whether by q, Ctrl-C or a closed terminal, every pin that I
+   made is in a file, or it tells me that it couldn't save.
 10. Each design with a free copy is among a gap's candidates or its near misses, and never both.
 11. Looking at near misses changes no pin.
 12. Reading the stock again changes no pin: each keeps its gap, its design, by name, and its turn.
 13. The screen and the pull list never mix an old stock with a new one.
+14. If the closing message says that the pins are in a file, that file exists and has them.
 
 ## Other rules
 - Only the outermost cells are compared. A corner cell counts once for each of its two sides, and
@@ -38,10 +41,12 @@ None.
 - Candidates that tie stay in the stock's order, with the smaller turn first.
 - A quarter turn swaps a tile's width and height. Turns with the same painting and size are listed once.
 - A layout's row that begins with `#` is a comment, so a tile in a panel can't have a name that does.
-- Files have no end mark, so one that was cut short is read as far as it goes.
+- Files have no end mark, so one that was cut short is read as far as it goes. A pins file that
+  stops within "estrela verde" can so pin estrela.
 - The copies of a design are alike, so a copy with its own chip is entered as another design.
 - Letters and colors go one to one across both files. Glazes are compared as words, ignoring case,
-  so "weiß" is the same as "WEISS". Each is shown as it was typed, in lower case.
+  so "weiß" is the same as "WEISS". Each is shown as it was typed, in lower case. An invisible
+  character, such as a zero-width space, makes another glaze.
 - In all three files, it doesn't matter whether an accent is typed with its letter or after it, and a
   tab or a no-break space is an ordinary space.
 - Near misses start at the first each time that m shows them. Their size and glaze don't affect their
@@ -58,14 +63,19 @@ None.
 - Only q prints the pull list. Ctrl-C prints nothing, and exits with 130.
 - Without `--pins`, nothing is saved. With it, pins are saved within a quarter of a second, before
   Ctrl-Z suspends, and at the end. A key that's being handled or drawn is finished first, but once a
-  pin has waited that long, it's saved before another key is handled.
+  pin has waited that long, it's saved before another key is handled. So while the terminal takes no
+  output, a new pin waits, and SIGTERM then loses it.
 - A save that fails is shown and tried again. If the last fails, the exit code is 1, even after a
   signal, and the pins go to an `.unsaved` file if that can be written.
 - Keys that are still waiting when the program notices a closed terminal or a signal are dropped.
 - An `.unsaved` file has the comments that the pins file had when the run began. If another program
   changes that file too, the pins move on to the next free name. A file that was removed is made again.
-- An edit that no save comes after is let be, and the run succeeds, unless it took out or reworded
-  the line of a pin that the run made. Then the pins go to an `.unsaved` file at the end.
+- Once a run has saved, the file that it's saving to is made again at the end if it's gone, even after
+  just an unpin. If it can't be read, the pins are saved again too.
+- An edit that no save comes after is let be, and the run succeeds, unless the file then lacks the line
+  of a pin that the run made, as a save words it. Then the pins go to an `.unsaved` file at the end.
+  An edited `.unsaved` file has to have the lines of all the pins, or they move on to the next name.
+- A pin that I make is the run's, even if the file began with the same one.
 - A pins file that names another panel, or has a pin that no longer holds, stops the program from
   starting, and is left as it is.
 - A save rewrites the whole pins file, in reading order, without its blank lines and with LF after
@@ -75,12 +85,18 @@ None.
   unpinned belong to whatever is then below them.
 - At the start, a mistake in a file is reported with its line, and the exit code is 1.
 - r takes the whole of the new stock or none of it. It takes none if a pin would then clash, have no
-  copy or have no design, and the status line names the first such pin in reading order.
+  copy or have no design, and the status line names the first such pin in reading order. A pin
+  clashes with any neighbor that still has a design, even one that's short of copies. Copies go to
+  pins in reading order, and a pin that's left without one is refused for that, even if it clashes too.
 - r checks the new stock against the panel file as it was at the start, so it refuses colors and a
-  grid size that wouldn't start with that file. The panel's own colors stay.
+  grid size that wouldn't start with that file. The panel's own colors stay, so changing one that both
+  files have takes a restart.
 - What r says of a stock that it can't take names the file without its folder, and wraps if it's long.
 - r refuses a stock that's a pipe or a device, since reading that again could wait forever.
 - In a stock's tile, `copies`, `size`, `glaze` or `location` by itself is refused as needing a value,
   unless its letters are colors and the grid has room for it as a row.
 - A terminal with fewer than 256 colors, or with NO_COLOR set, starts in the close-up.
 - On a short terminal, the details are cut short so that three candidates or near misses still show.
+- A long name is cut short in an open gap, after 39 characters in its details, on any terminal.
+- Where the rows' numbers would keep a tile's joints from fitting, their margin narrows to as little as
+  two columns. A number that's too long for it is written downward, or left out if it can't be whole.

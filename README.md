@@ -11,7 +11,8 @@ To keep your pins between runs, and send the pull list to a file:
 
     tmp/main samples/stock.txt samples/panel.txt --pins stair.pins > pull-list.txt
 
-Those have to be two files. If the output goes to the pins file, the program refuses to start.
+Those have to be two files. If the output goes to the pins file, the program refuses to start. By
+then `>` has emptied that file, and there's no backup.
 
 | Key | On the panel | In an open gap | Among its near misses |
 |-|-|-|-|
@@ -34,7 +35,8 @@ violet (`??`) where either is unknown. Chips are checkered brown, and pinned til
 frame.
 
 The close-up doesn't scroll within a tile. On 80 columns and 24 rows, it shows a candidate with all
-its joints up to 15 cells a side. For a larger grid, use a larger terminal, or the overview.
+its joints up to 15 cells a side, however many rows the panel has. For a larger grid, use a larger
+terminal, or the overview.
 
 ## Drift
 Hand-painted lines seldom meet exactly. A line `drift 1`, `drift 2` or `drift 3` in the panel file
@@ -64,13 +66,15 @@ and the details say which neighbors it clashes with. A near miss can't be pinned
 ## Reading the stock again
 After you edit the stock file, press r on the panel. The counts of choices, the candidates, the near
 misses, the pull list and the colors then all come from the new stock. Your pins, the cursor and the
-zoom stay. A design is known by its name, wherever it now stands in the file. The panel file and the
-pins file aren't read again, and r saves nothing.
+zoom stay. A design is known by its name, wherever it now stands in the file, so r doesn't say if a
+pinned name now belongs to another tile that fits. The panel file and the pins file aren't read
+again, and r saves nothing.
 
 If the new stock can't be taken, you go on with the one that you had, and the status line says why:
 - The file is missing or has a mistake.
 - A pin wouldn't hold, since its design was renamed or removed, has too few copies, or would clash.
-  Unpin it or mend the file, and press r again.
+  The first such pin in reading order is named. Either grid may have the slip, so a clash names each
+  neighbor that it's with, top, right, bottom, left. Unpin it or mend the file, and press r again.
 - The stock's colors or the size of its grids don't suit the panel file, as that was at the start.
 
 ## The files
@@ -119,12 +123,21 @@ and the `drift` line is optional.
 A **pins** file has a line such as `pin B2 90 blue corner` for each pin, and you may edit it. A
 save keeps your comments word for word. Those above the `panel` line stay above it, and those after
 the last pin stay at the end. Any other stays with the gap of the next pin below it, even if you
-replace that pin or unpin it.
+replace that pin or unpin it. Lines have to end in LF or CR LF: with CR alone, a file that begins
+with a comment is taken for that one comment. A save replaces the file, so a hard link keeps the old
+pins.
 
-If another program changes the pins file during a run, that file is left as it is. From then on, all
-of the run's pins are saved beside it, as `stair.pins.unsaved`, or if that's taken, as the first free
-one of `stair.pins.unsaved-2`, `-3` and so on. The screen and the closing message name it, and the
-exit code is 1. It's a pins file too, so you can carry on from it with `--pins`.
+If another program changes the pins file during a run, that file is left as it is, even if it has just
+what this run was about to write. Saving it again with no change is harmless. From the next save on,
+all of the run's pins are saved beside it, as `stair.pins.unsaved`, or if that's taken, as the first
+free one of `stair.pins.unsaved-2`, `-3` and so on. The screen and the closing message name it, and the
+exit code is 1. It's a pins file too, so you can carry on from it with `--pins`. It has a new file's
+permissions, and not the pins file's.
+
+After the last save, an edit leads to an `.unsaved` file only if it takes out a pin that you made in
+this run. So an editor's older text can undo an unpin, and nothing is said. Once a run has saved, the
+file that it's saving to is made again at the end if it's gone. If the file's folder is renamed during
+a run, later pins are in no file: the program says that it can't save them, and exits with 1.
 
 ## How sure it is
 Proved, for any stock and panel once they've been read:
@@ -149,7 +162,8 @@ Proved, for any stock and panel once they've been read:
 - Reading the stock again leaves every pin with its gap, its design's name and its turn. The cursor,
   the zoom and the surviving tiles' grids stay as they are.
 - It replaces the designs and the colors together or not at all, and the rules here still hold. That
-  they're the ones in the file, and that a stock is refused only for a true reason, are only tested.
+  they're the ones in the file, that a stock is refused only for a true reason, and which pin and
+  neighbors are named, are only tested.
 - If a pin in a pins file is refused for a clash or for lack of a copy, that reason is true. The
   other reasons, such as a design or a gap that isn't found, are only tested.
 - The number of each design to pull is the number of its pins, and no design is listed twice. Sorting
@@ -165,25 +179,28 @@ Proved, for any stock and panel once they've been read:
 
 The proofs stop short of the final text: the wording of messages and notes, gap names such as B2, and
 joining the rows and lines are only tested. They also don't rule out a crash or running out of memory,
-or cover saving, where [REVIEWS.md](REVIEWS.md) has two ways to lose a pin.
+or cover saving.
 
 Only tested:
 - Reading the three files, however their accents and spaces are typed, and that saved pins come back
   as they were.
 - Saving, which is tried with two runs at once, an editor, signals, Ctrl-Z, a closed terminal, keys
   typed ahead, a failing disk and a power loss. Random edits and endings are checked to leave every
-  pin in a file, and random pins files to keep every comment in its place.
+  pin in a file, and random pins files to keep every comment in its place. Every run of four steps,
+  each a pin, an unpin, a save or an edit, is checked to lose no pin and overwrite no edit.
 - That r by itself saves nothing, and that pins are saved as before after it.
 - That only the pins file and its `.unsaved` files are written, and that output to the pins file is
   refused. It can't be noticed through a pipe, as in `--pins x | tee x`.
 - Which key does what, and all that's drawn. Random stocks, panels and keys are checked against a slow
   model: the status line, the lists, the details of candidates and near misses, the close-up and the
   whole pull list, at each drift, and after r with random edits of the stock. The colors, scrolling
-  and short terminals have examples.
+  and short terminals have examples. Random sizes of tile and panel are checked to show every joint.
 - Speed. With 5,000 designs that all fit, and 1,800 gaps, a pin takes about 0.1 s, and with 20,000
   designs about 0.4 s. On a wall with `drift 3` where many cells drift, it took twice as long. With
-  20,000 designs and 900 pins, r takes about 0.5 s.
+  20,000 designs and 900 pins, r takes about 0.5 s. A held arrow key falls behind on such a job: 50
+  presses of Down can take 5 s with 5,000 designs, and half a minute with 20,000.
 
 Checked as it runs: that all grids are the same size, that each pin in a pins file obeys the rules,
 and that nobody else has changed that file before it's replaced. An edit in the instant between that
-check and the replacement can't be noticed.
+check and the replacement can't be noticed, nor one that writes a save's own text just as that save
+fails.

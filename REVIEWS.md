@@ -1,4 +1,6 @@
 # Reviews
+Bugs 1 to 5 below have been fixed. On the questions, the owner has decided that the program stays as it
+is, and README.md or NOTES.md gives each limit.
 
 ## 2027-01-09, at 3c90b0c
 Three bugs. Two lose a pin without warning, though only when another program writes the pins file
