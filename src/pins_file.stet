@@ -261,7 +261,9 @@ pub fn PinsFile.save(edit self, board: Board) {
 pub fn PinsFile.check_at_end(edit self, board: Board, pinned_in_run: Set<Place>) {
   held = @look() catch _ { none }
   own = Written.get()
-  if held is some(bytes) and is_replaceable(bytes, own.known) { return }
+
+  // A file that nobody has changed has the pins, even if they were typed in another way.
+  if held is some(bytes) and bytes == own.known?.bytes { return }
 
   is_spare = own.spare > 0
   is_gone = held is none and (@has_saved or is_spare)
