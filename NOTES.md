@@ -1,10 +1,5 @@
 # Notes
 
-## Open questions
-- Does opening a pinned gap and pinning the same tile, with no unpin, make that pin the run's? It's
-  taken to. That saves nothing by itself, but if the pins file is then removed or loses the line, the
-  pins are saved at the end, though no pin changed.
-
 ## Rules that must always hold
 1. A tile that I'm offered as a candidate, or have pinned, never clashes with a tile beside it, whether
    that one survived on the wall or I pinned it. Two touching cells of different colors clash unless
@@ -75,7 +70,9 @@
 - An edit that no save comes after is let be, and the run succeeds, unless the file then lacks the line
   of a pin that the run made, as a save words it. Then the pins go to an `.unsaved` file at the end.
   An edited `.unsaved` file has to have the lines of all the pins, or they move on to the next name.
-- A pin that I make is the run's, even if the file began with the same one.
+- A pin that I make is the run's, even if I only open a pinned gap and pin the same tile again. That
+  saves nothing by itself, but if the pins file is then removed or loses the line, the pins are saved
+  at the end.
 - A pins file that names another panel, or has a pin that no longer holds, stops the program from
   starting, and is left as it is.
 - A save rewrites the whole pins file, in reading order, without its blank lines and with LF after
