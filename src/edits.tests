@@ -3,6 +3,7 @@ import server/scenarios {
   HostProcess, becomes_true, read_file, remove_file, start_command, wait, write_file,
 }
 import ./main
+import ./screen_helpers { ctrl_c, left, right }
 
 type Column = Int where 0 <= it <= 2
 
@@ -24,7 +25,7 @@ type Ending = quit | ctrl_c | hangup | end_of_input
 data Scene { program: HostProcess, pins: Set<Int> = Set(), theirs: Map<Text, Text> = Map() }
 
 fn Scene.press_at(self, column: Column, keys: Str) {
-  @program.type_text("\x1b[D".repeat(2) + "\x1b[C".repeat(column) + keys)
+  @program.type_text(left.repeat(2) + right.repeat(column) + keys)
   wait(20ms)
 }
 
@@ -67,7 +68,7 @@ test "whatever is edited and however the run ends, every pin is in a file" (
 
     match ending {
       :quit => program.type_text("q")
-      :ctrl_c => program.type_text("\x03")
+      :ctrl_c => program.type_text(ctrl_c)
       :hangup => program.signal(:hup)
       :end_of_input => program.close_input()
     }

@@ -1,7 +1,27 @@
-// Builds the tests' tiles and panels from text.
+// Builds the tests' tiles, panels and boards from text.
+import ./board { Board }
 import ./face { Cell, Face }
 import ./panel { Panel, Place, Slot }
+import ./panel_file
 import ./stock { Design, Dimensions, Glaze }
+import ./stock_file { Palette }
+
+pub const sample_stock: Str = embed "../samples/stock.txt"
+pub const sample_panel: Str = embed "../samples/panel.txt"
+
+// Replaces one line of a file. They count from 1, as in a message.
+pub fn with_line(file: Str, number: Size, text: Str) -> Text {
+  var lines = file.lines()
+  lines[number - 1] = text
+  lines.join("\n")
+}
+
+pub fn load_board(stock_text: Str, panel_text: Str) -> (Board, Palette) {
+  salvage = stock_file.read(stock_text)
+  var palette = salvage.palette
+  wall = panel_file.read(panel_text, edit palette, salvage.grid_size)
+  (Board.new(wall, salvage.designs), palette)
+}
 
 pub fn cells(letters: Str) -> List<Cell> {
   letters.char_list().map(letter => if letter == '?' { Cell.unknown } else { Cell.painted(letter) })

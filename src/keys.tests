@@ -4,23 +4,22 @@ import colors
 import system
 import extra/term_ui as ui
 import ./app { App }
-import ./model {
-  Edit, Miss, Model, Offer, Paint, Salvaged, Small, Spot, name_of, phrases, squeezed,
-}
+import ./model { Edit, Miss, Model, Offer, Paint, Salvaged, Small, Spot, name_of, phrases }
 import ./pull_list
 import ./reread { Sources }
+import ./screen_helpers { squeezed }
 import ./view
 
 // Some keys are here twice, so that most runs get as far as pinning.
 table Key     | typed: Str {
   enter       | "\r"
   enter_again | "\r"
-  down        | "\x1b[B"
-  down_again  | "\x1b[B"
-  up          | "\x1b[A"
-  left        | "\x1b[D"
-  right       | "\x1b[C"
-  escape      | "\x1b"
+  down        | screen_helpers.down
+  down_again  | screen_helpers.down
+  up          | screen_helpers.up
+  left        | screen_helpers.left
+  right       | screen_helpers.right
+  escape      | screen_helpers.escape
   next        | "n"
   unpin       | "u"
   misses      | "m"

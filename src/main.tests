@@ -2,47 +2,20 @@
 import sim
 import tasks
 import unix
-import extra/tui
 import server/scenarios {
-  HostProcess, becomes_true, main_host, power_loss, read_file, remove_file, run_command,
-  start_command, wait, write_file,
+  HostProcess, becomes_true, main_host, power_loss, read_file, remove_file, wait, write_file,
 }
-import ./helpers { lined_panel, lined_stock }
-
-const sample_stock: [u8] = embed "../samples/stock.txt"
-const sample_panel: [u8] = embed "../samples/panel.txt"
-
-fn with_samples(steps: fn()) {
-  scenarios.run(main, autostart: false, () => {
-    write_file("stock.txt", sample_stock)
-    write_file("panel.txt", sample_panel)
-    steps()
-  })
+import ./helpers { lined_panel, lined_stock, load_board, sample_panel, sample_stock, with_line }
+import ./machine_helpers {
+  complaint, expect_to_show, one_pin, press, pull_list_after, screen, start, two_pins, with_pins,
+  with_samples, without_pins,
 }
-
-fn screen(program: HostProcess) -> Text {
-  var pane = tui.Pane.new(80, 24, 0)
-  _ = pane.push(program.terminal_output().bytes)
-  pane.frame(0).text()
-}
-
-// Types the keys, and waits for the screen to show the text.
-fn press(program: HostProcess, keys: Str, expected: Str) {
-  program.type_text(keys)
-  expect becomes_true(1s, () => screen(program).contains(expected))
-}
-
-// Its standard output is a pipe, as when the pull list is sent to a file.
-fn start(arguments: Str = "stock.txt panel.txt") -> HostProcess {
-  program = start_command(arguments, has_piped_output: true, has_terminal: true)
-  expect becomes_true(1s, () => screen(program).contains("Rua das Flores"))
-  program
-}
+import ./screen_helpers { ctrl_c, ctrl_z, down, escape, left, right, up }
 
 test "q prints the pull list, and nothing else" with scenarios {
   with_samples(() => {
     program = start()
-    press(program, "n", "C2 is open")
+    expect press(program, "n").contains("C2 is open")
     program.type_text("q")
     expect program.wait_for_exit(1s) == 0
     expect program.stdout()
@@ -53,15 +26,9 @@ test "q prints the pull list, and nothing else" with scenarios {
 test "Ctrl-C prints nothing, and isn't a success" with scenarios {
   with_samples(() => {
     program = start()
-    program.type_text("\x03")
+    program.type_text(ctrl_c)
     expect program.wait_for_exit(1s) == 130 and program.stdout() == ""
   })
-}
-
-fn complaint(arguments: Str) -> Text {
-  result = run_command(arguments)
-  expect result.exit_code == 1 and result.stdout == ""
-  result.stderr
 }
 
 test "it says what keeps it from starting" with scenarios {
@@ -71,12 +38,9 @@ test "it says what keeps it from starting" with scenarios {
       == "tilegap: panel.txt:1: \"title\" isn't one of: color, tile\n"
     expect complaint("stock.txt empty.txt") == "tilegap: empty.txt: the panel needs \"title\"\n"
     expect complaint("stock.txt lost.txt") == "tilegap: lost.txt: no such file or folder\n"
-    expect complaint("stock.txt panel.txt").starts_with("tilegap: can't use the terminal")
+    expect complaint(without_pins).starts_with("tilegap: can't use the terminal")
   })
 }
-
-const with_pins = "stock.txt panel.txt --pins stair.pins"
-const one_pin = "panel Stair at Rua das Flores\npin B2 0 estrela\n"
 
 test "pins are saved as they're made, so even a killed run can be carried on" with scenarios {
   with_samples(() => {
@@ -86,10 +50,10 @@ test "pins are saved as they're made, so even a killed run can be carried on" wi
     first.signal(:kill)
 
     second = start(with_pins)
-    press(second, "", "C2 is open")
-    second.type_text("\r\r" + each("q", "\x03"))
+    expect_to_show(second, "C2 is open")
+    second.type_text("\r\r" + each("q", ctrl_c))
     _ = second.wait_for_exit(1s)
-    expect read_file("stair.pins") == one_pin + "pin C2 90 estrela\n"
+    expect read_file("stair.pins") == two_pins
   })
 }
 
@@ -98,7 +62,8 @@ test "of two runs on one file, the second doesn't erase the first's pins" with s
     (first, second) = (start(with_pins), start(with_pins))
     first.type_text("\r\r")
     expect becomes_true(1s, () => read_file("stair.pins") == one_pin)
-    press(second, "n\r\r", "the pins are in stair.pins.unsaved, since another program has changed")
+    second.type_text("n\r\r")
+    expect_to_show(second, "the pins are in stair.pins.unsaved, since another program has changed")
     second.type_text("q")
     expect second.wait_for_exit(1s) == 1 and second.stdout().contains("C2   estrela")
     expect read_file("stair.pins") == one_pin
@@ -111,11 +76,12 @@ test "pins that were refused aren't later taken for the run's own, and erased" w
     (first, second) = (start(with_pins), start(with_pins))
     first.type_text("n\r\r")
     expect becomes_true(1s, () => read_file("stair.pins") is not none)
-    press(second, "\r\r", "another program has changed their file")
-    press(second, "un\r\x1b[B\r", "C2 is pinned")
+    second.type_text("\r\r")
+    expect_to_show(second, "another program has changed their file")
+    expect press(second, "un\r" + down + "\r").contains("C2 is pinned")
 
     // The first run now saves just what the second had tried to.
-    first.type_text("u\x1b[D\r\r")
+    first.type_text("u" + left + "\r\r")
     wait(2s)
     second.type_text("q")
     expect second.wait_for_exit(1s) == 1 and read_file("stair.pins") == one_pin
@@ -177,7 +143,8 @@ test "another program's file isn't taken for a save that failed" with scenarios 
     is_written_first = each(false, true)
     if is_written_first { write_file("stair.pins", one_pin) }
     main_host().edit_disk(disk => disk.free_bytes = 0)
-    press(program, "\r\r", "can't save the pins")
+    program.type_text("\r\r")
+    expect_to_show(program, "can't save the pins")
     main_host().edit_disk(disk => disk.free_bytes = 1 << 20)
     if not is_written_first { write_file("stair.pins", one_pin) }
     program.type_text(swap_for_verde + "q")
@@ -194,7 +161,7 @@ test "saving the file from an editor with no change is harmless" with scenarios 
     write_file("stair.pins", one_pin)
     program.type_text("n\r\rq")
     expect program.wait_for_exit(1s) == 0 and read_file("stair.pins.unsaved") is none
-    expect read_file("stair.pins") == one_pin + "pin C2 90 estrela\n"
+    expect read_file("stair.pins") == two_pins
   })
 }
 
@@ -202,7 +169,8 @@ test "a full disk is reported, and the pins are saved once there's room" with sc
   with_samples(() => {
     program = start(with_pins)
     main_host().edit_disk(disk => disk.free_bytes = 0)
-    press(program, "\r\r", "can't save the pins")
+    program.type_text("\r\r")
+    expect_to_show(program, "can't save the pins")
     main_host().edit_disk(disk => disk.free_bytes = 1 << 20)
     expect becomes_true(1s, () => not screen(program).contains("can't save"))
     expect read_file("stair.pins") == one_pin
@@ -215,7 +183,7 @@ test "a wrong drift is refused at its line" with scenarios {
       each(("drift 4", 4), ("drift -1", 4), ("drift one", 4), ("drift", 4), ("drift 1\ndrift 1", 5))
     write_file("stock.txt", lined_stock())
     write_file("panel.txt", lined_panel(drift))
-    expect complaint("stock.txt panel.txt").starts_with("tilegap: panel.txt:{line}: ")
+    expect complaint(without_pins).starts_with("tilegap: panel.txt:{line}: ")
   })
 }
 
@@ -225,8 +193,8 @@ test "a saved pin that drifts holds only while the panel allows that" with scena
     write_file("stock.txt", lined_stock())
     write_file("panel.txt", lined_panel())
     write_file("stair.pins", saved)
-    program = start_command(with_pins, has_piped_output: true, has_terminal: true)
-    press(program, "", "A2  ✓ aside")
+    program = start(with_pins, title: "Lines")
+    expect_to_show(program, "A2  ✓ aside")
     program.type_text("q")
     expect program.wait_for_exit(1s) == 0
 
@@ -241,14 +209,12 @@ test "a saved pin that drifts holds only while the panel allows that" with scena
 fn lined_notes(keys: Str) -> List<Text> {
   write_file("stock.txt", lined_stock())
   write_file("panel.txt", lined_panel())
-  program = start_command("stock.txt panel.txt", has_piped_output: true, has_terminal: true)
-  press(program, "", "A2 is open")
-  program.type_text(keys + "q")
-  expect program.wait_for_exit(1s) == 0
-  program.stdout().lines().filter_map(line => line.cut_text("°").1.map(note => Text(note.trim())))
+  program = start(title: "Lines")
+  expect_to_show(program, "A2 is open")
+  pull_list_after(program, keys)
+    .lines()
+    .filter_map(line => line.cut_text("°").1.map(note => Text(note.trim())))
 }
-
-const down = "\x1b[B"
 
 test "two pins that drift against each other both say so, until one is unpinned" with scenarios {
   with_samples(() => {
@@ -284,7 +250,7 @@ test "a run that changes no pin leaves the file's comments alone" with scenarios
     saved = "# Monday\r\npin b2 0 estrela\r\n"
     write_file("stair.pins", saved)
     program = start(with_pins)
-    program.type_text("n\r\x1bq")
+    program.type_text("n\r" + escape + "q")
     expect program.wait_for_exit(1s) == 0 and read_file("stair.pins") == saved
   })
 }
@@ -298,7 +264,7 @@ test "a save keeps the file's comments, even those of a gap that's unpinned" wit
     wait(1s)
     expect read_file("stair.pins")
       == top + "pin B2 0 estrela\n# check in daylight\npin C2 90 estrela\n# end\n"
-    program.type_text("\x1b[Cuq")
+    program.type_text(right + "uq")
     expect program.wait_for_exit(1s) == 0
     expect read_file("stair.pins") == top + "pin B2 0 estrela\n# check in daylight\n# end\n"
   })
@@ -324,7 +290,6 @@ test "after an edit, the pins go to a new file, from which a run can carry on" w
     )
 
     // A name is taken even if its file has just what this run would put there.
-    two_pins = one_pin + "pin C2 90 estrela\n"
     for name in taken { write_file(name, two_pins) }
     program = start(with_pins)
     program.type_text("\r\r")
@@ -336,14 +301,14 @@ test "after an edit, the pins go to a new file, from which a run can carry on" w
       expect read_file(free) == two_pins and screen(program).contains("{free},")
     }
 
-    program.type_text("\x03")
+    program.type_text(ctrl_c)
     expect program.wait_for_exit(1s) == 1 and program.stdout() == ""
     expect read_file("stair.pins") == one_pin + "# note\n" and read_file(free) == two_pins
     expect taken.all(name => read_file(name) == two_pins)
     expect program.stderr()
       .ends_with("tilegap: the pins are in {free}, since another program has changed their file\n")
 
-    press(start("stock.txt panel.txt --pins {free}"), "", "2 of 5 gaps pinned")
+    expect_to_show(start("stock.txt panel.txt --pins {free}"), "2 of 5 gaps pinned")
   })
 }
 
@@ -352,8 +317,8 @@ test "two runs that are both turned away get a new file each, with the comments"
     write_file("stair.pins", "# top\n" + one_pin)
     (first, second) = (start(with_pins), start(with_pins))
     write_file("stair.pins", "")
-    first.type_text("\r\r\x03")
-    second.type_text("n\r\r\x03")
+    first.type_text("\r\r" + ctrl_c)
+    second.type_text("n\r\r" + ctrl_c)
     for (program, pin) in [(first, "pin C2 90 estrela\n"), (second, "pin B3 270 estrela\n")] {
       expect program.wait_for_exit(2s) == 1
       name = (program.stderr().cut_text("the pins are in ").1 else "").cut(',').0
@@ -377,15 +342,12 @@ test "an edit after the last save is a failure only if it takes a new pin out" w
     program.type_text("q")
     expect program.wait_for_exit(1s) == if is_lost { 1 } else { 0 }
     expect read_file("stair.pins") == edited
-    expect read_file("stair.pins.unsaved")
-      == if is_lost { one_pin + "pin C2 90 estrela\n" } else { none }
+    expect read_file("stair.pins.unsaved") == if is_lost { two_pins } else { none }
   })
 }
 
-const left = "\x1b[D"
-
 test "a pin that's made again is the run's, and survives an editor's older text" with scenarios {
-  (away, back) = each(("u", "\r\r"), (swap_for_verde, "\r\x1b[A\r"))
+  (away, back) = each(("u", "\r\r"), (swap_for_verde, "\r" + up + "\r"))
   with_samples(() => {
     write_file("stair.pins", one_pin)
     program = start(with_pins)
@@ -395,7 +357,7 @@ test "a pin that's made again is the run's, and survives an editor's older text"
     program.type_text(back)
     wait(1s)
     write_file("stair.pins", older)
-    program.type_text(each("q", "\x03"))
+    program.type_text(each("q", ctrl_c))
     expect_pins_to_have_moved(program)
     expect read_file("stair.pins") == older and read_file("stair.pins.unsaved") == one_pin
   })
@@ -420,15 +382,13 @@ test "a pin that's made again with no save between is the run's too" with scenar
   })
 }
 
-const up = "\x1b[A"
-const both_pins = one_pin + "pin C2 90 estrela\n"
 const second_pin = "panel Stair at Rua das Flores\npin C2 90 estrela\n"
 
 // Returns once the unpin of B2 has gone to the .unsaved file.
 fn unpin_after_a_note() -> HostProcess {
-  write_file("stair.pins", both_pins)
+  write_file("stair.pins", two_pins)
   program = start(with_pins)
-  write_file("stair.pins", both_pins + "# note\n")
+  write_file("stair.pins", two_pins + "# note\n")
   program.type_text(up + "u")
   wait(1s)
   expect read_file("stair.pins.unsaved") == second_pin
@@ -439,9 +399,9 @@ test "an .unsaved file that's removed is made again, even after just an unpin" w
   with_samples(() => {
     program = unpin_after_a_note()
     remove_file("stair.pins.unsaved")
-    program.type_text(each("q", "\x03"))
+    program.type_text(each("q", ctrl_c))
     expect_pins_to_have_moved(program)
-    expect read_file("stair.pins") == both_pins + "# note\n"
+    expect read_file("stair.pins") == two_pins + "# note\n"
     expect read_file("stair.pins.unsaved") == second_pin
   })
 }
@@ -463,7 +423,7 @@ test "the file that the closing message names has even the pins that the run beg
 test "a pins file that's removed is made again, if the run has saved" with scenarios {
   (keys, saved): (Text, Text?) = each((up + "u", second_pin), (up, none))
   with_samples(() => {
-    write_file("stair.pins", both_pins)
+    write_file("stair.pins", two_pins)
     program = start(with_pins)
     program.type_text(keys)
     wait(1s)
@@ -477,11 +437,11 @@ test "a pins file that's removed is made again, if the run has saved" with scena
 // README.md gives this limit.
 test "an edit after an unpin is let be, even if it puts the pin back" with scenarios {
   with_samples(() => {
-    write_file("stair.pins", both_pins)
+    write_file("stair.pins", two_pins)
     program = start(with_pins)
     program.type_text(up + "u")
     wait(1s)
-    edited = concat([each(both_pins, ""), each([u8('#')], [u8(0xff)])])
+    edited = concat([each(two_pins, ""), each([u8('#')], [u8(0xff)])])
     write_file("stair.pins", edited)
     program.type_text("q")
     expect program.wait_for_exit(1s) == 0 and read_file("stair.pins.unsaved") is none
@@ -506,8 +466,9 @@ test "if the pins file still can't be written at the end, the pins go to a new o
   with_samples(() => {
     program = start(with_pins)
     write_file("stair.pins/photo", "")  // It's now a folder.
-    press(program, "\r\r", "can't save the pins")
-    program.type_text("\x03")
+    program.type_text("\r\r")
+    expect_to_show(program, "can't save the pins")
+    program.type_text(ctrl_c)
     expect program.wait_for_exit(1s) == 1 and read_file("stair.pins.unsaved") == one_pin
     expect program.stderr()
       .ends_with("the pins are in stair.pins.unsaved, since their file can't be written\n")
@@ -553,10 +514,7 @@ test "a pin is saved within a quarter of a second, even while keys keep coming" 
 }
 
 fn sample_state(pins_path: Path) -> State {
-  salvage = stock_file.read(sample_stock.utf8_lossy())
-  var palette = salvage.palette
-  wall = panel_file.read(sample_panel.utf8_lossy(), edit palette, salvage.grid_size)
-  var board = Board.new(wall, salvage.designs)
+  var (board, palette) = load_board(sample_stock, sample_panel)
   pins = PinsFile.open(pins_path, edit board)
   State { app: App.new(board, palette), pins }
 }
@@ -606,7 +564,7 @@ test "a signal saves the last pin, and prints nothing" with scenarios {
 test "a pin is saved before Ctrl-Z suspends the program" with scenarios {
   with_samples(() => {
     program = start(with_pins)
-    program.type_text("\r\r\x1a")
+    program.type_text("\r\r" + ctrl_z)
     wait(50ms)
     expect read_file("stair.pins") == one_pin
   })
@@ -633,7 +591,6 @@ test "a pull list that can't be printed is a failure, and the pins are still sav
 
 test "whatever fails during a save, the file has the old pins or the new" with scenarios {
   with_samples(() => {
-    two_pins = one_pin + "pin C2 90 estrela\n"
     write_file("stair.pins", one_pin)
     program = start(with_pins)
     simulate(() => {
@@ -664,7 +621,7 @@ fn expect_saving_to_recover(replay: Str = "") {
     if program.wait_for_exit(time_to_stop) is not none { return }
     program.type_text("q")
     expect program.wait_for_exit(1m) == 0
-    expect read_file("stair.pins") == one_pin + "pin C2 90 estrela\n"
+    expect read_file("stair.pins") == two_pins
   })
 }
 
@@ -696,9 +653,9 @@ test "whatever fails as the pins move to a new file, they all end up in that one
     })
 
     if program.wait_for_exit(time_to_stop) is none {  // Or else the fault ended it.
-      program.type_text("\x03")
+      program.type_text(ctrl_c)
       expect program.wait_for_exit(1m) == 1
-      expect read_file("stair.pins.unsaved-2") == one_pin + "pin C2 90 estrela\n"
+      expect read_file("stair.pins.unsaved-2") == two_pins
       expect read_file("stair.pins.unsaved-3") is none
     }
 
@@ -722,10 +679,10 @@ test "a second Ctrl-C, or a hangup, doesn't cut the last save short" with scenar
   with_samples(() => {
     program = start(with_pins)
     scenarios.set_disk_fault(:slow(300ms))
-    program.type_text("\r\r\x03")
+    program.type_text("\r\r" + ctrl_c)
     wait(100ms)
     expect read_file("stair.pins") is none
-    if each(true, false) { program.type_text("\x03") } else { program.signal(:hup) }
+    if each(true, false) { program.type_text(ctrl_c) } else { program.signal(:hup) }
     expect program.wait_for_exit(5s) is not none and read_file("stair.pins") == one_pin
   })
 }
@@ -734,8 +691,9 @@ test "a failed save's warning goes away, even if its pin was taken back" with sc
   with_samples(() => {
     program = start(with_pins)
     main_host().edit_disk(disk => disk.free_bytes = 0)
-    press(program, "\r\r", "can't save the pins")
-    press(program, "u", "back in stock")
+    program.type_text("\r\r")
+    expect_to_show(program, "can't save the pins")
+    expect press(program, "u").contains("back in stock")
     main_host().edit_disk(disk => disk.free_bytes = 1 << 20)
     expect becomes_true(1s, () => not screen(program).contains("can't save"))
   })
@@ -765,7 +723,7 @@ test "a color that only the panel has is drawn" with scenarios {
     headings = "title Rua das Flores\nsize 140 x 140\nglaze glossy\ncolor r red\n"
     write_file("panel.txt", headings + "tile rust\n{" rrrrrrrr\n".repeat(8)}layout\n rust _")
     program = start()
-    press(program, "z", "r r r r r r r r")
+    expect press(program, "z").contains("r r r r r r r r")
   })
 }
 
@@ -775,9 +733,7 @@ test "a terminal with few colors starts in the close-up" with scenarios {
     (["TERM=xterm-256color", "NO_COLOR=1"], true),
     (["TERM=vt100"], true),
   )
-  scenarios.run(main, autostart: false, settings: settings.map(setting => setting[..]), () => {
-    write_file("stock.txt", sample_stock)
-    write_file("panel.txt", sample_panel)
+  with_samples(settings.map(setting => setting[..]), () => {
     expect screen(start()).contains("::::") == is_close_up
   })
 }
@@ -802,32 +758,20 @@ test "a glaze is the panel's, however its accents, spaces and capitals were type
   })
 }
 
-fn change_stock_line(number: Int, text: Str) {
-  var lines = sample_stock.utf8_lossy().lines().map(line => Text(line))
-  lines[number - 1] = "  {text}"
-  write_file("stock.txt", lines.join("\n"))
-}
-
-fn pull_list_after(keys: Str) -> Text {
-  program = start(with_pins)
-  program.type_text(keys + "q")
-  expect program.wait_for_exit(1s) == 0
-  program.stdout()
-}
-
 test "a comment after a glaze is refused, but a glaze can have a number" with scenarios {
   with_samples(() => {
-    change_stock_line(14, "glaze glossy # checked")
+    write_file("stock.txt", with_line(sample_stock, 14, "  glaze glossy # checked"))
     expect complaint(with_pins) == "tilegap: stock.txt:14: a comment needs a line of its own\n"
-    change_stock_line(14, "glaze cobalt #2")
-    expect pull_list_after("\r\r").contains("B2   estrela    0°  cobalt #2 glaze\n")
+    write_file("stock.txt", with_line(sample_stock, 14, "  glaze cobalt #2"))
+    expect pull_list_after(start(with_pins), "\r\r")
+      .contains("B2   estrela    0°  cobalt #2 glaze\n")
   })
 }
 
 test "crate 10 comes after crate 3 on the pull list" with scenarios {
   with_samples(() => {
-    change_stock_line(15, "location crate 10")
-    pulls = pull_list_after("\r\rn".repeat(5))
+    write_file("stock.txt", with_line(sample_stock, 15, "  location crate 10"))
+    pulls = pull_list_after(start(with_pins), "\r\rn".repeat(5))
       .lines()
       .filter(line => line.starts_with("[ ]"))
       .map(line => line.words().list().join(" "))
@@ -842,15 +786,15 @@ test "crate 10 comes after crate 3 on the pull list" with scenarios {
 test "a location with no value is reported at its own line" with scenarios {
   with_samples(() => {
     line = each(15, 43)
-    change_stock_line(line, "location")
+    write_file("stock.txt", with_line(sample_stock, line, "  location"))
     expect complaint(with_pins) == "tilegap: stock.txt:{line}: \"location\" needs a value\n"
   })
 }
 
 test "the glaze Weiß is shown as weiß" with scenarios {
   with_samples(() => {
-    change_stock_line(14, "glaze Weiß")
-    list = pull_list_after("\r\r")
+    write_file("stock.txt", with_line(sample_stock, 14, "  glaze Weiß"))
+    list = pull_list_after(start(with_pins), "\r\r")
     expect list.contains("140 x 140  weiß ") and list.contains("B2   estrela    0°  weiß glaze\n")
   })
 }

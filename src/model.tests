@@ -2,13 +2,13 @@
 // model that turns grids of letters by rewriting them, and shares no code with the program.
 import ./board { Board, Pin }
 import ./face { Turn }
+import ./helpers { load_board }
 import ./near_miss
 import ./panel { Place }
-import ./panel_file
 import ./pins_file
 import ./pull_list
 import ./ranking
-import ./stock_file
+import ./screen_helpers { squeezed }
 
 // Mostly one color, so that tiles often fit.
 pub table Paint | letter: Str {
@@ -224,11 +224,6 @@ pub fn Model.progress(self) -> Text {
   "{@pins.size} of {@gaps().size} {if @gaps().size == 1 { "gap" } else { "gaps" }} pinned"
 }
 
-// Leaves out blank lines, and the spaces that line up columns.
-pub fn squeezed(text: Str) -> List<Text> {
-  text.lines().map(line => line.words().list().join(" ")).filter(line => not line.is_empty())
-}
-
 pub fn Model.pull_list(self) -> List<Text> {
   var lines: List<Text> = ["Pull list: Model", @progress()]
   if not @pins.is_empty() {
@@ -290,11 +285,7 @@ pub fn Model.panel_text(self) -> Text {
   panel_text + layout
 }
 
-pub fn Model.load(self) -> Board {
-  salvage = stock_file.read(@stock_text())
-  var palette = salvage.palette
-  Board.new(panel_file.read(@panel_text(), edit palette, 3), salvage.designs)
-}
+pub fn Model.load(self) -> Board { load_board(@stock_text(), @panel_text()).0 }
 
 // What's done to the stock file before it's read again.
 pub type Edit =

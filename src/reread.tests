@@ -1,13 +1,9 @@
 // Runs the real main on copies of the samples, and edits them while it runs.
 import extra/tui
-import server/scenarios {
-  HostProcess, becomes_true, read_file, remove_file, start_command, wait, write_file,
-}
-import ./main
-import ./model { squeezed }
-
-const sample_stock: Str = embed "../samples/stock.txt"
-const sample_panel: Str = embed "../samples/panel.txt"
+import server/scenarios { HostProcess, read_file, remove_file, wait, write_file }
+import ./helpers { sample_panel, sample_stock, with_line }
+import ./machine_helpers { frame, press, pull_list_after, start, with_samples }
+import ./screen_helpers { down, end_key, escape, left, listed, side_rows, squeezed, status_line }
 
 fn grid_at_line(first: Size) -> Text { sample_stock.lines()[first - 1..first + 7].join("\n") }
 
@@ -19,74 +15,22 @@ const nova =
 const nova_last = sample_stock + nova
 const nova_first = sample_stock.replace("tile estrela\n", "{nova}tile estrela\n")
 
-fn with_line(stock: Str, number: Size, text: Str) -> Text {
-  var lines = stock.lines()
-  lines[number - 1] = text
-  lines.join("\n")
-}
-
-const escape = "\x1b"
-const two_pins = "\r\rn\r\r"
-
-fn with_samples(steps: fn()) {
-  scenarios.run(
-    main.main,
-    autostart: false,
-    settings: ["TERM=xterm-256color", "COLORTERM=truecolor"],
-    () => {
-      write_file("stock.txt", sample_stock)
-      write_file("panel.txt", sample_panel)
-      steps()
-    },
-  )
-}
-
-fn frame(program: HostProcess) -> tui.Frame {
-  var pane = tui.Pane.new(80, 24, 0)
-  _ = pane.push(program.terminal_output().bytes)
-  pane.frame(0)
-}
-
-fn start(arguments: Str = "stock.txt panel.txt") -> HostProcess {
-  program = start_command(arguments, has_piped_output: true, has_terminal: true)
-  expect becomes_true(1s, () => frame(program).text().contains("Rua das Flores"))
-  program
-}
-
-// Types the keys, and returns the screen.
-fn press(program: HostProcess, keys: Str) -> Text {
-  program.type_text(keys)
-  wait(100ms)
-  frame(program).text()
-}
+const pin_two_estrelas = "\r\rn\r\r"
 
 fn reread(program: HostProcess, stock: Str) -> Text {
   write_file("stock.txt", stock)
   press(program, "r")
 }
 
-// What's between the boxes and the line of keys.
-fn status(screen: Str) -> Text {
-  squeezed(
-    screen.lines()[..23].filter(line => not line.chars.any(char => char is '─'..='╿')).join("\n")
-  ).join(" ")
-}
-
-// The rows of the box at the right.
-fn side(screen: Str) -> List<Text> {
-  squeezed(screen.lines().filter_map(line => line.split_text("│").get(3)).join("\n"))
-}
-
 // Each gap's number of choices, or ✓ if it's pinned.
-fn counts(screen: Str) -> Text { side(screen).map(row => row.words().list()[1]).join(" ") }
-
-fn listed(screen: Str) -> List<Text> { side(screen).filter(row => row.contains("°")) }
+fn counts(screen: Str) -> Text {
+  side_rows(screen).map(row => row.words().list()[1]).join(" ")
+}
 
 // The pull list's rows for tiles to pull and for pins, after q.
 fn quit(program: HostProcess) -> List<Text> {
-  program.type_text("q")
-  expect program.wait_for_exit(1s) == 0
-  squeezed(program.stdout()).filter(line => line.starts_with("[ ]") or line.contains("°"))
+  squeezed(pull_list_after(program, ""))
+    .filter(line => line.starts_with("[ ]") or line.contains("°"))
 }
 
 const two_estrelas: List<Text> = [
@@ -110,7 +54,8 @@ test "a new design is offered after r, and not before" with scenarios {
     expect counts(press(program, escape)) == "5 5 5 5 3"
 
     screen = press(program, "r")
-    expect status(screen) == "Read the stock again: 9 designs." and counts(screen) == "6 6 6 6 4"
+    expect status_line(screen) == "Read the stock again: 9 designs."
+      and counts(screen) == "6 6 6 6 4"
     expect listed(press(program, "nnnn\r"))[0] == "nova 180° 24 exact same"
   })
 }
@@ -118,8 +63,8 @@ test "a new design is offered after r, and not before" with scenarios {
 test "r counts the designs, even if the file hasn't changed" with scenarios {
   with_samples(() => {
     program = start()
-    expect status(press(program, "r")) == "Read the stock again: 8 designs."
-    expect status(reread(program, sample_stock.cut_text("tile estrela\n").0 + nova))
+    expect status_line(press(program, "r")) == "Read the stock again: 8 designs."
+    expect status_line(reread(program, sample_stock.cut_text("tile estrela\n").0 + nova))
       == "Read the stock again: 1 design."
   })
 }
@@ -127,9 +72,10 @@ test "r counts the designs, even if the file hasn't changed" with scenarios {
 test "pins keep their designs, wherever those now stand" with scenarios {
   with_samples(() => {
     program = start()
-    expect counts(press(program, two_pins)) == "✓ ✓ 2 2 2"
+    expect counts(press(program, pin_two_estrelas)) == "✓ ✓ 2 2 2"
     screen = reread(program, nova_first)
-    expect side(screen)[..2] == ["B2 ✓ estrela", "C2 ✓ estrela"] and counts(screen) == "✓ ✓ 3 3 3"
+    expect side_rows(screen)[..2] == ["B2 ✓ estrela", "C2 ✓ estrela"]
+      and counts(screen) == "✓ ✓ 3 3 3"
     expect quit(program) == two_estrelas
   })
 }
@@ -137,7 +83,7 @@ test "pins keep their designs, wherever those now stand" with scenarios {
 test "a pinned design has its new copies, size and location" with scenarios {
   with_samples(() => {
     program = start()
-    _ = press(program, two_pins)
+    _ = press(program, pin_two_estrelas)
     stock = sample_stock.replace(
       "tile estrela\n  copies 2\n  size 140 x 140\n  glaze glossy\n  location crate 1\n",
       "tile estrela\n  copies 3\n  size 140 x 143\n  glaze glossy\n  location crate 12\n",
@@ -171,13 +117,13 @@ test "a stock that has a mistake or is missing isn't taken, and r can be tried a
     with scenarios {
   with_samples(() => {
     program = start()
-    _ = press(program, two_pins)
+    _ = press(program, pin_two_estrelas)
     screen = reread(program, with_line(nova_last, 12, "  copies many"))
-    expect status(screen) == "stock.txt:12: expected a whole number of copies"
+    expect status_line(screen) == "stock.txt:12: expected a whole number of copies"
     expect counts(screen) == "✓ ✓ 2 2 2"
 
     remove_file("stock.txt")
-    expect status(press(program, "r")) == "stock.txt: no such file or folder"
+    expect status_line(press(program, "r")) == "stock.txt: no such file or folder"
     if each(false, true) { expect counts(reread(program, nova_last)) == "✓ ✓ 3 3 3" }
     expect quit(program) == two_estrelas
   })
@@ -278,9 +224,9 @@ test "nothing is taken from a stock that doesn't suit the pins or the panel" wit
   )
   with_samples(() => {
     program = start()
-    _ = press(program, two_pins)
+    _ = press(program, pin_two_estrelas)
     before = picture(program)
-    expect status(reread(program, edited)) == reason
+    expect status_line(reread(program, edited)) == reason
     _ = press(program, "\r" + escape)
     expect picture(program) == before and quit(program) == two_estrelas
   })
@@ -297,8 +243,8 @@ test "of two pins that would clash, the first is named, with each neighbor that 
   )
   with_samples(() => {
     program = start()
-    _ = press(program, "\r\rn\r\x1b[B\r")
-    expect status(reread(program, edited))
+    _ = press(program, "\r\rn\r" + down + "\r")
+    expect status_line(reread(program, edited))
       == "estrela can't stay pinned at B2: it clashes at {neighbors}"
     expect quit(program)[2..]
       == ["B2 estrela 0°", "C2 estrela do Porto 270° 2 mm too narrow, 3 mm too short"]
@@ -318,7 +264,7 @@ test "the panel's own colors stay, and a stock can't take their letters or shade
       ("color r pink", "The stock doesn't suit panel.txt:43: r is already #ffc0cb"),
       ("color x red", "The stock doesn't suit panel.txt:43: that color is already x"),
     )
-    expect status(reread(program, sample_stock + color)) == said and picture(program) == before
+    expect status_line(reread(program, sample_stock + color)) == said and picture(program) == before
   })
 }
 
@@ -341,10 +287,10 @@ test "a pin keeps its turn, even if its new grid makes that look like a smaller 
     write_file("stock.txt", tile + " w?")
     write_file("panel.txt", "title Rua das Flores\nsize 1 x 2\nglaze tin\nlayout\n _")
     program = start()
-    _ = press(program, "\r\x1b[F\r")
+    _ = press(program, "\r" + end_key + "\r")
     _ = reread(program, tile + " ww")
     expect press(program, "\r").contains("│2 x 1 mm, tin ")
-    expect status(press(program, escape)) == "A1 is pinned: t, turned 270°."
+    expect status_line(press(program, escape)) == "A1 is pinned: t, turned 270°."
   })
 }
 
@@ -355,13 +301,13 @@ test "the whole reason is shown, however long the file's path is" with scenarios
     write_file(path, sample_stock)
     program = start("{path} panel.txt")
     write_file(path, with_line(sample_stock, 13, "  size large"))
-    expect status(press(program, "r"))
+    expect status_line(press(program, "r"))
       == "{name}:13: expected a width and a height in whole millimeters, such as 140 x 138"
 
     write_file(path, "word".repeat(1000))
     expect counts(press(program, "r")) == "5 5 5 5 3"
     remove_file(path)
-    expect status(press(program, "r")) == "{name}: no such file or folder"
+    expect status_line(press(program, "r")) == "{name}: no such file or folder"
   })
 }
 
@@ -372,7 +318,7 @@ test "a design can leave the stock once it's unpinned, even before that's saved"
 
     // Nova stands where estrela did, and is pinned at the same turn.
     write_file("stock.txt", sample_stock.replace("tile estrela\n", "tile nova\n"))
-    program.type_text("\x1b[Dur\r\r")
+    program.type_text(left + "ur\r\r")
     expect quit(program) == ["[ ] 1 nova crate 1 140 x 140 glossy 1", "B2 nova 0°"]
     expect read_file("p") == "panel Stair at Rua das Flores\npin B2 0 nova\n"
   })
@@ -392,7 +338,7 @@ test "r doesn't read the pins file, or take its pins for new ones" with scenario
 test "whatever fails as r reads, the pull list is all of one stock" with scenarios {
   with_samples(() => {
     program = start()
-    _ = press(program, two_pins)
+    _ = press(program, pin_two_estrelas)
     write_file(
       "stock.txt",
       nova_first.replace("copies 2", "copies 3").replace("crate 1", "crate 7"),

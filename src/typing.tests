@@ -1,11 +1,9 @@
 // The three files name each other's tiles, glazes and titles, and may come from different editors.
 // What's read from them depends on how they look, and not on which characters give that look.
 import unicode
-import ./board { Board }
-import ./panel_file
+import ./helpers { load_board, with_line }
 import ./pins_file
 import ./pull_list
-import ./stock_file
 
 const stock_text = """
   color w white
@@ -42,9 +40,7 @@ const pins_text = """
   """
 
 fn pull_list_of(stock: Str, panel: Str, pins: Str) -> Text {
-  salvage = stock_file.read(stock)
-  var palette = salvage.palette
-  var board = Board.new(panel_file.read(panel, edit palette, salvage.grid_size), salvage.designs)
+  var (board, _) = load_board(stock, panel)
   _ = pins_file.restore(pins, edit board)
   pull_list.text(board)
 }
@@ -80,12 +76,6 @@ test "files that look the same give the same pull list" (
   ) == pull_list_of(stock_text, panel_text, pins_text)
 }
 
-fn with_note(text: Str, at: Size, note: Str) -> Text {
-  var lines = text.lines().map(line => Text(line))
-  lines[at].add(note)
-  lines.join("\n")
-}
-
 // Names and locations are only shown, or else are looked up, so a note can't quietly mislead there.
 test "a comment after any value that tiles are judged by is refused at its line" {
   is_in_stock = each(true, false)
@@ -93,13 +83,13 @@ test "a comment after any value that tiles are judged by is refused at its line"
   at = each(0..lines.size)
   if lines[at].trim().cut(' ').0 is "tile" | "title" | "location" { return }
 
-  note = each(" # checked", "\t#", "\u{a0}#\u{a0}see #2")
-  stock = if is_in_stock { with_note(stock_text, at, note) } else { stock_text }
-  panel = if is_in_stock { panel_text } else { with_note(panel_text, at, note) }
+  noted = lines[at] + each(" # checked", "\t#", "\u{a0}#\u{a0}see #2")
+  stock = if is_in_stock { with_line(stock_text, at + 1, noted) } else { stock_text }
+  panel = if is_in_stock { panel_text } else { with_line(panel_text, at + 1, noted) }
   _ = pull_list_of(stock, panel, "") catch mistake {
     expect mistake.line_number == at + 1
     return
   }
 
-  panic("\"{lines[at]}{note}\" was read")
+  panic("\"{noted}\" was read")
 }

@@ -1,25 +1,12 @@
 // A Session runs the view with no terminal, on the files in samples/.
 import unicode
-import ./board { Board }
-import ./helpers { lined_panel, lined_stock }
-import ./panel_file
+import ./helpers { lined_panel, lined_stock, load_board, sample_panel, sample_stock }
 import ./ranking
-import ./stock_file
-
-const sample_stock: Str = embed "../samples/stock.txt"
-const sample_panel: Str = embed "../samples/panel.txt"
-
-const up = "\x1b[A"
-const down = "\x1b[B"
-const right = "\x1b[C"
-const left = "\x1b[D"
-const escape = "\x1b"
+import ./screen_helpers { down, end_key, escape, left, listed, right, up }
 
 fn app_of(stock_text: Str, panel_text: Str) -> App {
-  salvage = stock_file.read(stock_text)
-  var palette = salvage.palette
-  damaged = panel_file.read(panel_text, edit palette, salvage.grid_size)
-  App.new(Board.new(damaged, salvage.designs), palette)
+  (board, palette) = load_board(stock_text, panel_text)
+  App.new(board, palette)
 }
 
 // No test here presses r, which needs files.
@@ -63,13 +50,6 @@ test "n goes from gap to gap, and around again" {
 test "a long list of gaps follows the cursor" {
   screen = screen_after(down.repeat(49), panel_with(" _\n".repeat(50)))
   expect screen.contains("│A50 ") and not screen.contains("│A1 ")
-}
-
-// The candidates on the screen, each with its spaces squeezed.
-fn listed(screen: Str) -> List<Text> {
-  screen.lines()
-    .filter(line => line.contains("°") and line.contains("│"))
-    .map(line => line.split_text("│").list()[3].words().list().join(" "))
 }
 
 test "an open gap lists its candidates, best first, with the selected one's details" {
@@ -232,7 +212,7 @@ test "a glaze is shown in its own letters, in lower case, however it compares" {
 
 // Any size of terminal is allowed, down to one that has no room for anything.
 test "no keys break the screen, or leave the panel" (choices: List<u8>, columns: u8, rows: u8) {
-  keys = [up, down, left, right, "\r", "\r", escape, "n", "n", "u", "p", "z", "m", "\x1b[F"]
+  keys = [up, down, left, right, "\r", "\r", escape, "n", "n", "u", "p", "z", "m", end_key]
   var app = app_of(sample_stock, sample_panel), session = ui.Session.new((columns % 100, rows % 30))
   for choice in choices.first_items(30) {
     session.send_keys(keys[choice % keys.size], uses_alt: false)
@@ -387,7 +367,7 @@ test "a tile whose cells only drift is still unconfirmed" {
 test "large counts of drifting cells are shown in full, even far down the list" {
   above = "w".repeat(12) + "bw".repeat(6)
   rows = List.filled(30, above) + ["w".repeat(12) + "wb".repeat(6)]
-  screen = screen_below(above, rows.map(row => row[..]), "\x1b[F")
+  screen = screen_below(above, rows.map(row => row[..]), end_key)
   expect listed(screen).any(row => row.starts_with("d30 0° 12~12 exact same"))
   expect screen.contains("│12 edge cells agree, 12 drift, 72 ") and screen.contains("│unknown ")
 }
