@@ -1,4 +1,6 @@
-// Runs the real main while another program changes its files, and then looks for every pin.
+// Runs the real main through random pins, edits by another program and endings, and then looks for
+// every pin. These runs are longer than those of saving_every_order.tests, and leave the saves to
+// it.
 import server/scenarios {
   HostProcess, becomes_true, read_file, remove_file, start_command, wait, write_file,
 }

@@ -1,5 +1,6 @@
 // Tries every short story of pins, saves and another program's edits, and looks at the files that
-// each one leaves. Random steps, as in edits.tests, seldom come in the few orders that matter.
+// each one leaves. The steps of saving_random_edits.tests seldom come in the few orders that
+// matter.
 import io
 import system { FakeDisk }
 import ./app { App }
