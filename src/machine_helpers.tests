@@ -1,7 +1,7 @@
 // Runs the real main on a simulated machine, with copies of the files in samples/.
 import extra/tui
 import server/scenarios { HostProcess, becomes_true, run_command, start_command, wait, write_file }
-import ./helpers { sample_panel, sample_stock }
+import ./helpers { lined_panel, lined_stock, sample_panel, sample_stock }
 import ./main
 
 pub const without_pins = "stock.txt panel.txt"
@@ -10,6 +10,9 @@ pub const with_pins = "stock.txt panel.txt --pins stair.pins"
 // What's saved once the best candidate is pinned in the first gap, and then in the second too.
 pub const one_pin = "panel Stair at Rua das Flores\npin B2 0 estrela\n"
 pub const two_pins = one_pin + "pin C2 90 estrela\n"
+
+// What's saved once the first of those is unpinned.
+pub const second_pin = "panel Stair at Rua das Flores\npin C2 90 estrela\n"
 
 const full_color: [Str] = ["TERM=xterm-256color", "COLORTERM=truecolor"]
 
@@ -59,4 +62,15 @@ pub fn complaint(arguments: Str) -> Text {
   result = run_command(arguments)
   expect result.exit_code == 1 and result.stdout == ""
   result.stderr
+}
+
+// The note that's printed for each pin, after these keys and q, with the lined stock and panel.
+pub fn lined_notes(keys: Str) -> List<Text> {
+  write_file("stock.txt", lined_stock())
+  write_file("panel.txt", lined_panel())
+  program = start(title: "Lines")
+  expect_to_show(program, "A2 is open")
+  pull_list_after(program, keys)
+    .lines()
+    .filter_map(line => line.cut_text("°").1.map(note => Text(note.trim())))
 }

@@ -147,7 +147,7 @@ fn autosave(edit state: State) {
 }
 
 // How long the program has to finish after a signal such as SIGTERM.
-const time_to_stop = 5s
+pub const time_to_stop = 5s
 
 // Takes over the terminal, runs the view until it ends, and then puts the terminal back. The
 // screen is shown even if standard output is redirected, which then gets only the pull list.

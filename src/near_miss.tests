@@ -1,4 +1,7 @@
+import server/scenarios
 import ./helpers { at, design_of, panel_of }
+import ./machine_helpers { lined_notes, with_samples }
+import ./screen_helpers { down }
 import ./stock { Design, Glaze }
 
 // Each near miss as its name, its turn and its clashing cells, such as "leaf 90 2".
@@ -39,4 +42,12 @@ test "a design that fits at one turn, or has no copy free, isn't a near miss" {
   expect missed(board, "B1") == ["pinned 0 2"]
   board.pin(at("D1"), Pin { design: 0, turn: :upright })
   expect missed(board, "B1").is_empty()
+}
+
+test "a near miss is never pinned, and q still prints among them" with scenarios {
+  with_samples(() => {
+    at_misses = "\r" + down + down + "m\r"
+    expect lined_notes(at_misses).is_empty()
+    expect lined_notes(at_misses + "m\r\rm\r") == ["1 cell drifts at A1"]
+  })
 }

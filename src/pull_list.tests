@@ -1,5 +1,7 @@
+import server/scenarios { write_file }
 import ./face { Turn }
-import ./helpers { at, design_of, panel_of }
+import ./helpers { at, design_of, panel_of, sample_stock, with_line }
+import ./machine_helpers { pull_list_after, start, with_pins, with_samples }
 import ./stock { Design, Dimensions, Glaze }
 
 fn sample_board() -> Board {
@@ -127,4 +129,19 @@ test "locations go by their numbers' values, then by text, and then by the stock
   expect listed == stock
     .sorted_by(each => (padded(each.location), each.location, each.name))
     .map(each => each.name)
+}
+
+test "crate 10 comes after crate 3 on the pull list" with scenarios {
+  with_samples(() => {
+    write_file("stock.txt", with_line(sample_stock, 15, "  location crate 10"))
+    pulls = pull_list_after(start(with_pins), "\r\rn".repeat(5))
+      .lines()
+      .filter(line => line.starts_with("[ ]"))
+      .map(line => line.words().list().join(" "))
+    expect pulls == [
+      "[ ] 1 estrela lascada crate 1 140 x 140 glossy 0",
+      "[ ] 2 estrela do Porto crate 3 137 x 138 glossy 0",
+      "[ ] 2 estrela crate 10 140 x 140 glossy 0",
+    ]
+  })
 }

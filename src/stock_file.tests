@@ -1,4 +1,6 @@
-import ./helpers { design_of, face_of }
+import server/scenarios { write_file }
+import ./helpers { design_of, face_of, sample_stock, with_line }
+import ./machine_helpers { complaint, with_pins, with_samples }
 
 const sample = """
   # Colors
@@ -159,4 +161,12 @@ test "a damaged file is read or refused, and never crashes" (at: u8, length: u8,
   end = min(start + length % 16, sample.size)
   file = read(sample[..start] + junk + sample[end..]) catch _ { return }
   expect file.designs.all(design => design.face.size() == file.grid_size)
+}
+
+test "a location with no value is reported at its own line" with scenarios {
+  with_samples(() => {
+    line = each(15, 43)
+    write_file("stock.txt", with_line(sample_stock, line, "  location"))
+    expect complaint(with_pins) == "tilegap: stock.txt:{line}: \"location\" needs a value\n"
+  })
 }

@@ -1,0 +1,120 @@
+// Runs the real main with a pins file that nothing else changes, on a disk that works: when pins
+// are saved, and what the file then has.
+import unix
+import server/scenarios { becomes_true, read_file, wait, write_file }
+import ./machine_helpers {
+  complaint, expect_to_show, one_pin, screen, start, two_pins, with_pins, with_samples,
+}
+import ./screen_helpers { ctrl_c, ctrl_z, escape, right }
+
+test "pins are saved as they're made, so even a killed run can be carried on" with scenarios {
+  with_samples(() => {
+    first = start(with_pins)
+    first.type_text("\r\r")
+    expect becomes_true(1s, () => read_file("stair.pins") == one_pin)
+    first.signal(:kill)
+
+    second = start(with_pins)
+    expect_to_show(second, "C2 is open")
+    second.type_text("\r\r" + each("q", ctrl_c))
+    _ = second.wait_for_exit(1s)
+    expect read_file("stair.pins") == two_pins
+  })
+}
+
+test "a pin is saved within a quarter of a second, even while keys keep coming" with scenarios {
+  with_samples(() => {
+    program = start(with_pins)
+    program.type_text("\r\r")
+    for _ in 0..6 {
+      wait(45ms)
+      program.type_text("z")
+    }
+
+    expect read_file("stair.pins") == one_pin
+  })
+}
+
+test "no control key keeps a pin from being saved in time" with scenarios {
+  with_samples(() => {
+    program = start(with_pins)
+    program.type_text("\r\r")
+    program.type_bytes([u8(each(0..32))])
+    wait(270ms)
+    expect read_file("stair.pins") == one_pin
+  })
+}
+
+// No timer runs while the program is suspended, and it may never be resumed.
+test "a pin is saved before Ctrl-Z suspends the program" with scenarios {
+  with_samples(() => {
+    program = start(with_pins)
+    program.type_text("\r\r" + ctrl_z)
+    wait(50ms)
+    expect read_file("stair.pins") == one_pin
+  })
+}
+
+test "a signal saves the last pin, and prints nothing" with scenarios {
+  with_samples(() => {
+    program = start(with_pins)
+    program.type_text("\r\r")
+    wait(50ms)
+    expect screen(program).contains("B2 is pinned") and read_file("stair.pins") is none
+    (signal, exit_code) = each((unix.SignalKind.term, 143), (unix.SignalKind.hup, 129))
+    program.signal(signal)
+    expect program.wait_for_exit(1s) == exit_code and program.stdout() == ""
+    expect read_file("stair.pins") == one_pin
+  })
+}
+
+test "a pull list that can't be printed is a failure, and the pins are still saved" with scenarios {
+  with_samples(() => {
+    program = start(with_pins)
+    program.close_output()
+    program.type_text("\r\rq")
+    expect program.wait_for_exit(1s) == 1 and read_file("stair.pins") == one_pin
+  })
+}
+
+test "a run that changes no pin leaves the file's comments alone" with scenarios {
+  with_samples(() => {
+    saved = "# Monday\r\npin b2 0 estrela\r\n"
+    write_file("stair.pins", saved)
+    program = start(with_pins)
+    program.type_text("n\r" + escape + "q")
+    expect program.wait_for_exit(1s) == 0 and read_file("stair.pins") == saved
+  })
+}
+
+test "a save keeps the file's comments, even those of a gap that's unpinned" with scenarios {
+  with_samples(() => {
+    top = "# top\npanel Stair at Rua das Flores\n"
+    write_file("stair.pins", top + "# check in daylight\npin C2 90 estrela\n# end\n")
+    program = start(with_pins)
+    program.type_text("\r\r")
+    wait(1s)
+    expect read_file("stair.pins")
+      == top + "pin B2 0 estrela\n# check in daylight\npin C2 90 estrela\n# end\n"
+    program.type_text(right + "uq")
+    expect program.wait_for_exit(1s) == 0
+    expect read_file("stair.pins") == top + "pin B2 0 estrela\n# check in daylight\n# end\n"
+  })
+}
+
+test "a pins file that no longer holds is reported, and left alone" with scenarios {
+  with_samples(() => {
+    saved = one_pin + "pin C2 90 estrela\npin B3 270 estrela\n"
+    write_file("stair.pins", saved)
+    expect complaint(with_pins)
+      == "tilegap: stair.pins:4: this can't be pinned: every copy is pinned elsewhere\n"
+    expect read_file("stair.pins") == saved
+  })
+}
+
+test "a pins file that can't be read isn't taken for an empty one" with scenarios {
+  with_samples(() => {
+    write_file("stair.pins", [0xff, 0xfe])
+    expect complaint(with_pins).starts_with("tilegap: stair.pins: ")
+  })
+}
