@@ -1,9 +1,11 @@
 // How the program starts and ends.
 import tasks
-import server/scenarios { write_file }
+import server/scenarios { read_file, write_file }
 import ./helpers { load_board, sample_panel, sample_stock }
-import ./machine_helpers { complaint, press, screen, start, with_samples, without_pins }
-import ./screen_helpers { ctrl_c }
+import ./machine_helpers {
+  complaint, one_pin, press, pull_list_after, screen, start, with_pins, with_samples, without_pins,
+}
+import ./screen_helpers { ctrl_c, side_rows, status_line }
 
 test "q prints the pull list, and nothing else" with scenarios {
   with_samples(() => {
@@ -13,6 +15,29 @@ test "q prints the pull list, and nothing else" with scenarios {
     expect program.wait_for_exit(1s) == 0
     expect program.stdout()
       == "Pull list: Stair at Rua das Flores\n0 of 5 gaps pinned\n\nStill open: B2, C2, B3, C3, E3\n"
+  })
+}
+
+test "a finished panel has no open gap to go to, to print or to start at" with scenarios {
+  with_samples(() => {
+    program = start(with_pins)
+    expect status_line(press(program, "\r\rn".repeat(5))) == "No gap is still open."
+    list = pull_list_after(program, "")
+    expect list.contains("5 of 5 gaps pinned") and not list.contains("Still open")
+    expect status_line(screen(start(with_pins))) == "A1 is still on the wall."
+  })
+}
+
+test "a long name is cut short on the screen, but is printed and saved whole" with scenarios {
+  with_samples(() => {
+    name = "estrela azul e amarela da Fábrica Viúva Lamego, Lisboa"
+    write_file("stock.txt", sample_stock.replace("tile estrela\n", "tile {name}\n"))
+    program = start(with_pins)
+    rows = side_rows(press(program, "\r"))
+    expect rows.has("estrela azul e a… 0° 16 exact same")
+    expect rows.has("estrela azul e amarela da Fábrica Viúva…")
+    expect pull_list_after(program, "\r").count(name) == 2
+    expect read_file("stair.pins") == one_pin.replace("estrela", name)
   })
 }
 

@@ -251,6 +251,18 @@ test "of two pins that would clash, the first is named, with each neighbor that 
   })
 }
 
+test "a pin that both clashes and has no copy is refused for the copy" with scenarios {
+  with_samples(() => {
+    write_file("p", "pin B2 0 estrela\npin E3 180 estrela\n")
+    program = start("stock.txt panel.txt --pins p")
+    slipped = with_line(sample_stock, 20, "  wwwblbwy")
+    expect status_line(reread(program, slipped))
+      == "estrela can't stay pinned at E3: it clashes at D3"
+    expect status_line(reread(program, with_line(slipped, 12, "  copies 1")))
+      == "estrela can't stay pinned at E3: every copy is pinned elsewhere"
+  })
+}
+
 test "the panel's own colors stay, and a stock can't take their letters or shades" with scenarios {
   with_samples(() => {
     write_file("panel.txt", sample_panel.replace("yoo??wwl", "yoorrwwl") + "color r #ff0000\n")

@@ -3,9 +3,10 @@
 import unix
 import server/scenarios { becomes_true, read_file, wait, write_file }
 import ./machine_helpers {
-  complaint, expect_to_show, one_pin, screen, start, two_pins, with_pins, with_samples,
+  complaint, expect_to_show, one_pin, pull_list_after, screen, start, two_pins, with_pins,
+  with_samples,
 }
-import ./screen_helpers { ctrl_c, ctrl_z, escape, right }
+import ./screen_helpers { ctrl_c, ctrl_z, escape, right, up }
 
 test "pins are saved as they're made, so even a killed run can be carried on" with scenarios {
   with_samples(() => {
@@ -99,6 +100,16 @@ test "a save keeps the file's comments, even those of a gap that's unpinned" wit
     program.type_text(right + "uq")
     expect program.wait_for_exit(1s) == 0
     expect read_file("stair.pins") == top + "pin B2 0 estrela\n# check in daylight\n# end\n"
+  })
+}
+
+test "in the next run, an unpinned gap's comment belongs to the pin below it" with scenarios {
+  with_samples(() => {
+    title = "panel Stair at Rua das Flores\n"
+    write_file("stair.pins", title + "# ask\npin B2 0 estrela\npin C2 90 estrela\n")
+    _ = pull_list_after(start(with_pins), up + "u")
+    _ = pull_list_after(start(with_pins), "\r\r")
+    expect read_file("stair.pins") == title + "pin B2 0 estrela\n# ask\npin C2 90 estrela\n"
   })
 }
 

@@ -6,7 +6,7 @@ import server/scenarios {
 import ./machine_helpers {
   expect_to_show, one_pin, press, screen, second_pin, start, two_pins, with_pins, with_samples,
 }
-import ./screen_helpers { ctrl_c, down, left, up }
+import ./screen_helpers { ctrl_c, down, escape, left, up }
 
 fn expect_pins_to_have_moved(program: HostProcess) {
   expect program.wait_for_exit(2s) == 1
@@ -225,6 +225,22 @@ test "a pin that's made again with no save between is the run's too" with scenar
       program.type_text("q")
       expect program.wait_for_exit(1s) == 0 and read_file("stair.pins") == typed
     }
+  })
+}
+
+test "a removed file is made again for a pin that was made again, and not for one that was only opened"
+    with scenarios {
+  (last_key, saved): (Text, Text?) = each(("\r", one_pin), (escape, none))
+  with_samples(() => {
+    typed = "pin b2 0 estrela\n"
+    write_file("stair.pins", typed)
+    program = start(with_pins)
+    program.type_text(left + "\r" + last_key)
+    wait(1s)
+    expect read_file("stair.pins") == typed
+    remove_file("stair.pins")
+    program.type_text("q")
+    expect program.wait_for_exit(1s) == 0 and read_file("stair.pins") == saved
   })
 }
 

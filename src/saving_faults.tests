@@ -43,6 +43,29 @@ test "if the pins file still can't be written at the end, the pins go to a new o
   })
 }
 
+test "if the file's folder is renamed, later pins are printed, and said not to be saved"
+    with scenarios {
+  with_samples(() => {
+    main_host().edit_disk(disk => disk.folders["j"] = true)
+    program = start("stock.txt panel.txt --pins j/x")
+    program.type_text("\r\r")
+    wait(1s)
+    main_host().edit_disk(disk => {
+      disk.files["k/x"] = disk.files.swap_remove("j/x") else panic("it was saved")
+      _ = disk.folders.swap_remove("j")
+    })
+
+    program.type_text("n\r\r")
+    wait(1s)
+    warning = "can't save the pins: j/x: no such file or folder"
+    expect screen(program).contains(warning)
+    program.type_text("q")
+    expect program.wait_for_exit(1s) == 1 and program.stderr().ends_with("tilegap: {warning}\n")
+    expect program.stdout().contains("B2   estrela") and program.stdout().contains("C2   estrela")
+    expect read_file("k/x") == one_pin
+  })
+}
+
 test "whatever fails during a save, the file has the old pins or the new" with scenarios {
   with_samples(() => {
     write_file("stair.pins", one_pin)

@@ -2,7 +2,7 @@
 import unicode
 import ./helpers { lined_panel, lined_stock, load_board, sample_panel, sample_stock }
 import ./ranking
-import ./screen_helpers { down, end_key, escape, left, listed, right, up }
+import ./screen_helpers { down, end_key, escape, left, listed, right, status_line, up }
 
 fn app_of(stock_text: Str, panel_text: Str) -> App {
   (board, palette) = load_board(stock_text, panel_text)
@@ -134,6 +134,13 @@ test "u unpins, and the choices come back" {
   expect screen.contains("Put estrela verde back in stock.") and screen.contains("C2  5 choices")
   expect screen_after("u").contains("Nothing is pinned at B2.")
   expect screen_after(up + "\r").contains("There's no gap at B1.")
+}
+
+test "what u says stays through z and the pull list, until a gap is opened" {
+  expect status_line(screen_after("\r\ru" + each("", "z", "zp" + escape)))
+    == "Put estrela back in stock."
+  expect status_line(screen_after("\r\ruzp" + escape + "\r"))
+    == "B2 is open: 140 x 140 mm, glossy. Green joints agree."
 }
 
 test "a design is no longer offered once its copies are pinned" {

@@ -1,6 +1,6 @@
 #!/usr/bin/env python3
 """Tries what the simulated machine leaves out: the limits in package.stet, a terminal that really
-closes, and output that's sent to a file."""
+closes, links, and output that's sent to a file."""
 import os
 import shutil
 from pathlib import Path
@@ -33,6 +33,21 @@ Path("jobs/stair").mkdir(parents=True)
 for path in [Path("p.pins"), Path("jobs/stair/p.pins").absolute()]:
     close_the_terminal_after_an_edit(path, f"{path}.unsaved")
     close_the_terminal_after_an_edit(path, f"{path}.unsaved-2")
+
+
+# A save replaces the file that a symbolic link leads to, so a hard link keeps the old pins.
+private = Path("private.pins")
+private.write_text("pin B2 0 estrela\n")
+private.chmod(0o600)
+Path("linked.pins").symlink_to(private)
+os.link(private, "old.pins")
+with start("linked.pins") as run:
+    run.press("", "1 of 5")
+    run.press("\r\rq")
+    assert run.finish() == 0
+assert Path("linked.pins").is_symlink() and private.stat().st_mode & 0o777 == 0o600
+assert private.read_text() == ONE_PIN + "pin C2 90 estrela\n"
+assert Path("old.pins").read_text() == "pin B2 0 estrela\n"
 
 
 def expect_refusal(pins, output):
