@@ -5,4 +5,4 @@ limits src/main.stet
   // It writes only the pins file and the .unsaved names beside it, but a limit can't name those in
   // whatever folder --pins leads to. So the writing is kept to one module, and main.stet claims more.
   may edit anything
-  only src/pins_file, test/run may use files except files.read
+  only src/saving, test/run may use files except files.read

@@ -14,9 +14,9 @@ import ./app { App }
 import ./board { Board }
 import ./outline { Mistake }
 import ./panel_file
-import ./pins_file { PinsFile }
 import ./pull_list
 import ./reread { Sources }
+import ./saving { PinsFile }
 import ./stock_file
 import ./view
 
@@ -196,7 +196,7 @@ fn run(options: Options) -> u8 {
   claim never uses Stdout except [run_on_screen, io.write_stdout]
 
   // Every write goes through the function that leaves other programs' files alone.
-  claim never uses files except [files.read, pins_file.write]
+  claim never uses files except [files.read, saving.write]
 
   var (state, sources) = load(options)
   ending = run_on_screen(edit state, sources) catch e {

@@ -5,6 +5,7 @@ import ./helpers { load_board, sample_panel, sample_stock }
 import ./machine_helpers {
   complaint, one_pin, press, pull_list_after, screen, start, with_pins, with_samples, without_pins,
 }
+import ./pins_file
 import ./screen_helpers { ctrl_c, side_rows, status_line }
 
 test "q prints the pull list, and nothing else" with scenarios {

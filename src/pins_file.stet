@@ -1,9 +1,7 @@
-// Keeps the pins between runs, in a file that the restorer can read and edit:
+// The text of a pins file, which the restorer can read and edit. saving.stet reads and writes it.
 //
 //     panel Stair at Rua das Flores
 //     pin B2 90 estrela do Porto
-import io
-import tasks
 import ./board { Board, Pin }
 import ./face { Turn }
 import ./outline { Line, Mistake }
@@ -12,7 +10,7 @@ import ./panel { Place }
 // The file's comments, by where they go. Each text is whole lines.
 pub data Comments { top: Text = "", by_gap: Map<Place, Text> = Map(), end: Text = "" }
 
-fn pin_line(board: Board, gap: Place) -> Text {
+pub fn pin_line(board: Board, gap: Place) -> Text {
   claim if board.pins.get(gap) is some(pin) {
     result == "pin {gap.name()} {pin.turn.degrees} {board.stock.value[pin.design].name}\n"
   } else {
@@ -93,184 +91,4 @@ pub fn restore(saved: Str, edit board: Board) -> Comments {
   }
 
   placed_comments(saved, title, pin_lines)
-}
-
-data ChangedElsewhere {}
-
-// The file that saves go to, and what it may hold if nobody else has written to it.
-data Versions {
-  // This is 0 for the pins file itself, and counts the .unsaved names from 1.
-  spare: Int = 0,
-  // What the run last read or wrote there.
-  known: Text? = none,
-  // A save that fails may still have replaced the file, so its text is kept until that's been seen.
-  tried: Text? = none,
-}
-
-// It's kept apart from the screen's state, since that's put back after a panic, and a file isn't.
-type Memory { versions: Versions = Versions {} }
-
-fn Memory.get(self) -> Versions { @versions }
-
-fn Memory.set(edit self, take versions: Versions) { @versions = versions }
-
-// A run has only one pins file.
-shared port Written = Memory { get, set }
-
-default Written = Memory {}
-
-// A design is known by its name, since its position changes when the stock is read again.
-type NamedPins = Map<Place, (Text, Turn)>
-
-fn named_pins(board: Board) -> Frozen<NamedPins> {
-  var named = NamedPins()
-  for gap, pin in board.pins { named[gap] = (board.stock.value[pin.design].name, pin.turn) }
-  Frozen.of(named)
-}
-
-fn has_pin(named: NamedPins, board: Board, gap: Place, pin: Pin) -> Bool {
-  named.get(gap) is some((name, turn))
-    and name == board.stock.value[pin.design].name
-    and turn == pin.turn
-}
-
-pub type PinsFile {
-  path: Path,
-  comments: Frozen<Comments>,
-  // The pins that were last read or saved.
-  saved: Frozen<NamedPins>,
-  // The file may not have those, so it's saved again even if the pins have since been put back.
-  is_in_doubt: Bool = false,
-  has_saved: Bool = false,
-}
-
-// Puts the file's pins on the board. A missing file has none.
-pub fn PinsFile.open(take path: Path, edit board: Board) -> PinsFile {
-  contents: Text? = io.read_text(path) catch io.Error { reason: :missing, .. } { none }
-  comments = restore(contents else "", edit board)
-  Written.set(Versions { known: contents })
-  PinsFile { path, comments: Frozen.of(comments), saved: named_pins(board) }
-}
-
-pub fn PinsFile.is_behind(self, board: Board) -> Bool {
-  @is_in_doubt
-    or @saved.value.size != board.pins.size
-    or not board.pins.all((gap, pin) => has_pin(@saved.value, board, gap, pin))
-}
-
-fn PinsFile.path_of(self, spare: Int) -> Path {
-  match spare {
-    0 => @path
-    1 => "{@path}.unsaved"
-    else => "{@path}.unsaved-{spare}"
-  }
-}
-
-// Where the pins are saved, once that's no longer the pins file.
-pub fn PinsFile.spare_name(self) -> Text? {
-  spare = Written.get().spare
-  if spare == 0 { none } else { Text(@path_of(spare).display().trim_prefix("./")) }
-}
-
-// Sends all later saves to the first .unsaved name that's free.
-pub fn PinsFile.move_to_spare(self) {
-  var spare = 1
-  while io.stat_no_follow(@path_of(spare)) is not none { spare += 1 }
-  Written.set(Versions { spare })
-}
-
-// Unlike an update, this can't replace a file that appears at the last instant.
-fn create_if_missing(path: Path, contents: Str) -> Bool {
-  if io.exists(path) { return false }
-  io.save_new(path, contents, wait: 1s) catch io.Error { reason: :exists, .. } { return false }
-  true
-}
-
-// A file that's missing can be made again.
-fn is_replaceable(held: [u8]?, known: Text?) -> Bool { held is none or held == known?.bytes }
-
-fn write(path: Path, latest: Str, known: Text?) {
-  if create_if_missing(path, latest) { return }
-  io.update(path, wait: 1s, held => {
-    if not is_replaceable(held, known) { fail ChangedElsewhere {} }
-    copy latest.bytes
-  })
-}
-
-// Reads the file that saves go to, and so learns whether a save that failed had replaced it. A pipe
-// counts as no file, since reading one could wait forever.
-fn PinsFile.look(self) -> List<u8>? {
-  own = Written.get()
-  path = @path_of(own.spare)
-  held = if io.stat(path)?.kind == :file { io.read(path) } else { none }
-  was_replaced = own.tried is some(tried) and held is some(bytes) and bytes == tried.bytes
-  Written.set(Versions {
-    ..own,
-    known: if was_replaced { own.tried } else { own.known },
-    tried: none,
-  })
-
-  held
-}
-
-// Returns false, and leaves the file alone, if another run or an editor has changed it, even to
-// `latest`.
-fn PinsFile.replace_own(self, latest: Text) -> Bool {
-  // Without a look on each side of a write that fails, their text could be taken for that write's.
-  held = @look()
-  own = Written.get()
-  if not is_replaceable(held, own.known) { return false }
-
-  Written.set(Versions { ..own, tried: latest })
-  write(@path_of(own.spare), latest, own.known) catch e {
-    match e {
-      ChangedElsewhere(_) => {
-        Written.set(own)
-        return false
-      }
-      io.Error(problem) => {
-        _ = @look()
-        fail problem
-      }
-    }
-  }
-
-  Written.set(Versions { ..own, known: latest })
-  true
-}
-
-pub fn PinsFile.save(edit self, board: Board) {
-  if not @is_behind(board) { return }
-
-  latest = text(board, @comments.value)
-  @is_in_doubt = true
-
-  // A save can come just before a key, which would be lost if a crash here ended the same task.
-  tasks.isolated(() => {
-    while not @replace_own(latest) { @move_to_spare() }
-  })
-
-  @saved = named_pins(board)
-  @is_in_doubt = false
-  @has_saved = true
-}
-
-// Makes another save due if, since the last one, the file has gone, can't be read, or has lost a
-// pin that it has to have. The pins file has to have those that this run made. An .unsaved file has
-// to have them all, since the closing message says that it does.
-pub fn PinsFile.check_at_end(edit self, board: Board, pinned_in_run: Set<Place>) {
-  held = @look() catch _ { none }
-  own = Written.get()
-
-  // A file that nobody has changed has the pins, even if they were typed in another way.
-  if held is some(bytes) and bytes == own.known?.bytes { return }
-
-  is_spare = own.spare > 0
-  is_gone = held is none and (@has_saved or is_spare)
-  lines = Set.of((held?.utf8() else "").lines().map(line => "{line}\n"))
-  has_lost_pin = board.pins.any((gap, _) => {
-    (is_spare or pinned_in_run.has(gap)) and not lines.has(pin_line(board, gap))
-  })
-
-  if is_gone or has_lost_pin { @is_in_doubt = true }
 }

@@ -1,4 +1,3 @@
-import system
 import ./helpers { at, design_of, panel_of }
 
 fn sample_board() -> Board {
@@ -78,18 +77,4 @@ test "other mistakes" {
   expect mistake_in("pin B1 0 green") == `1: the stock has no "green"`
   expect mistake_in("pin B1 0 blue\npin B1 0 blue") == "2: this gap is pinned twice"
   expect mistake_in(each("pin", "pin B1", "pin B1 0")).starts_with("1: expected a gap, a turn")
-}
-
-test "a save is due when a pin's design has another name, and not when it has moved in the stock"
-    with Fs, Disk, FileInfo, FileControl = system.FakeDisk.new() {
-  io.save("p", "pin b1 0 blue\n")
-  var board = sample_board()
-  var file = PinsFile.open("p", edit board)
-  board = board.restocked([design_of("blue", "bb bb"), design_of("navy", "bb bb")], 2)
-  file.check_at_end(board, Set())
-  expect not file.is_behind(board)
-
-  // Navy stands where blue did.
-  board.pin(at("B1"), each(Pin { design: 1, turn: :upright }, Pin { design: 0, turn: :half }))
-  expect file.is_behind(board)
 }

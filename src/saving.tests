@@ -1,7 +1,9 @@
-// Runs the real main with a pins file that nothing else changes, on a disk that works: when pins
-// are saved, and what the file then has.
+// When pins are saved, and what the file then has, if nothing else changes it and the disk works.
+// The other saving_*.tests have the rest.
+import system
 import unix
 import server/scenarios { becomes_true, read_file, wait, write_file }
+import ./helpers { at, design_of, panel_of }
 import ./machine_helpers {
   complaint, expect_to_show, one_pin, pull_list_after, screen, start, two_pins, with_pins,
   with_samples,
@@ -128,4 +130,21 @@ test "a pins file that can't be read isn't taken for an empty one" with scenario
     write_file("stair.pins", [0xff, 0xfe])
     expect complaint(with_pins).starts_with("tilegap: stair.pins: ")
   })
+}
+
+test "a save is due when a pin's design has another name, and not when it has moved in the stock"
+    with Fs, Disk, FileInfo, FileControl = system.FakeDisk.new() {
+  io.save("p", "pin b1 0 blue\n")
+  var board = Board.new(panel_of(["bb bb, _, _"]), [
+    design_of("two  tone", "bw bw"),
+    design_of("blue", "bb bb"),
+  ])
+  var file = PinsFile.open("p", edit board)
+  board = board.restocked([design_of("blue", "bb bb"), design_of("navy", "bb bb")], 2)
+  file.check_at_end(board, Set())
+  expect not file.is_behind(board)
+
+  // Navy stands where blue did.
+  board.pin(at("B1"), each(Pin { design: 1, turn: :upright }, Pin { design: 0, turn: :half }))
+  expect file.is_behind(board)
 }

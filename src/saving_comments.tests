@@ -6,7 +6,7 @@ import ./board { Board, Pin }
 import ./helpers { design_of, panel_of }
 import ./model { Small }
 import ./panel { Place }
-import ./pins_file { PinsFile }
+import ./saving { PinsFile }
 
 // Nothing in a comment is tidied, as it is in the other lines.
 const wordings: List<Text> = [

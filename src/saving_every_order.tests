@@ -6,7 +6,7 @@ import system { FakeDisk }
 import ./app { App }
 import ./board { Board }
 import ./helpers { design_of, panel_of }
-import ./pins_file { PinsFile }
+import ./saving { PinsFile }
 
 with Fs, Disk, FileInfo, FileControl = FakeDisk.new()
 
