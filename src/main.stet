@@ -97,7 +97,7 @@ fn State.save(edit self) {
   }
 
   @save_failure =
-    file.spare_name().map(name => moved(name, "another program has changed their file"))
+    file.unsaved_name().map(name => moved(name, "another program has changed their file"))
 }
 
 // Nothing is tried again after this, so a file that can't be written is given up for a new one.
@@ -108,13 +108,13 @@ fn State.save_at_end(edit self) {
   if not @is_behind() { return }
   edit file = @pins else return
   {
-    file.move_to_spare()
+    file.move_to_unsaved()
     file.save(@app.board)
   } catch _ {
     return  // The first failure is the one to report.
   }
 
-  @save_failure = file.spare_name().map(name => moved(name, "their file can't be written"))
+  @save_failure = file.unsaved_name().map(name => moved(name, "their file can't be written"))
 }
 
 fn State.is_behind(self) -> Bool { @pins is some(file) and file.is_behind(@app.board) }

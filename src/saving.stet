@@ -6,12 +6,10 @@ import ./face { Turn }
 import ./panel { Place }
 import ./pins_file { Comments }
 
-data ChangedElsewhere {}
-
 // The file that saves go to, and what it may hold if nobody else has written to it.
-data Versions {
-  // This is 0 for the pins file itself, and counts the .unsaved names from 1.
-  spare: Int = 0,
+data Target {
+  // This is none for as long as saves go to the pins file itself.
+  unsaved_path: Path? = none,
   // What the run last read or wrote there.
   known: Text? = none,
   // A save that fails may still have replaced the file, so its text is kept until that's been seen.
@@ -19,16 +17,16 @@ data Versions {
 }
 
 // It's kept apart from the screen's state, since that's put back after a panic, and a file isn't.
-type Memory { versions: Versions = Versions {} }
+type Memory { target: Target = Target {} }
 
-fn Memory.get(self) -> Versions { @versions }
+fn Memory.get(self) -> Target { @target }
 
-fn Memory.set(edit self, take versions: Versions) { @versions = versions }
+fn Memory.set(edit self, take target: Target) { @target = target }
 
 // A run has only one pins file.
-shared port Written = Memory { get, set }
+shared port CurrentTarget = Memory { get, set }
 
-default Written = Memory {}
+default CurrentTarget = Memory {}
 
 // A design is known by its name, since its position changes when the stock is read again.
 type NamedPins = Map<Place, (Text, Turn)>
@@ -59,7 +57,7 @@ pub type PinsFile {
 pub fn PinsFile.open(take path: Path, edit board: Board) -> PinsFile {
   contents: Text? = io.read_text(path) catch io.Error { reason: :missing, .. } { none }
   comments = pins_file.restore(contents else "", edit board)
-  Written.set(Versions { known: contents })
+  CurrentTarget.set(Target { known: contents })
   PinsFile { path, comments: Frozen.of(comments), saved: named_pins(board) }
 }
 
@@ -69,26 +67,30 @@ pub fn PinsFile.is_behind(self, board: Board) -> Bool {
     or not board.pins.all((gap, pin) => has_pin(@saved.value, board, gap, pin))
 }
 
-fn PinsFile.path_of(self, spare: Int) -> Path {
-  match spare {
-    0 => @path
-    1 => "{@path}.unsaved"
-    else => "{@path}.unsaved-{spare}"
-  }
-}
+fn PinsFile.target_path(self) -> Path { CurrentTarget.get().unsaved_path else @path }
 
 // Where the pins are saved, once that's no longer the pins file.
-pub fn PinsFile.spare_name(self) -> Text? {
-  spare = Written.get().spare
-  if spare == 0 { none } else { Text(@path_of(spare).display().trim_prefix("./")) }
+pub fn PinsFile.unsaved_name(self) -> Text? {
+  CurrentTarget.get().unsaved_path.map(path => Text(path.display().trim_prefix("./")))
 }
 
 // Sends all later saves to the first .unsaved name that's free.
-pub fn PinsFile.move_to_spare(self) {
-  var spare = 1
-  while io.stat_no_follow(@path_of(spare)) is not none { spare += 1 }
-  Written.set(Versions { spare })
+pub fn PinsFile.move_to_unsaved(self) {
+  var path: Path = "{@path}.unsaved", number = 1
+  while io.stat_no_follow(path) is not none {
+    number += 1
+    path = "{@path}.unsaved-{number}"
+  }
+
+  CurrentTarget.set(Target { unsaved_path: path })
 }
+
+// A pipe counts as no file, since reading one could wait forever.
+fn read_if_file(path: Path) -> List<u8>? {
+  if io.stat(path)?.kind == :file { io.read(path) } else { none }
+}
+
+data ChangedElsewhere {}
 
 // Unlike an update, this can't replace a file that appears at the last instant.
 fn create_if_missing(path: Path, contents: Str) -> Bool {
@@ -108,45 +110,39 @@ fn write(path: Path, latest: Str, known: Text?) {
   })
 }
 
-// Reads the file that saves go to, and so learns whether a save that failed had replaced it. A pipe
-// counts as no file, since reading one could wait forever.
-fn PinsFile.look(self) -> List<u8>? {
-  own = Written.get()
-  path = @path_of(own.spare)
-  held = if io.stat(path)?.kind == :file { io.read(path) } else { none }
-  was_replaced = own.tried is some(tried) and held is some(bytes) and bytes == tried.bytes
-  Written.set(Versions {
-    ..own,
-    known: if was_replaced { own.tried } else { own.known },
-    tried: none,
-  })
-
-  held
+// Notes whether a save that failed had replaced the file, going by what that holds now.
+fn settle_failed_save(held: [u8]?) {
+  target = CurrentTarget.get()
+  tried = target.tried else return
+  known = if held is some(bytes) and bytes == tried.bytes { tried } else { target.known }
+  CurrentTarget.set(Target { ..target, known, tried: none })
 }
 
 // Returns false, and leaves the file alone, if another run or an editor has changed it, even to
 // `latest`.
 fn PinsFile.replace_own(self, latest: Text) -> Bool {
-  // Without a look on each side of a write that fails, their text could be taken for that write's.
-  held = @look()
-  own = Written.get()
-  if not is_replaceable(held, own.known) { return false }
+  // Without a read on each side of a write that fails, their text could be taken for that write's.
+  path = @target_path()
+  held = read_if_file(path)
+  settle_failed_save(held)
+  target = CurrentTarget.get()
+  if not is_replaceable(held, target.known) { return false }
 
-  Written.set(Versions { ..own, tried: latest })
-  write(@path_of(own.spare), latest, own.known) catch e {
+  CurrentTarget.set(Target { ..target, tried: latest })
+  write(path, latest, target.known) catch e {
     match e {
       ChangedElsewhere(_) => {
-        Written.set(own)
+        CurrentTarget.set(target)
         return false
       }
       io.Error(problem) => {
-        _ = @look()
+        settle_failed_save(read_if_file(path))
         fail problem
       }
     }
   }
 
-  Written.set(Versions { ..own, known: latest })
+  CurrentTarget.set(Target { ..target, known: latest })
   true
 }
 
@@ -158,7 +154,7 @@ pub fn PinsFile.save(edit self, board: Board) {
 
   // A save can come just before a key, which would be lost if a crash here ended the same task.
   tasks.isolated(() => {
-    while not @replace_own(latest) { @move_to_spare() }
+    while not @replace_own(latest) { @move_to_unsaved() }
   })
 
   @saved = named_pins(board)
@@ -170,17 +166,17 @@ pub fn PinsFile.save(edit self, board: Board) {
 // pin that it has to have. The pins file has to have those that this run made. An .unsaved file has
 // to have them all, since the closing message says that it does.
 pub fn PinsFile.check_at_end(edit self, board: Board, pinned_in_run: Set<Place>) {
-  held = @look() catch _ { none }
-  own = Written.get()
+  held = read_if_file(@target_path()) catch _ { none }
+  target = CurrentTarget.get()
 
   // A file that nobody has changed has the pins, even if they were typed in another way.
-  if held is some(bytes) and bytes == own.known?.bytes { return }
+  if held is some(bytes) and bytes == target.known?.bytes { return }
 
-  is_spare = own.spare > 0
-  is_gone = held is none and (@has_saved or is_spare)
+  is_unsaved = target.unsaved_path is not none
+  is_gone = held is none and (@has_saved or is_unsaved)
   lines = Set.of((held?.utf8() else "").lines().map(line => "{line}\n"))
   has_lost_pin = board.pins.any((gap, _) => {
-    (is_spare or pinned_in_run.has(gap)) and not lines.has(pins_file.pin_line(board, gap))
+    (is_unsaved or pinned_in_run.has(gap)) and not lines.has(pins_file.pin_line(board, gap))
   })
 
   if is_gone or has_lost_pin { @is_in_doubt = true }

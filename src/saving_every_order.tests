@@ -60,7 +60,7 @@ fn Story.new(take pins: Set<Text>) -> Story {
   Story { app, file, pins, first_pins: pins, ours }
 }
 
-fn Story.file_in_use(self) -> Text { @file.spare_name() else "p" }
+fn Story.file_in_use(self) -> Text { @file.unsaved_name() else "p" }
 
 fn Story.edit_file(edit self, text: Str) {
   name = @file_in_use()
@@ -122,7 +122,7 @@ test "no story of four steps and an ending loses another program's change, or a 
   if story.has_saved and was_gone { expect saved == text_with(story.pins) }
 
   // The closing message says that the pins are in this one.
-  if story.file.spare_name() is not none {
+  if story.file.unsaved_name() is not none {
     expect saved is not none and story.pins.all(line => lines.has(line))
   }
 }
