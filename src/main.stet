@@ -6,17 +6,15 @@ import cli
 import io
 import screen_io { ScreenIo }
 import system
-import tasks
 import terminal
 import extra/term_ui as ui
-import extra/tui { Style }
 import ./app { App }
 import ./board { Board }
 import ./outline { Mistake }
 import ./panel_file
 import ./pull_list
 import ./reread { Sources }
-import ./saving { PinsFile }
+import ./saving { Saver }
 import ./stock_file
 import ./view
 
@@ -31,15 +29,7 @@ Options is cli.Cli { stock as "STOCK", panel as "PANEL" }
 
 type Failure { message: Text }
 
-type State {
-  app: App,
-  pins: PinsFile?,
-  save_failure: Failure? = none,
-  // When a save next has to come before a key. It's none until the first key.
-  save_deadline: MonotonicTime? = none,
-}
-
-const save_interval = 250ms
+type State { app: App, saver: Saver? }
 
 fn in_file(file: cli.File, mistake: Mistake) -> Failure {
   Failure { message: mistake.in_file(file.path().display()) }
@@ -49,14 +39,14 @@ fn read_text(file: cli.File) -> Text {
   io.read_text(file.path()) catch e { fail Failure { message: "{e.unquoted()}" } }
 }
 
-fn open_pins(file: cli.File, edit board: Board) -> PinsFile {
+fn open_pins(file: cli.File, edit board: Board) -> Saver {
   {
     // A save replaces the file, and what's printed would then go to the old one, and be lost.
     if io.is_same_file(file.path(), "/dev/stdout") {
       fail Failure { message: "the pull list and the pins would go to one file" }
     }
 
-    PinsFile.open(file.path(), edit board)
+    Saver.open(file.path(), edit board)
   } catch e {
     fail match e {
       Failure(failure) => failure
@@ -75,75 +65,9 @@ fn load(options: Options) -> (State, Sources) {
   }
 
   var board = Board.new(wall, salvage.designs)
-  pins = if options.pins is some(file) { open_pins(file, edit board) } else { none }
+  saver = if options.pins is some(file) { open_pins(file, edit board) } else { none }
   sources = Sources { stock: options.stock.path(), panel: options.panel.path(), panel_text }
-  (State { app: App.new(board, palette), pins }, sources)
-}
-
-fn moved(name: Str, reason: Str) -> Failure {
-  Failure { message: "the pins are in {name}, since {reason}" }
-}
-
-fn State.save(edit self) {
-  edit file = @pins else return
-  file.save(@app.board) catch e {
-    reason = match e {
-      io.Error(problem) => problem.unquoted()
-      tasks.StopReport(report) => "{report}"
-    }
-
-    @save_failure = Failure { message: "can't save the pins: {reason}" }
-    return
-  }
-
-  @save_failure =
-    file.unsaved_name().map(name => moved(name, "another program has changed their file"))
-}
-
-// Nothing is tried again after this, so a file that can't be written is given up for a new one.
-fn State.save_at_end(edit self) {
-  if edit @pins is some(file) { file.check_at_end(@app.board, @app.pinned_in_run) }
-  @save()
-
-  if not @is_behind() { return }
-  edit file = @pins else return
-  {
-    file.move_to_unsaved()
-    file.save(@app.board)
-  } catch _ {
-    return  // The first failure is the one to report.
-  }
-
-  @save_failure = file.unsaved_name().map(name => moved(name, "their file can't be written"))
-}
-
-fn State.is_behind(self) -> Bool { @pins is some(file) and file.is_behind(@app.board) }
-
-// The timer only fires when no key is waiting, so each key looks at the clock too.
-fn State.save_if_overdue(edit self) {
-  if @is_behind() and @save_deadline is some(deadline) and Clock.monotonic() < deadline { return }
-  @save()
-
-  // The key that comes next may make a pin.
-  @save_deadline = Clock.monotonic() + save_interval
-}
-
-// The work goes on after a save fails, since the pull list can still be printed, and the save is
-// tried again.
-fn autosave(edit state: State) {
-  if state.is_behind() and ui.every("save", save_interval) { state.save() }
-
-  ui.intercept_keys(event => {
-    // Ctrl-Z stops the timer, so save first, and then let the key suspend the program.
-    if event is :key(:char('z'), :ctrl) { state.save() } else { state.save_if_overdue() }
-
-    // After a signal, keys that were typed ahead would use up the time that's left to save.
-    tasks.is_canceled()
-  })
-
-  if state.save_failure is some(failure) {
-    ui.text(failure.message, style: Style { color: :red, bold: true })
-  }
+  (State { app: App.new(board, palette), saver }, sources)
 }
 
 // How long the program has to finish after a signal such as SIGTERM.
@@ -165,25 +89,28 @@ fn run_on_screen(edit state: State, sources: Sources) -> ui.Ending {
         options,
         (edit draft, edit provider) => with ui.View = edit provider {
           view.show(edit draft.app, (edit app) => sources.read_stock_again(edit app))
-          autosave(edit draft)
+          saving.autosave(edit draft.saver, draft.app.board)
         },
       )
 
       // Until the terminal is given back, a second Ctrl-C can't end the program as it saves.
-      as_cleanup(() => state.save_at_end())
+      if edit state.saver is some(saver) { as_cleanup(() => saver.finish(state.app)) }
       ended
     })
   })
 
   // If a signal stopped the program, it exits by that signal once main has returned. That mustn't
   // hide a failed save's exit code.
-  if received is some(signal) and state.save_failure is none { Signals.exit_with_signal(signal) }
+  if received is some(signal) and state.saver?.warning() is none {
+    Signals.exit_with_signal(signal)
+  }
+
   ending
 }
 
 // Whatever else has gone wrong, the closing message says what became of the pins.
 fn State.failure(self, message: Str) -> Failure {
-  about_pins = if @save_failure is some(failure) { ", and {failure.message}" } else { "" }
+  about_pins = if @saver?.warning() is some(warning) { ", and {warning}" } else { "" }
   Failure { message: message + about_pins }
 }
 
@@ -210,7 +137,7 @@ fn run(options: Options) -> u8 {
     }
   }
 
-  if state.save_failure is some(failure) { fail failure }
+  if state.saver?.warning() is some(message) { fail Failure { message } }
   match ending {
     :quit => 0
     :interrupted => 130  // as a shell reports Ctrl-C

@@ -1,11 +1,9 @@
 // How the program starts and ends.
-import tasks
 import server/scenarios { read_file, write_file }
-import ./helpers { load_board, sample_panel, sample_stock }
+import ./helpers { sample_stock }
 import ./machine_helpers {
   complaint, one_pin, press, pull_list_after, screen, start, with_pins, with_samples, without_pins,
 }
-import ./pins_file
 import ./screen_helpers { ctrl_c, side_rows, status_line }
 
 test "q prints the pull list, and nothing else" with scenarios {
@@ -79,38 +77,4 @@ test "a terminal with few colors starts in the close-up" with scenarios {
   with_samples(settings.map(setting => setting[..]), () => {
     expect screen(start()).contains("::::") == is_close_up
   })
-}
-
-fn sample_state(pins_path: Path) -> State {
-  var (board, palette) = load_board(sample_stock, sample_panel)
-  pins = PinsFile.open(pins_path, edit board)
-  State { app: App.new(board, palette), pins }
-}
-
-// A key takes no time on the simulated machine, so this sleeps for each one of a burst.
-test "however slow the keys are, none is handled while a pin has waited 250 ms" (
-  choices: [u8; 12],
-  delays: [u8; 5],
-) with Fs, Disk, FileInfo, FileControl = system.FakeDisk.new() {
-  keys = choices.map(choice => ["\r\rn", "\r\r", "u", "n", "z", "pp", "x"][choice % 7]).join("")
-  var state = sample_state("p"), session = ui.Session.new((80, 24))
-  var last_in_step = Clock.monotonic(), waits = List<Duration>()
-  session.send_keys(keys, uses_alt: false)
-  _ = session.render((edit provider) => with ui.View = edit provider {
-    view.show(edit state.app, (edit _) => {})
-    autosave(edit state)
-    ui.intercept_keys(_ => {
-      saved = Fs.files.get("p")?.utf8_lossy() else "panel Stair at Rua das Flores\n"
-      if saved == pins_file.text(state.app.board, pins_file.Comments {}) {
-        last_in_step = Clock.monotonic()
-      }
-
-      waits.push(Clock.monotonic() - last_in_step)
-      _ = tasks.sleep(2ms * delays[waits.size % delays.size])
-      false
-    })
-  })
-
-  expect waits.size == keys.size
-  expect waits.filter(waited => waited >= 250ms) == []
 }

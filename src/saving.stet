@@ -1,10 +1,55 @@
-// Keeps the pins between runs.
+// Keeps the pins between runs. This module alone decides when they're saved and where, and writes.
+//
+// When: a save is due once the pins differ from the saved ones, or the last save failed. `autosave`
+// makes it while the screen is up. `finish` makes the last one, which is also due if the file has
+// since gone or lost a pin.
+//
+// Where: to the pins file, until another program changes that, and from then on to an .unsaved file
+// beside it. The last save goes to a new .unsaved file too, if it can't be made where it should.
 import io
 import tasks
+import extra/term_ui as ui
+import extra/tui { Style }
+import ./app { App }
 import ./board { Board, Pin }
 import ./face { Turn }
 import ./panel { Place }
 import ./pins_file { Comments }
+
+const save_interval = 250ms
+
+// A design is known by its name, since its position changes when the stock is read again.
+type NamedPins = Map<Place, (Text, Turn)>
+
+fn named_pins(board: Board) -> Frozen<NamedPins> {
+  var named = NamedPins()
+  for gap, pin in board.pins { named[gap] = (board.stock.value[pin.design].name, pin.turn) }
+  Frozen.of(named)
+}
+
+fn has_pin(named: NamedPins, board: Board, gap: Place, pin: Pin) -> Bool {
+  named.get(gap) is some((name, turn))
+    and name == board.stock.value[pin.design].name
+    and turn == pin.turn
+}
+
+type LastSave =
+  | none_yet
+  | done
+  // It may or may not have replaced the file. The text says why it failed.
+  | failed(Text)
+  // It failed at the end, and was then made in a new .unsaved file.
+  | rescued
+
+pub type Saver {
+  path: Path,
+  comments: Frozen<Comments>,
+  // The pins that were last read or saved.
+  saved: Frozen<NamedPins>,
+  last_save: LastSave = :none_yet,
+  // When a save next has to come before a key. It's none until the first key.
+  deadline: MonotonicTime? = none,
+}
 
 // The file that saves go to, and what it may hold if nobody else has written to it.
 data Target {
@@ -28,54 +73,145 @@ shared port CurrentTarget = Memory { get, set }
 
 default CurrentTarget = Memory {}
 
-// A design is known by its name, since its position changes when the stock is read again.
-type NamedPins = Map<Place, (Text, Turn)>
-
-fn named_pins(board: Board) -> Frozen<NamedPins> {
-  var named = NamedPins()
-  for gap, pin in board.pins { named[gap] = (board.stock.value[pin.design].name, pin.turn) }
-  Frozen.of(named)
-}
-
-fn has_pin(named: NamedPins, board: Board, gap: Place, pin: Pin) -> Bool {
-  named.get(gap) is some((name, turn))
-    and name == board.stock.value[pin.design].name
-    and turn == pin.turn
-}
-
-pub type PinsFile {
-  path: Path,
-  comments: Frozen<Comments>,
-  // The pins that were last read or saved.
-  saved: Frozen<NamedPins>,
-  // The file may not have those, so it's saved again even if the pins have since been put back.
-  is_in_doubt: Bool = false,
-  has_saved: Bool = false,
-}
-
 // Puts the file's pins on the board. A missing file has none.
-pub fn PinsFile.open(take path: Path, edit board: Board) -> PinsFile {
+pub fn Saver.open(take path: Path, edit board: Board) -> Saver {
   contents: Text? = io.read_text(path) catch io.Error { reason: :missing, .. } { none }
   comments = pins_file.restore(contents else "", edit board)
   CurrentTarget.set(Target { known: contents })
-  PinsFile { path, comments: Frozen.of(comments), saved: named_pins(board) }
+  Saver { path, comments: Frozen.of(comments), saved: named_pins(board) }
 }
 
-pub fn PinsFile.is_behind(self, board: Board) -> Bool {
-  @is_in_doubt
+// What the screen and the closing message say, unless the pins are going to their own file.
+pub fn Saver.warning(self) -> Text? {
+  why = match @last_save {
+    :failed(reason) => return "can't save the pins: {reason}"
+    :rescued => "their file can't be written"
+    :none_yet | :done => "another program has changed their file"
+  }
+
+  @unsaved_name().map(name => "the pins are in {name}, since {why}")
+}
+
+// When to save
+
+// After a failure, one is due even if the pins have been put back as they were.
+fn Saver.is_due(self, board: Board) -> Bool {
+  @last_save is :failed(_)
     or @saved.value.size != board.pins.size
     or not board.pins.all((gap, pin) => has_pin(@saved.value, board, gap, pin))
 }
 
-fn PinsFile.target_path(self) -> Path { CurrentTarget.get().unsaved_path else @path }
+// The work goes on after a save fails, since the pull list can still be printed, and the save is
+// tried again.
+pub fn Saver.save_if_due(edit self, board: Board) {
+  if @is_due(board) { @save(board) }
+}
+
+// The timer only fires when no key is waiting, so each key looks at the clock too.
+fn Saver.save_if_overdue(edit self, board: Board) {
+  if @is_due(board) {
+    if @deadline is some(deadline) and Clock.monotonic() < deadline { return }
+    @save(board)
+  }
+
+  // The key that comes next may make a pin.
+  @deadline = Clock.monotonic() + save_interval
+}
+
+// The part of the view that saves, and shows any warning. A run with no pins file has no saver.
+pub fn autosave(edit saver: Saver?, board: Board) {
+  if edit saver is some(own) and own.is_due(board) and ui.every("save", save_interval) {
+    own.save(board)
+  }
+
+  ui.intercept_keys(event => {
+    if edit saver is some(own) {
+      // Ctrl-Z stops the timer, so save first, and then let the key suspend the program.
+      if event is :key(:char('z'), :ctrl) {
+        own.save_if_due(board)
+      } else {
+        own.save_if_overdue(board)
+      }
+    }
+
+    // After a signal, keys that were typed ahead would use up the time that's left to save.
+    tasks.is_canceled()
+  })
+
+  if saver?.warning() is some(warning) {
+    ui.text(warning, style: Style { color: :red, bold: true })
+  }
+}
+
+// Whether the file that the run has saved to is gone or can't be read, or lacks a pin that it has
+// to have. The pins file has to have those that this run made. An .unsaved file has to have them
+// all, since the closing message says that it does.
+fn Saver.has_lost_pins(self, app: App) -> Bool {
+  held = read_if_file(@target_path()) catch _ { none }
+  target = CurrentTarget.get()
+  is_unsaved = target.unsaved_path is not none
+  if held is none and (@last_save is :done or is_unsaved) { return true }
+
+  // A file that nobody has changed has the pins, even if they were typed in another way.
+  if held is some(bytes) and bytes == target.known?.bytes { return false }
+
+  lines = Set.of((held?.utf8() else "").lines().map(line => "{line}\n"))
+  app.board.pins.any((gap, _) => {
+    (is_unsaved or app.pinned_in_run.has(gap)) and not lines.has(pins_file.pin_line(app.board, gap))
+  })
+}
+
+// Nothing is tried again after this, so a file that can't be written is given up for a new one.
+pub fn Saver.finish(edit self, app: App) {
+  if @is_due(app.board) or @has_lost_pins(app) { @save(app.board) }
+  if @last_save is not :failed(_) { return }
+
+  {
+    @move_to_unsaved()
+    @store(app.board)
+  } catch _ {
+    return  // The first failure is the one to report.
+  }
+
+  @last_save = :rescued
+}
+
+// Where to save, and how
+
+fn Saver.save(edit self, board: Board) {
+  @store(board) catch e {
+    @last_save = :failed(match e {
+      io.Error(problem) => problem.unquoted()
+      tasks.StopReport(report) => "{report}"
+    })
+
+    return
+  }
+
+  @last_save = :done
+}
+
+// Puts the pins in the target, or in a new .unsaved file if another program has changed that.
+fn Saver.store(edit self, board: Board) {
+  latest = pins_file.text(board, @comments.value)
+
+  // A save can come just before a key, which would be lost if a crash here ended the same task.
+  tasks.isolated(() => {
+    while not @replace_own(latest) { @move_to_unsaved() }
+  })
+
+  @saved = named_pins(board)
+}
+
+fn Saver.target_path(self) -> Path { CurrentTarget.get().unsaved_path else @path }
 
 // Where the pins are saved, once that's no longer the pins file.
-pub fn PinsFile.unsaved_name(self) -> Text? {
+pub fn Saver.unsaved_name(self) -> Text? {
   CurrentTarget.get().unsaved_path.map(path => Text(path.display().trim_prefix("./")))
 }
 
 // Sends all later saves to the first .unsaved name that's free.
-pub fn PinsFile.move_to_unsaved(self) {
+fn Saver.move_to_unsaved(self) {
   var path: Path = "{@path}.unsaved", number = 1
   while io.stat_no_follow(path) is not none {
     number += 1
@@ -102,6 +238,7 @@ fn create_if_missing(path: Path, contents: Str) -> Bool {
 // A file that's missing can be made again.
 fn is_replaceable(held: [u8]?, known: Text?) -> Bool { held is none or held == known?.bytes }
 
+// Nothing else may write a file, as package.stet and a claim in main.stet see to.
 fn write(path: Path, latest: Str, known: Text?) {
   if create_if_missing(path, latest) { return }
   io.update(path, wait: 1s, held => {
@@ -120,7 +257,7 @@ fn settle_failed_save(held: [u8]?) {
 
 // Returns false, and leaves the file alone, if another run or an editor has changed it, even to
 // `latest`.
-fn PinsFile.replace_own(self, latest: Text) -> Bool {
+fn Saver.replace_own(self, latest: Text) -> Bool {
   // Without a read on each side of a write that fails, their text could be taken for that write's.
   path = @target_path()
   held = read_if_file(path)
@@ -144,40 +281,4 @@ fn PinsFile.replace_own(self, latest: Text) -> Bool {
 
   CurrentTarget.set(Target { ..target, known: latest })
   true
-}
-
-pub fn PinsFile.save(edit self, board: Board) {
-  if not @is_behind(board) { return }
-
-  latest = pins_file.text(board, @comments.value)
-  @is_in_doubt = true
-
-  // A save can come just before a key, which would be lost if a crash here ended the same task.
-  tasks.isolated(() => {
-    while not @replace_own(latest) { @move_to_unsaved() }
-  })
-
-  @saved = named_pins(board)
-  @is_in_doubt = false
-  @has_saved = true
-}
-
-// Makes another save due if, since the last one, the file has gone, can't be read, or has lost a
-// pin that it has to have. The pins file has to have those that this run made. An .unsaved file has
-// to have them all, since the closing message says that it does.
-pub fn PinsFile.check_at_end(edit self, board: Board, pinned_in_run: Set<Place>) {
-  held = read_if_file(@target_path()) catch _ { none }
-  target = CurrentTarget.get()
-
-  // A file that nobody has changed has the pins, even if they were typed in another way.
-  if held is some(bytes) and bytes == target.known?.bytes { return }
-
-  is_unsaved = target.unsaved_path is not none
-  is_gone = held is none and (@has_saved or is_unsaved)
-  lines = Set.of((held?.utf8() else "").lines().map(line => "{line}\n"))
-  has_lost_pin = board.pins.any((gap, _) => {
-    (is_unsaved or pinned_in_run.has(gap)) and not lines.has(pins_file.pin_line(board, gap))
-  })
-
-  if is_gone or has_lost_pin { @is_in_doubt = true }
 }

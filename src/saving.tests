@@ -3,12 +3,13 @@
 import system
 import unix
 import server/scenarios { becomes_true, read_file, wait, write_file }
-import ./helpers { at, design_of, panel_of }
+import ./helpers { at, design_of, load_board, panel_of, sample_panel, sample_stock }
 import ./machine_helpers {
   complaint, expect_to_show, one_pin, pull_list_after, screen, start, two_pins, with_pins,
   with_samples,
 }
 import ./screen_helpers { ctrl_c, ctrl_z, escape, right, up }
+import ./view
 
 test "pins are saved as they're made, so even a killed run can be carried on" with scenarios {
   with_samples(() => {
@@ -36,6 +37,34 @@ test "a pin is saved within a quarter of a second, even while keys keep coming" 
 
     expect read_file("stair.pins") == one_pin
   })
+}
+
+// A key takes no time on the simulated machine, so this sleeps for each one of a burst.
+test "however slow the keys are, none is handled while a pin has waited 250 ms" (
+  choices: [u8; 12],
+  delays: [u8; 5],
+) with Fs, Disk, FileInfo, FileControl = system.FakeDisk.new() {
+  keys = choices.map(choice => ["\r\rn", "\r\r", "u", "n", "z", "pp", "x"][choice % 7]).join("")
+  var (board, palette) = load_board(sample_stock, sample_panel)
+  var saver: Saver? = Saver.open("p", edit board)
+  var app = App.new(board, palette), session = ui.Session.new((80, 24))
+  var last_in_step = Clock.monotonic(), waits = List<Duration>()
+  session.send_keys(keys, uses_alt: false)
+  _ = session.render((edit provider) => with ui.View = edit provider {
+    view.show(edit app, (edit _) => {})
+    autosave(edit saver, app.board)
+    ui.intercept_keys(_ => {
+      saved = Fs.files.get("p")?.utf8_lossy() else "panel Stair at Rua das Flores\n"
+      if saved == pins_file.text(app.board, Comments {}) { last_in_step = Clock.monotonic() }
+
+      waits.push(Clock.monotonic() - last_in_step)
+      _ = tasks.sleep(2ms * delays[waits.size % delays.size])
+      false
+    })
+  })
+
+  expect waits.size == keys.size
+  expect waits.filter(waited => waited >= 250ms) == []
 }
 
 test "no control key keeps a pin from being saved in time" with scenarios {
@@ -139,12 +168,11 @@ test "a save is due when a pin's design has another name, and not when it has mo
     design_of("two  tone", "bw bw"),
     design_of("blue", "bb bb"),
   ])
-  var file = PinsFile.open("p", edit board)
+  saver = Saver.open("p", edit board)
   board = board.restocked([design_of("blue", "bb bb"), design_of("navy", "bb bb")], 2)
-  file.check_at_end(board, Set())
-  expect not file.is_behind(board)
+  expect not saver.is_due(board) and not saver.has_lost_pins(App.new(board, Map()))
 
   // Navy stands where blue did.
   board.pin(at("B1"), each(Pin { design: 1, turn: :upright }, Pin { design: 0, turn: :half }))
-  expect file.is_behind(board)
+  expect saver.is_due(board)
 }

@@ -6,7 +6,7 @@ import ./board { Board, Pin }
 import ./helpers { design_of, panel_of }
 import ./model { Small }
 import ./panel { Place }
-import ./saving { PinsFile }
+import ./saving { Saver }
 
 // Nothing in a comment is tidied, as it is in the other lines.
 const wordings: List<Text> = [
@@ -73,7 +73,7 @@ test "every save has each comment, word for word and in its place" (
   io.save("pins", if is_from_windows { "\u{feff}" + typed.join("\r\n") } else { typed.join("\n") })
   stock = [0, 1].map(design => design_of("d{design}", "bb bb", copies: 4))
   var board = Board.new(panel_of(["_, _, _, _"]), stock)
-  var opened = PinsFile.open("pins", edit board)
+  var saver = Saver.open("pins", edit board)
   for step in steps {
     before = copy pins
     match step {
@@ -88,7 +88,8 @@ test "every save has each comment, word for word and in its place" (
       }
     }
 
-    opened.save(board)
+    saver.save_if_due(board)
+    expect saver.warning() is none
     if pins != before { expect io.read_text("pins") == expected(file, pins) }
   }
 }

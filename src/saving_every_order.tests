@@ -1,12 +1,11 @@
 // Tries every short story of pins, saves and another program's edits, and looks at the files that
 // each one leaves. The steps of saving_random_edits.tests seldom come in the few orders that
 // matter.
-import io
 import system { FakeDisk }
 import ./app { App }
 import ./board { Board }
 import ./helpers { design_of, panel_of }
-import ./saving { PinsFile }
+import ./saving { Saver }
 
 with Fs, Disk, FileInfo, FileControl = FakeDisk.new()
 
@@ -29,7 +28,7 @@ fn contents(name: Str) -> Text? { Fs.files.get(name)?.utf8_lossy() }
 
 data Story {
   app: App,
-  file: PinsFile,
+  saver: Saver,
   // The lines of the pins that the run has.
   pins: Set<Text>,
   // Whether the run has made a pin at A1, and left it there.
@@ -54,13 +53,13 @@ fn Story.new(take pins: Set<Text>) -> Story {
   for name, text in ours { Fs.write_file(name, text) }
 
   var board = Board.new(panel_of(["_, _"]), [design_of("d", "bb bb", copies: 2)])
-  file = PinsFile.open("p", edit board)
+  saver = Saver.open("p", edit board)
   var app = App.new(board, Map())
   app.move(:left)
-  Story { app, file, pins, first_pins: pins, ours }
+  Story { app, saver, pins, first_pins: pins, ours }
 }
 
-fn Story.file_in_use(self) -> Text { @file.unsaved_name() else "p" }
+fn Story.file_in_use(self) -> Text { @saver.unsaved_name() else "p" }
 
 fn Story.edit_file(edit self, text: Str) {
   name = @file_in_use()
@@ -73,6 +72,17 @@ fn Story.check_files(edit self) {
   for name, text in @theirs { expect contents(name) == text }
   name = @file_in_use()
   if not @theirs.has(name) and contents(name) is some(text) { @ours[name] = text }
+}
+
+// The warning, if it says that a save failed.
+fn Story.failure(self) -> Text? {
+  warning = try @saver.warning()
+  if warning.ends_with("another program has changed their file") { none } else { warning }
+}
+
+fn Story.expect_saved(edit self) {
+  expect @failure() is none
+  if @pins != @first_pins { @has_saved = true }
 }
 
 fn Story.take_step(edit self, step: Step) {
@@ -89,12 +99,13 @@ fn Story.take_step(edit self, step: Step) {
       @has_made_pin = false
     }
     :save => {
-      @file.save(@app.board)
-      if @pins != @first_pins { @has_saved = true }
+      @saver.save_if_due(@app.board)
+      @expect_saved()
     }
     :save_to_full_disk => {
       Fs.free_bytes = 0
-      @file.save(@app.board) catch io.Error { reason: :full, .. } {}
+      @saver.save_if_due(@app.board)
+      if @failure() is some(reason) { expect reason.ends_with("the disk is full") }
       Fs.free_bytes = 1 << 20
     }
     :add_note => @edit_file("{contents(@file_in_use()) else ""}# note\n")
@@ -113,8 +124,9 @@ test "no story of four steps and an ending loses another program's change, or a 
   var story = Story(Set.of(each([], [Text(pin_at_a1), "pin B1 0 d"])))
   for _ in 0..4 { story.take_step(each(Step.all)) }
   was_gone = contents(story.file_in_use()) is none
-  story.file.check_at_end(story.app.board, story.app.pinned_in_run)
-  story.take_step(:save)
+  story.saver.finish(story.app)
+  story.expect_saved()
+  story.check_files()
 
   saved = contents(story.file_in_use())
   lines = (saved else "").lines()
@@ -122,7 +134,7 @@ test "no story of four steps and an ending loses another program's change, or a 
   if story.has_saved and was_gone { expect saved == text_with(story.pins) }
 
   // The closing message says that the pins are in this one.
-  if story.file.unsaved_name() is not none {
+  if story.saver.unsaved_name() is not none {
     expect saved is not none and story.pins.all(line => lines.has(line))
   }
 }
