@@ -7,6 +7,7 @@ import ./panel { Panel, Place }
 import ./picture { Zoom }
 import ./pull_list
 import ./ranking { Candidate, Narrowing }
+import ./restock { have_same_pins, restocked }
 import ./stock { Design }
 import ./stock_file { Palette }
 
@@ -279,7 +280,7 @@ pub fn App.unpin(edit self) {
 pub fn App.restock(edit self, take stock: List<Design>, grid_size: Size, take palette: Palette) {
   require @mode is :browsing
   proved require every design in stock { design.face.size() == grid_size }
-  claim @board.has_pins_of(old @board) and @cursor == old @cursor and @zoom == old @zoom
+  claim have_same_pins(@board, old @board) and @cursor == old @cursor and @zoom == old @zoom
   claim identical(@board.panel.value, Panel {
     ..(old @board).panel.value,
     grid_size: @board.panel.grid_size,
@@ -291,7 +292,7 @@ pub fn App.restock(edit self, take stock: List<Design>, grid_size: Size, take pa
 
   claim if fails { identical(self, old self) }
 
-  @board = @board.restocked(stock, grid_size)
+  @board = restocked(@board, stock, grid_size)
   @choice_counts.clear()
   @palette = Frozen.of(palette)
   @notice = Notice {

@@ -10,11 +10,20 @@ import ./stock { Design }
 // `design` is a position in the stock.
 pub data Pin { design: Size, turn: Turn }
 
-pub table Refusal | message: Str {
-  not_a_gap       | "there's no gap there"
-  out_of_stock    | "the stock has no copies of it"
-  none_left       | "every copy is pinned elsewhere"
-  clashes         | "it breaks a neighbor's lines"
+// Why a design has no copy for a gap.
+pub table Shortage | message: Str {
+  out_of_stock     | "the stock has no copies of it"
+  none_left        | "every copy is pinned elsewhere"
+}
+
+pub type Refusal = not_a_gap | no_copy(Shortage) | clashes
+
+pub fn Refusal.message(self) -> Text {
+  match self {
+    :not_a_gap => "there's no gap there"
+    :no_copy(shortage) => shortage.message
+    :clashes => "it breaks a neighbor's lines"
+  }
 }
 
 // What shows on one edge of a place, given what's pinned there.
@@ -111,6 +120,14 @@ pub fn Board.new(take panel: Panel, take stock: List<Design>) -> Board {
   Board { panel: Frozen.of(panel), stock: Frozen.of(stock), pins: Map(), pin_counts }
 }
 
+// The same stock with another panel, and nothing pinned.
+pub fn Board.with_panel(self, take panel: Panel) -> Board {
+  require panel.grid_size == @panel.grid_size
+
+  pin_counts = List.filled(@stock.value.size, 0)
+  Board { panel: Frozen.of(panel), stock: @stock, pins: Map(), pin_counts }
+}
+
 pub data PinnedGap { gap: Place, pin: Pin }
 
 // Every pin once, in reading order.
@@ -135,39 +152,26 @@ pub fn Board.laid(self, pin: Pin) -> Laid {
   Laid { face: @stock.value[pin.design].face, turn: pin.turn }
 }
 
-// The tile that survived at this place, or that these pins put there.
-fn Board.tile_among(self, pins: Map<Place, Pin>, place: Place) -> Laid? {
-  if pins.get(place) is some(pin) { return @laid(pin) }
+// The tile that survived at this place, or that's pinned there.
+pub fn Board.tile_at(self, place: Place) -> Laid? {
+  if @pins.get(place) is some(pin) { return @laid(pin) }
 
   :survivor(face, turn) = try @panel.slots.get(place) else return none
   Laid { face: face.value, turn }
 }
 
-pub fn Board.tile_at(self, place: Place) -> Laid? { @tile_among(@pins, place) }
-
 // An open gap shows only unknown cells, and so does a place that's off the panel.
-fn Board.on_edge(self, pins: Map<Place, Pin>, place: Place, side: Side, along: Size) -> Cell {
+fn Board.on_edge(self, place: Place, side: Side, along: Size) -> Cell {
   require along < @panel.grid_size
-  claim result == shown(@panel.value, @stock.value, pins.get(place), place, side, along)
+  claim result == shown(@panel.value, @stock.value, @pins.get(place), place, side, along)
 
-  tile = @tile_among(pins, place) else return :unknown
+  tile = @tile_at(place) else return :unknown
   tile.face.on_edge(tile.turn, side, along)
 }
 
-fn Board.facing(self, pins: Map<Place, Pin>, place: Place, side: Side) -> List<Cell> {
+fn Board.facing(self, place: Place, side: Side) -> List<Cell> {
   other = place.neighbor(side) else return List.filled(@panel.grid_size, Cell.unknown)
-  List.filled_by(@panel.grid_size, along => @on_edge(pins, other, opposite(side), along))
-}
-
-// These pins stand in for the board's own, and needn't obey the rules.
-fn Board.border_among(self, pins: Map<Place, Pin>, place: Place) -> Border {
-  Border {
-    top: @facing(pins, place, :top),
-    right: @facing(pins, place, :right),
-    bottom: @facing(pins, place, :bottom),
-    left: @facing(pins, place, :left),
-    drift: @panel.drift,
-  }
+  List.filled_by(@panel.grid_size, along => @on_edge(other, opposite(side), along))
 }
 
 // The cells that a tile in this place has to meet.
@@ -186,7 +190,13 @@ pub fn Board.border(self, place: Place) -> Border {
     }
   }
 
-  @border_among(@pins, place)
+  Border {
+    top: @facing(place, :top),
+    right: @facing(place, :right),
+    bottom: @facing(place, :bottom),
+    left: @facing(place, :left),
+    drift: @panel.drift,
+  }
 }
 
 // Some of the cells on the joint with one neighbor.
@@ -274,6 +284,13 @@ pub fn Board.spare_copies(self, design: Size, gap: Place) -> Int {
   @stock.value[design].copies - @pin_counts[design] + if is_here { 1 } else { 0 }
 }
 
+pub fn Board.shortage(self, design: Size, gap: Place) -> Shortage? {
+  require design < @stock.value.size
+
+  if @stock.value[design].copies == 0 { return :out_of_stock }
+  if @spare_copies(design, gap) <= 0 { :none_left } else { none }
+}
+
 pub spec fn Board.allows(self, gap: Place, pin: Pin) -> Bool {
   pin.design < @stock.value.size
     and @panel.is_gap(gap)
@@ -317,16 +334,15 @@ pub fn Board.pin(edit self, gap: Place, pin: Pin) {
     not meets(@stock.value[pin.design].face, pin.turn, @border(gap))
   }
 
-  claim if fails :out_of_stock { @stock.value[pin.design].copies == 0 }
-  claim if fails :none_left {
+  claim if fails :no_copy(:out_of_stock) { @stock.value[pin.design].copies == 0 }
+  claim if fails :no_copy(:none_left) {
     0
       < @stock.value[pin.design].copies
       <= @pins.count((place, other) => place != gap and other.design == pin.design)
   }
 
   if not @panel.is_gap(gap) { fail Refusal.not_a_gap }
-  if @stock.value[pin.design].copies == 0 { fail Refusal.out_of_stock }
-  if @spare_copies(pin.design, gap) <= 0 { fail Refusal.none_left }
+  if @shortage(pin.design, gap) is some(shortage) { fail Refusal.no_copy(shortage) }
   if score(@stock.value[pin.design].face, pin.turn, @border(gap)) is none { fail Refusal.clashes }
 
   prove every side: Side, other: Place, along: Size {
@@ -357,79 +373,4 @@ pub fn Board.unpin(edit self, gap: Place) {
   }
 
   if @pins.swap_remove(gap) is some(removed) { @pin_counts[removed.design] -= 1 }
-}
-
-// The same gaps are pinned, each with a design of the same name and at the same turn.
-pub spec fn Board.has_pins_of(self, other: Board) -> Bool {
-  every gap: Place { @named_pin(gap) == other.named_pin(gap) }
-}
-
-spec fn Board.named_pin(self, gap: Place) -> (Str, Turn)? {
-  pin = try @pins.get(gap)
-  design = try @stock.value.get(pin.design)
-  (design.name, pin.turn)
-}
-
-// The pins whose designs another stock has, by name, with their positions in that one.
-fn Board.pins_in(self, stock: [Design]) -> Map<Place, Pin> {
-  claim every gap, pin in result {
-    pin.design < stock.size and @named_pin(gap) == (stock[pin.design].name[..], pin.turn)
-  }
-
-  var found = Map<Place, Pin>()
-  for gap, pin in @pins {
-    name = @stock.value[pin.design].name
-    design = stock.find_where(other => other.name == name) else continue
-    found[gap] = Pin { design, turn: pin.turn }
-  }
-
-  found
-}
-
-// The neighbors that a tile would clash with among these pins, clockwise from the top.
-fn Board.clashes_among(self, pins: Map<Place, Pin>, gap: Place, pin: Pin) -> List<Place> {
-  (tile, border) = (@laid(pin), @border_among(pins, gap))
-  Side.all
-    .filter(side => count_on(tile.face, tile.turn, border, side, :clashes) > 0)
-    .filter_map(side => gap.neighbor(side))
-}
-
-pub type Loss = no_design | clashes_at(List<Place>) | refused(Refusal)
-
-// The first pin, in reading order, that the new stock has no place for.
-pub data LostPin { gap: Place, design_name: Text, loss: Loss }
-
-// The same panel and pins with another stock, in which each pin's design is found by its name. Only
-// a panel with no surviving tile can change its grid size.
-pub fn Board.restocked(self, take stock: List<Design>, grid_size: Size) -> Board {
-  proved require every design in stock { design.face.size() == grid_size }
-  claim if succeeds { result.has_pins_of(self) }
-  claim if succeeds {
-    identical(result.stock.value, old stock)
-      and identical(result.panel.value, Panel { ..@panel.value, grid_size })
-  }
-
-  var board = Board.new(Panel { ..copy @panel.value, grid_size }, stock)
-  carried = @pins_in(board.stock.value)
-  pinned = @pinned_gaps()
-  for at, each in pinned {
-    invariant every done in 0..at {
-      board.named_pin(pinned[done].gap) == @named_pin(pinned[done].gap)
-    }
-
-    invariant every place, _ in board.pins { @pins.has(place) }
-
-    (gap, design_name) = (each.gap, @stock.value[each.pin.design].name)
-    pin = carried.get(gap) else fail LostPin { gap, design_name, loss: :no_design }
-
-    // The board has only the earlier pins so far, and this one may clash with a later one.
-    neighbors = board.clashes_among(carried, gap, pin)
-    if not neighbors.is_empty() and board.spare_copies(pin.design, gap) > 0 {
-      fail LostPin { gap, design_name, loss: :clashes_at(neighbors) }
-    }
-
-    board.pin(gap, pin) catch refusal { fail LostPin { gap, design_name, loss: :refused(refusal) } }
-  }
-
-  board
 }

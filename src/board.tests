@@ -35,7 +35,7 @@ test "copies run out, whatever the turn, and come back when a pin is replaced" {
   var board = Board.new(panel_of(["_, _, _"]), stock)
   board.pin(at("A1"), first)
   board.pin(at("B1"), Pin { design: 0, turn: :half })
-  expect board.pin(at("C1"), first) fails :none_left
+  expect board.pin(at("C1"), first) fails :no_copy(:none_left)
 
   // Turning a pinned tile doesn't take another copy.
   board.pin(at("B1"), first)
@@ -45,38 +45,5 @@ test "copies run out, whatever the turn, and come back when a pin is replaced" {
 
 test "a design with no copies is never pinned" {
   var board = Board.new(panel_of(["_"]), [design_of("blue", "bb bb", copies: 0)])
-  expect board.pin(at("A1"), first) fails :out_of_stock
-}
-
-// Blue is pinned at B1, turned by a half, and upright at C1.
-fn two_blue_pins() -> Board {
-  stock: List<Design> = [design_of("blue", "bb bb", copies: 2), design_of("white", "ww ww")]
-  var board = Board.new(panel_of(["bb bb, _, _, _"]), stock)
-  board.pin(at("C1"), first)
-  board.pin(at("B1"), Pin { design: 0, turn: :half })
-  board
-}
-
-test "in a new stock, a pin's design is found by its name, and its copies are counted" {
-  stock: List<Design> = [design_of("navy", "bb bb"), design_of("blue", "b? bb", copies: 3)]
-  board = two_blue_pins().restocked(stock, 2)
-  expect board.pins
-    == Map.of_pairs([(at("B1"), Pin { design: 1, turn: :half }), (at("C1"), second)])
-  expect board.spare_copies(0, at("D1")) == 1 and board.spare_copies(1, at("D1")) == 1
-}
-
-test "a new stock is refused at the first pin that it has no place for" {
-  (design, gap, loss): (Design, Text, Loss) = each(
-    (design_of("Blue", "bb bb", copies: 2), "B1", :no_design),
-    (design_of("blue", "bb bb", copies: 0), "B1", :refused(:out_of_stock)),
-    (design_of("blue", "bb bb", copies: 1), "C1", :refused(:none_left)),
-    (design_of("blue", "bw bb", copies: 2), "B1", :clashes_at([at("A1")])),
-    // This still meets the wall, but not the other pin.
-    (design_of("blue", "wb bb", copies: 2), "B1", :clashes_at([at("C1")])),
-  )
-  expect two_blue_pins().restocked([design], 2) fails LostPin {
-    gap: at(gap),
-    design_name: "blue",
-    loss,
-  }
+  expect board.pin(at("A1"), first) fails :no_copy(:out_of_stock)
 }

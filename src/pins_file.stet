@@ -84,7 +84,7 @@ pub fn restore(saved: Str, edit board: Board) -> Comments {
     (gap, pin) = read_pin(line, gaps, board)
     if board.pins.has(gap) { fail line.mistake("this gap is pinned twice") }
     board.pin(gap, pin) catch refusal {
-      fail line.mistake("this can't be pinned: {refusal.message}")
+      fail line.mistake("this can't be pinned: {refusal.message()}")
     }
 
     pin_lines.push(PinLine { number: line.number, gap })

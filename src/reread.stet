@@ -2,6 +2,7 @@
 import io
 import ./app { App }
 import ./panel_file
+import ./restock { have_same_pins }
 import ./stock_file
 
 // The panel file is never read again, so `panel_text` is what it had at the start.
@@ -45,8 +46,8 @@ fn Sources.take_stock(self, edit app: App) {
   app.restock(salvage.designs, salvage.grid_size, palette) catch lost {
     why: Text = match lost.loss {
       :no_design => "the stock has no such design"
+      :no_copy(shortage) => shortage.message
       :clashes_at(neighbors) => "it clashes at {neighbors.map(place => place.name()).join(", ")}"
-      :refused(refusal) => refusal.message
     }
 
     fail Refused { reason: "{lost.design_name} can't stay pinned at {lost.gap.name()}: {why}" }
@@ -56,7 +57,7 @@ fn Sources.take_stock(self, edit app: App) {
 // Takes the whole of the new stock, or else none of it, and says which.
 pub fn Sources.read_stock_again(self, edit app: App) {
   require app.mode is :browsing
-  claim app.board.has_pins_of((old app).board)
+  claim have_same_pins(app.board, (old app).board)
   claim app.cursor == (old app).cursor and app.zoom == (old app).zoom
   claim never uses files except [files.read]
 

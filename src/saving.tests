@@ -8,6 +8,7 @@ import ./machine_helpers {
   complaint, expect_to_show, one_pin, pull_list_after, screen, start, two_pins, with_pins,
   with_samples,
 }
+import ./restock { restocked }
 import ./screen_helpers { ctrl_c, ctrl_z, escape, right, up }
 import ./view
 
@@ -169,7 +170,7 @@ test "a save is due when a pin's design has another name, and not when it has mo
     design_of("blue", "bb bb"),
   ])
   saver = Saver.open("p", edit board)
-  board = board.restocked([design_of("blue", "bb bb"), design_of("navy", "bb bb")], 2)
+  board = restocked(board, [design_of("blue", "bb bb"), design_of("navy", "bb bb")], 2)
   expect not saver.is_due(board) and not saver.has_lost_pins(App.new(board, Map()))
 
   // Navy stands where blue did.
