@@ -74,8 +74,8 @@ fn cell(app: App, candidate: Candidate, column: Size) {
   (text, is_doubtful) = match column {
     0 => (app.board.stock.value[candidate.pin.design].name, false)
     1 => ("{candidate.pin.turn.degrees}°", false)
-    2 if candidate.drifting == 0 => ("{candidate.agreement}", candidate.agreement == 0)
-    2 => ("{candidate.agreement}~{candidate.drifting}", candidate.agreement == 0)
+    2 if candidate.drifting == 0 => ("{candidate.agreeing}", candidate.agreeing == 0)
+    2 => ("{candidate.agreeing}~{candidate.drifting}", candidate.agreeing == 0)
     3 if candidate.millimeters_off == 0 => ("exact", false)
     3 => ("{candidate.millimeters_off}mm", true)
     _ if candidate.has_same_glaze => ("same", false)
@@ -105,11 +105,11 @@ fn details(app: App, candidate: Candidate) {
   describe_tile(app, candidate.pin)
 
   // A candidate has no clashes, so each of its other edge cells is unknown.
-  unknown = "{4 * app.board.panel.grid_size - candidate.agreement - candidate.drifting} unknown"
+  unknown = "{4 * app.board.panel.grid_size - candidate.agreeing - candidate.drifting} unknown"
   drifting = candidate.drifting.with_noun("drifts", "drift")
   others = if candidate.drifting == 0 { unknown } else { "{drifting}, {unknown}" }
-  if candidate.agreement > 0 {
-    ui.text("{candidate.agreement.with_noun("edge cell agrees", "edge cells agree")}, {others}")
+  if candidate.agreeing > 0 {
+    ui.text("{candidate.agreeing.with_noun("edge cell agrees", "edge cells agree")}, {others}")
   } else {
     why = if candidate.drifting == 0 { "all are unknown" } else { others }
     ui.text("No edge confirms it: {why}", style: caution)

@@ -145,7 +145,7 @@ fn gap_row(model: Model, spot: Int) -> Text {
 fn Screen.offer_row(self, offer: Offer) -> Text {
   size = if offer.off == 0 { "exact" } else { "{offer.off}mm" }
   glaze = if offer.is_matte { "other" } else { "same" }
-  edge = "{offer.agreement}{if offer.drifting == 0 { "" } else { "~{offer.drifting}" }}"
+  edge = "{offer.agreeing}{if offer.drifting == 0 { "" } else { "~{offer.drifting}" }}"
   "{@model.names[offer.design]} {90 * offer.turns}° {edge} {size} {glaze}"
 }
 
@@ -178,13 +178,13 @@ fn Screen.about(self, design: Int, turns: Int) -> List<Text> {
 
 fn Screen.details(self, offer: Offer) -> List<Text> {
   rest = match offer.drifting {
-    0 => "{12 - offer.agreement} unknown"
-    1 => "1 drifts, {11 - offer.agreement} unknown"
-    count => "{count} drift, {12 - offer.agreement - count} unknown"
+    0 => "{12 - offer.agreeing} unknown"
+    1 => "1 drifts, {11 - offer.agreeing} unknown"
+    count => "{count} drift, {12 - offer.agreeing - count} unknown"
   }
 
   @about(offer.design, offer.turns) + [
-    match offer.agreement {
+    match offer.agreeing {
       0 if offer.drifting == 0 => "No edge confirms it: all are unknown"
       0 => "No edge confirms it: {rest}"
       1 => "1 edge cell agrees, {rest}"

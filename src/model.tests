@@ -140,7 +140,7 @@ fn Model.excess(self, spot: Int, design: Int, turns: Int) -> (Int, Int) {
   (tile.0 - gap.0, tile.1 - gap.1)
 }
 
-pub data Offer { design: Int, turns: Int, agreement: Int, drifting: Int, off: Int, is_matte: Bool }
+pub data Offer { design: Int, turns: Int, agreeing: Int, drifting: Int, off: Int, is_matte: Bool }
 
 pub fn Model.ranked(self, spot: Int) -> List<Offer> {
   var offers = List<Offer>()
@@ -148,11 +148,11 @@ pub fn Model.ranked(self, spot: Int) -> List<Offer> {
     var seen = Set<(Grid, (Int, Int))>()
     for turns in 0..4 {
       look = (grid(tile.paint, turns), tile.size(turns))
-      if not seen.has(look) and @score(spot, design, turns) is some(agreement) {
+      if not seen.has(look) and @score(spot, design, turns) is some(agreeing) {
         (wider, taller) = @excess(spot, design, turns)
         off = wider.abs() + taller.abs()
         drifting = @joints(spot, design, turns).join("").count("~")
-        offers.push(Offer { design, turns, agreement, drifting, off, is_matte: tile.is_matte })
+        offers.push(Offer { design, turns, agreeing, drifting, off, is_matte: tile.is_matte })
       }
 
       seen.add(look)
@@ -160,7 +160,7 @@ pub fn Model.ranked(self, spot: Int) -> List<Offer> {
   }
 
   offers.sorted_by(
-    each => ((-each.agreement, each.drifting), each.off, each.is_matte, (each.design, each.turns))
+    each => ((-each.agreeing, each.drifting), each.off, each.is_matte, (each.design, each.turns))
   )
 }
 
@@ -172,7 +172,7 @@ pub fn Model.listed_pin(self, spot: Int) -> (Int, Int)? {
   (design, try looks.find(looks[turns]))
 }
 
-pub data Miss { design: Int, turns: Int, clashing: Int, agreement: Int }
+pub data Miss { design: Int, turns: Int, clashing: Int, agreeing: Int }
 
 pub fn Model.missed(self, spot: Int) -> List<Miss> {
   var tries = List<Miss>()
@@ -180,13 +180,13 @@ pub fn Model.missed(self, spot: Int) -> List<Miss> {
     if @pins.count((other, pin) => other != spot and pin.0 == design) >= tile.copies { continue }
     for turns in 0..4 {
       marks = @joints(spot, design, turns).join("")
-      tries.push(Miss { design, turns, clashing: marks.count("X"), agreement: marks.count("=") })
+      tries.push(Miss { design, turns, clashing: marks.count("X"), agreeing: marks.count("=") })
     }
   }
 
   // Once all the tries are in order, a design's first is its best.
   var best = List<Miss>()
-  for each in tries.sorted_by(miss => (miss.clashing, -miss.agreement, miss.design, miss.turns)) {
+  for each in tries.sorted_by(miss => (miss.clashing, -miss.agreeing, miss.design, miss.turns)) {
     if not best.any(miss => miss.design == each.design) { best.push(each) }
   }
 
@@ -379,7 +379,7 @@ test "pins, candidates, near misses and the pull list agree with the model" (
     found = ranking.candidates(board, place_of(spot)).map(each => Offer {
       design: each.pin.design,
       turns: each.pin.turn.degrees / 90,
-      agreement: each.agreement,
+      agreeing: each.agreeing,
       drifting: each.drifting,
       off: each.millimeters_off,
       is_matte: not each.has_same_glaze,
@@ -391,7 +391,7 @@ test "pins, candidates, near misses and the pull list agree with the model" (
       design: each.pin.design,
       turns: each.pin.turn.degrees / 90,
       clashing: each.clashing,
-      agreement: each.agreeing,
+      agreeing: each.agreeing,
     })
 
     expect missed == model.missed(spot)

@@ -8,7 +8,7 @@ import ./stock { Design }
 pub data Candidate {
   pin: Pin,
   // The number of edge cells that continue a neighbor's color.
-  agreement: Int,
+  agreeing: Int,
   // The number that find it a little to the side.
   drifting: Int,
   millimeters_off: Int,
@@ -65,7 +65,7 @@ spec fn is_scored(board: Board, gap: Place, candidate: Candidate) -> Bool {
     (design.dimensions.height, design.dimensions.width)
   }
 
-  candidate.agreement == cells_that(:agrees, design.face, turn, board.border(gap))
+  candidate.agreeing == cells_that(:agrees, design.face, turn, board.border(gap))
     and candidate.drifting == cells_that(:drifts, design.face, turn, board.border(gap))
     and candidate.millimeters_off == (width - hole.width).abs() + (height - hole.height).abs()
     and candidate.has_same_glaze == (design.glaze.key == board.panel.glaze.key)
@@ -139,7 +139,7 @@ fn unranked(board: Board, gap: Place) -> List<Candidate> {
     if board.spare_copies(at, gap) <= 0 { continue }
     scored = fits(design, border).map(fit => Candidate {
       pin: Pin { design: at, turn: fit.turn },
-      agreement: fit.score.agreeing,
+      agreeing: fit.score.agreeing,
       drifting: fit.score.drifting,
       millimeters_off: design.dimensions.turned(fit.turn).distance(hole),
       has_same_glaze: design.glaze.key == board.panel.glaze.key,
@@ -158,7 +158,7 @@ fn unranked(board: Board, gap: Place) -> List<Candidate> {
 }
 
 spec fn is_better(first: Candidate, second: Candidate) -> Bool {
-  if first.agreement != second.agreement { return first.agreement > second.agreement }
+  if first.agreeing != second.agreeing { return first.agreeing > second.agreeing }
   if first.drifting != second.drifting { return first.drifting < second.drifting }
   if first.millimeters_off != second.millimeters_off {
     return first.millimeters_off < second.millimeters_off
@@ -202,7 +202,7 @@ pub fn candidates(board: Board, gap: Place) -> List<Candidate> {
 
   var found = unranked(board, gap)
   found.sort_by(
-    each => (-each.agreement, each.drifting, each.millimeters_off, not each.has_same_glaze)
+    each => (-each.agreeing, each.drifting, each.millimeters_off, not each.has_same_glaze)
   )
   found
 }
