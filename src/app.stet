@@ -31,6 +31,15 @@ pub type Mode =
   | viewing_misses(Misses)
   | reading_pull_list(Frozen<List<Text>>)
 
+// The open gap's candidates, whichever of its two lists is shown.
+spec fn Mode.choice(self) -> Choice? {
+  match self {
+    :choosing(choice) => choice
+    :viewing_misses(misses) => misses.choice
+    :browsing | :reading_pull_list(_) => none
+  }
+}
+
 // What the last key did, or why it did nothing. One that doesn't wrap is cut to a row.
 pub data Notice { text: Text = "", wraps: Bool = false }
 
@@ -55,22 +64,14 @@ pub type App {
   claim every gap, count in @choice_counts {
     @board.panel.is_gap(gap) and count == ranking.choice_count(@board, gap)
   }
-  claim if @mode is :choosing(choice) {
+  claim if @mode.choice() is some(choice) {
     @board.panel.is_gap(@cursor) and choice.candidates.value == ranking.candidates(@board, @cursor)
   }
-  claim if @mode is :choosing(choice) {
+  claim if @mode.choice() is some(choice) {
     choice.narrowing == narrowing_by(@board, @cursor, choice.candidates.value.get(choice.selected))
       and choice.used_up_count == ranking.used_up_count(@board, @cursor)
   }
-  claim if @mode is :viewing_misses(misses) {
-    @board.panel.is_gap(@cursor)
-      and misses.listed.value == near_misses(@board, @cursor)
-      and misses.choice.candidates.value == ranking.candidates(@board, @cursor)
-  }
-  claim if @mode is :viewing_misses(Misses { choice, .. }) {
-    choice.narrowing == narrowing_by(@board, @cursor, choice.candidates.value.get(choice.selected))
-      and choice.used_up_count == ranking.used_up_count(@board, @cursor)
-  }
+  claim if @mode is :viewing_misses(misses) { misses.listed.value == near_misses(@board, @cursor) }
   claim every method except [restock] {
     @board.is_same_job(old @board) and identical(@palette, old @palette)
   }
@@ -164,15 +165,23 @@ pub fn App.open_gap(edit self) {
   @notice.clear()
 }
 
+// Selects a row of whichever list is shown.
 pub fn App.select(edit self, row: Size) {
   claim identical(@board, old @board) and @cursor == old @cursor
   claim if (old @mode) is :choosing(choice) {
     @selected_candidate() == choice.candidates.value.get(row)
   }
 
+  claim if (old @mode) is :viewing_misses(before) {
+    @mode is :viewing_misses(misses) and identical(misses, Misses { ..before, selected: row })
+  }
+
   if edit @mode is :choosing(choice) and choice.selected != row {
     choice.selected = row
     choice.narrowing = narrowing_by(@board, @cursor, choice.candidates.value.get(row))
+  } else if edit @mode is :viewing_misses(misses) and misses.selected != row {
+    misses.selected = row
+    @notice.clear()
   }
 }
 
@@ -192,19 +201,7 @@ pub fn App.show_near_misses(edit self) {
   @mode = :viewing_misses(Misses { listed, selected: 0, choice })
 }
 
-pub fn App.select_near_miss(edit self, row: Size) {
-  claim identical(@board, old @board) and @cursor == old @cursor
-  claim if (old @mode) is :viewing_misses(before) {
-    @mode is :viewing_misses(misses) and identical(misses, Misses { ..before, selected: row })
-  }
-
-  if edit @mode is :viewing_misses(misses) and misses.selected != row {
-    misses.selected = row
-    @notice.clear()
-  }
-}
-
-pub fn App.selected_near_miss(self) -> NearMiss? {
+fn App.selected_near_miss(self) -> NearMiss? {
   :viewing_misses(misses) = @mode else return none
   misses.listed.value.get(misses.selected)
 }

@@ -12,77 +12,139 @@ const width = 42
 // The list keeps room for this many tiles.
 const fewest_shown = 3
 
-const columns = [
-  ui.TableColumn { title: "Design" },
-  ui.TableColumn { title: "Turn", width: :fixed(4), align: :right },
-  ui.TableColumn { title: "Edge", width: :fit, align: :right },
-  ui.TableColumn { title: "Size", width: :fixed(5), align: :right },
-  ui.TableColumn { title: "Glaze", width: :fixed(5) },
-]
-
-const miss_columns = [
-  ui.TableColumn { title: "Design" },
-  ui.TableColumn { title: "Turn", width: :fixed(4), align: :right },
-  ui.TableColumn { title: "Clashes", width: :fixed(7), align: :right },
-]
-
 const caution = Style { color: :yellow }
 
-pub fn show(edit app: App, choice: Choice) {
-  candidates = choice.candidates.value
-  title = "{app.cursor.name()}: {candidates.size.with_noun("choice", "choices")}"
-  ui.panel(title, width: :fixed(width), () => {
-    if candidates.is_empty() {
+table Column | title: Str | width: ui.Length | align: ui.Align {
+  design     | "Design"   | :fill            | :left
+  turn       | "Turn"     | :fixed(4)        | :right
+  edge       | "Edge"     | :fit             | :right
+  size       | "Size"     | :fixed(5)        | :right
+  glaze      | "Glaze"    | :fixed(5)        | :left
+  clashes    | "Clashes"  | :fixed(7)        | :right
+}
+
+// One of an open gap's two lists.
+pub type Listing = candidates(Choice) | near_misses(Misses)
+
+type Row = candidate(Candidate) | near_miss(NearMiss)
+
+fn Row.pin(self) -> Pin {
+  match self {
+    :candidate(candidate) => candidate.pin
+    :near_miss(miss) => miss.pin
+  }
+}
+
+fn Listing.size(self) -> Size {
+  match self {
+    :candidates(choice) => choice.candidates.value.size
+    :near_misses(misses) => misses.listed.value.size
+  }
+}
+
+fn Listing.row(self, at: Size) -> Row {
+  match self {
+    :candidates(choice) => :candidate(choice.candidates.value[at])
+    :near_misses(misses) => :near_miss(misses.listed.value[at])
+  }
+}
+
+pub fn show(edit app: App, listing: Listing) {
+  count = match listing {
+    :candidates(_) => listing.size().with_noun("choice", "choices")
+    :near_misses(_) => listing.size().with_noun("near miss", "near misses")
+  }
+
+  ui.panel("{app.cursor.name()}: {count}", width: :fixed(width), () => {
+    if listing.size() == 0 {
+      explain_empty(listing)
+    } else {
+      ui.with_size((_, rows) => list_and_details(edit app, listing, rows))
+    }
+
+    keys(edit app, listing)
+  })
+}
+
+fn keys(edit app: App, listing: Listing) {
+  has_tile = listing.size() > 0
+  match listing {
+    :candidates(_) => {
+      if has_tile and ui.is_pressed(:enter, help: "pin") { app.pin_selected() }
+      if ui.is_pressed(:char('m'), help: "near misses") { app.show_near_misses() }
+    }
+    :near_misses(_) => {
+      if has_tile and ui.is_pressed(:enter) { app.refuse_near_miss() }
+      if ui.is_pressed(:char('m'), help: "candidates") { app.show_candidates() }
+    }
+  }
+
+  if ui.is_pressed(:escape, help: "back") { app.go_back() }
+}
+
+fn explain_empty(listing: Listing) {
+  match listing {
+    :candidates(choice) => {
       ui.text(
         "Nothing in stock meets this gap's neighbors. Unpinning a tile may make room for one."
       )
       used_up_note(choice.used_up_count)
-    } else {
-      ui.with_size((_, rows) => list_and_details(edit app, choice, rows))
-      if ui.is_pressed(:enter, help: "pin") { app.pin_selected() }
     }
-
-    if ui.is_pressed(:char('m'), help: "near misses") { app.show_near_misses() }
-    if ui.is_pressed(:escape, help: "back") { app.go_back() }
-  })
+    :near_misses(_) => ui.text("There are no near misses.")
+  }
 }
 
-// Where there aren't enough rows for both, it's the details that are cut short.
-fn below_list(rows: Size, listed: Size, children: fn()) {
-  list_rows = 1 + min(listed, fewest_shown)  // One is for the headings.
-  ui.column(height: :at_most(max(rows - list_rows, 0)), children)
-}
+const candidate_columns: [Column] = [:design, :turn, :edge, :size, :glaze]
+const near_miss_columns: [Column] = [:design, :turn, :clashes]
 
-fn list_and_details(edit app: App, choice: Choice, rows: Size) {
-  candidates = choice.candidates.value
-  app.select(
-    ui.table_list("candidates", columns, candidates.size, choice.selected, (row, column) => {
-      cell(app, candidates[row], column)
-    })
-  )
-
-  candidate = app.selected_candidate() else panic("the list has a selection")
-  below_list(rows, candidates.size, () => {
-    used_up_note(choice.used_up_count)
-    ui.separator()
-    details(app, candidate)
-    consequences(choice.narrowing)
-  })
-}
-
-fn cell(app: App, candidate: Candidate, column: Size) {
-  (text, is_doubtful) = match column {
-    0 => (app.board.stock.value[candidate.pin.design].name, false)
-    1 => ("{candidate.pin.turn.degrees}°", false)
-    2 if candidate.drifting == 0 => ("{candidate.agreeing}", candidate.agreeing == 0)
-    2 => ("{candidate.agreeing}~{candidate.drifting}", candidate.agreeing == 0)
-    3 if candidate.millimeters_off == 0 => ("exact", false)
-    3 => ("{candidate.millimeters_off}mm", true)
-    _ if candidate.has_same_glaze => ("same", false)
-    else => ("other", true)
+fn list_and_details(edit app: App, listing: Listing, rows: Size) {
+  (name, columns, selected) = match listing {
+    :candidates(choice) => ("candidates", candidate_columns, choice.selected)
+    :near_misses(misses) => ("near misses", near_miss_columns, misses.selected)
   }
 
-  ui.label(text, style: if is_doubtful { caution } else { Style {} }, align: columns[column].align)
+  headings =
+    columns.map(each => ui.TableColumn { title: each.title, width: each.width, align: each.align })
+  chosen = ui.table_list(name, headings, listing.size(), selected, (row, column) => {
+    cell(app, listing.row(row), columns[column])
+  })
+
+  app.select(chosen)
+
+  // Where there aren't enough rows for both, it's the details that are cut short.
+  list_rows = 1 + min(listing.size(), fewest_shown)  // One is for the headings.
+  ui.column(height: :at_most(max(rows - list_rows, 0)), () => details(app, listing, chosen))
+}
+
+fn cell(app: App, row: Row, column: Column) {
+  (text, is_doubtful) = match (column, row) {
+    (:design, _) => (app.board.stock.value[row.pin().design].name, false)
+    (:turn, _) => ("{row.pin().turn.degrees}°", false)
+    (:edge, :candidate(tile)) if tile.drifting == 0 => ("{tile.agreeing}", tile.agreeing == 0)
+    (:edge, :candidate(tile)) => ("{tile.agreeing}~{tile.drifting}", tile.agreeing == 0)
+    (:size, :candidate(tile)) if tile.millimeters_off == 0 => ("exact", false)
+    (:size, :candidate(tile)) => ("{tile.millimeters_off}mm", true)
+    (:glaze, :candidate(tile)) if tile.has_same_glaze => ("same", false)
+    (:glaze, :candidate(_)) => ("other", true)
+    (:clashes, :near_miss(tile)) => ("{tile.clashing}", false)
+    else => panic("each list has only its own columns")
+  }
+
+  ui.label(text, style: if is_doubtful { caution } else { Style {} }, align: column.align)
+}
+
+fn details(app: App, listing: Listing, at: Size) {
+  pin = listing.row(at).pin()
+  if listing is :candidates(choice) { used_up_note(choice.used_up_count) }
+  ui.separator()
+  describe_tile(app, pin)
+  match listing {
+    :candidates(choice) => {
+      describe_edges(app, choice.candidates.value[at])
+      consequences(choice.narrowing)
+    }
+    :near_misses(_) => describe_clashes(app, pin)
+  }
 }
 
 fn used_up_note(count: Int) {
@@ -101,9 +163,7 @@ fn describe_tile(app: App, pin: Pin) {
   ui.label("{spare} of {design.copies} free{location}")
 }
 
-fn details(app: App, candidate: Candidate) {
-  describe_tile(app, candidate.pin)
-
+fn describe_edges(app: App, candidate: Candidate) {
   // A candidate has no clashes, so each of its other edge cells is unknown.
   unknown = "{4 * app.board.panel.grid_size - candidate.agreeing - candidate.drifting} unknown"
   drifting = candidate.drifting.with_noun("drifts", "drift")
@@ -124,47 +184,9 @@ fn consequences(narrowing: [Narrowing]) {
   }
 }
 
-pub fn show_near_misses(edit app: App, misses: Misses) {
-  count = misses.listed.value.size
-  title = "{app.cursor.name()}: {count.with_noun("near miss", "near misses")}"
-  ui.panel(title, width: :fixed(width), () => {
-    if count == 0 {
-      ui.text("There are no near misses.")
-    } else {
-      ui.with_size((_, rows) => misses_and_details(edit app, misses, rows))
-      if ui.is_pressed(:enter) { app.refuse_near_miss() }
-    }
-
-    if ui.is_pressed(:char('m'), help: "candidates") { app.show_candidates() }
-    if ui.is_pressed(:escape, help: "back") { app.go_back() }
-  })
-}
-
-fn misses_and_details(edit app: App, misses: Misses, rows: Size) {
-  listed = misses.listed.value
-  app.select_near_miss(
-    ui.table_list("near misses", miss_columns, listed.size, misses.selected, (row, column) => {
-      miss_cell(app, listed[row], column)
-    })
-  )
-
-  miss = app.selected_near_miss() else panic("the list has a selection")
-  below_list(rows, listed.size, () => {
-    ui.separator()
-    describe_tile(app, miss.pin)
-    for each in app.board.joints_that(:clashes, app.cursor, miss.pin) {
-      clashing = each.count.with_noun("cell clashes", "cells clash")
-      ui.label("{clashing} at {each.neighbor.name()}", style: Style { color: :red })
-    }
-  })
-}
-
-fn miss_cell(app: App, miss: NearMiss, column: Size) {
-  text = match column {
-    0 => app.board.stock.value[miss.pin.design].name
-    1 => "{miss.pin.turn.degrees}°"
-    else => "{miss.clashing}"
+fn describe_clashes(app: App, pin: Pin) {
+  for each in app.board.joints_that(:clashes, app.cursor, pin) {
+    clashing = each.count.with_noun("cell clashes", "cells clash")
+    ui.label("{clashing} at {each.neighbor.name()}", style: Style { color: :red })
   }
-
-  ui.label(text, align: miss_columns[column].align)
 }

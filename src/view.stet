@@ -22,9 +22,10 @@ pub fn show(edit app: App, reread: fn(edit App)) {
       browsing_keys(edit app)
       if ui.is_pressed(:char('r'), help: "reread") { reread(edit app) }
     }
-    :choosing(choice) => beside_wall(edit app, (edit current) => chooser.show(edit current, choice))
+    :choosing(choice) =>
+      beside_wall(edit app, (edit current) => chooser.show(edit current, :candidates(choice)))
     :viewing_misses(misses) =>
-      beside_wall(edit app, (edit current) => chooser.show_near_misses(edit current, misses))
+      beside_wall(edit app, (edit current) => chooser.show(edit current, :near_misses(misses)))
     :reading_pull_list(lines) => pull_list_page(edit app, lines.value)
   }
 
