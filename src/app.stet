@@ -49,8 +49,6 @@ fn Notice.clear(edit self) { self = Notice {} }
 pub type App {
   pub readonly board: Board,
   pub readonly palette: Frozen<Palette>,
-  // In reading order.
-  pub readonly gaps: Frozen<List<Place>>,
   // The gaps where this run has made a pin, even the one that was there already.
   pub readonly pinned_in_run: Set<Place> = Set(),
   pub readonly cursor: Place,
@@ -79,9 +77,8 @@ pub type App {
 
 // Starts at the first gap that's still open.
 pub fn App.new(take board: Board, take palette: Palette) -> App {
-  gaps = board.panel.gaps()
-  cursor = gaps.first_where(gap => not board.pins.has(gap)) else Place { row: 0, column: 0 }
-  App { board, palette: Frozen.of(palette), gaps: Frozen.of(gaps), cursor }
+  cursor = board.open_gaps().first() else Place { row: 0, column: 0 }
+  App { board, palette: Frozen.of(palette), cursor }
 }
 
 pub fn App.toggle_zoom(edit self) {
@@ -116,7 +113,7 @@ pub fn App.choice_count(edit self, gap: Place) -> Size {
 
 // How many gaps come before the cursor in reading order.
 pub fn App.gaps_before_cursor(self) -> Size {
-  @gaps.value.partition_point(gap => gap.is_before(@cursor))
+  @board.gaps.value.partition_point(gap => gap.is_before(@cursor))
 }
 
 // Goes on in reading order, and starts again from the top after the last.
@@ -124,7 +121,7 @@ pub fn App.go_to_next_open_gap(edit self) {
   require @mode is :browsing
   claim identical(@board, old @board)
 
-  open = @gaps.value.filter(gap => not @board.pins.has(gap))
+  open = @board.open_gaps()
   next = open.first_where(gap => @cursor.is_before(gap)) else open.first()
   if next is some(gap) {
     @cursor = gap

@@ -84,9 +84,12 @@ pub type Board {
   pub readonly panel: Frozen<Panel>,
   pub readonly stock: Frozen<List<Design>>,
   pub readonly pins: Map<Place, Pin>,
+  // The panel's gaps in reading order, which would otherwise be sorted for each key.
+  pub readonly gaps: Frozen<List<Place>>,
   // How often each design is pinned, since ranking asks that for the whole stock.
   pin_counts: List<Int>,
 }
+  claim @gaps.value == @panel.gaps()
   claim @pin_counts.size == @stock.value.size
   claim every at, count in @pin_counts { count == @pins.values().count(pin => pin.design == at) }
   claim every design in @stock.value { design.face.size() == @panel.grid_size }
@@ -111,21 +114,26 @@ pub type Board {
     }
   }
 
+fn unpinned_board(take panel: Panel, take stock: Frozen<List<Design>>) -> Board {
+  proved require every design in stock.value { design.face.size() == panel.grid_size }
+
+  (gaps, pin_counts) = (Frozen.of(panel.gaps()), List.filled(stock.value.size, 0))
+  Board { panel: Frozen.of(panel), stock, pins: Map(), gaps, pin_counts }
+}
+
 pub fn Board.new(take panel: Panel, take stock: List<Design>) -> Board {
   require every design in stock { design.face.size() == panel.grid_size }
   claim result.pins.is_empty()
   claim identical(result.panel.value, old panel) and identical(result.stock.value, old stock)
 
-  pin_counts = List.filled(stock.size, 0)
-  Board { panel: Frozen.of(panel), stock: Frozen.of(stock), pins: Map(), pin_counts }
+  unpinned_board(panel, Frozen.of(stock))
 }
 
 // The same stock with another panel, and nothing pinned.
 pub fn Board.with_panel(self, take panel: Panel) -> Board {
   require panel.grid_size == @panel.grid_size
 
-  pin_counts = List.filled(@stock.value.size, 0)
-  Board { panel: Frozen.of(panel), stock: @stock, pins: Map(), pin_counts }
+  unpinned_board(panel, @stock)
 }
 
 pub data PinnedGap { gap: Place, pin: Pin }
@@ -141,8 +149,11 @@ pub fn Board.pinned_gaps(self) -> List<PinnedGap> {
     every earlier in 0..later { reads_before(result[earlier].gap, result[later].gap) }
   }
 
-  @panel.gaps().filter(gap => @pins.has(gap)).map(gap => PinnedGap { gap, pin: @pins[gap] })
+  @gaps.value.filter(gap => @pins.has(gap)).map(gap => PinnedGap { gap, pin: @pins[gap] })
 }
+
+// The gaps with no pin, in reading order.
+pub fn Board.open_gaps(self) -> List<Place> { @gaps.value.filter(gap => not @pins.has(gap)) }
 
 pub data Laid { face: read Face, turn: Turn }
 

@@ -164,8 +164,7 @@ fn setting_table(board: Board) -> Text {
 }
 
 pub fn progress(board: Board) -> Text {
-  gaps = board.panel.slots.count((_, slot) => slot is :gap(_))
-  "{board.pins.size} of {gaps.with_noun("gap", "gaps")} pinned"
+  "{board.pins.size} of {board.gaps.value.size.with_noun("gap", "gaps")} pinned"
 }
 
 pub fn text(board: Board) -> Text {
@@ -176,7 +175,7 @@ pub fn text(board: Board) -> Text {
     parts.push("Turns are clockwise, from the way that the tile is drawn in the stock file.\n")
   }
 
-  open = board.panel.gaps().filter(gap => not board.pins.has(gap))
+  open = board.open_gaps()
   if not open.is_empty() {
     parts.push("Still open: {open.map(gap => gap.name()).join(", ")}\n")
   }

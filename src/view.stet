@@ -99,7 +99,7 @@ fn gap_row(edit app: App, gap: Place) {
 
 // The arrows move over the panel, so this list only follows the cursor, and takes no keys.
 fn gap_list(edit app: App) {
-  gaps = app.gaps
+  gaps = app.board.gaps
   ui.panel(pull_list.progress(app.board), width: :fixed(gap_list_width), () => {
     ui.with_size((_, rows) => {
       first = max(min(app.gaps_before_cursor() - rows / 2, gaps.value.size - rows), 0)
