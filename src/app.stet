@@ -262,7 +262,7 @@ pub fn App.unpin(edit self) {
   }
 
   if @board.pins.get(@cursor) is some(pin) {
-    @notice = Notice { text: "Put {@board.stock.value[pin.design].name} back in stock." }
+    @notice = Notice { text: "Put {@board.design_of(pin).name} back in stock." }
     @board.unpin(@cursor)
     @choice_counts.clear()
   } else {

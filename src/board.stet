@@ -155,12 +155,18 @@ pub fn Board.pinned_gaps(self) -> List<PinnedGap> {
 // The gaps with no pin, in reading order.
 pub fn Board.open_gaps(self) -> List<Place> { @gaps.value.filter(gap => not @pins.has(gap)) }
 
+pub fn Board.design_of(self, pin: Pin) -> read Design {
+  require pin.design < @stock.value.size
+
+  @stock.value[pin.design]
+}
+
 pub data Laid { face: read Face, turn: Turn }
 
 pub fn Board.laid(self, pin: Pin) -> Laid {
   require pin.design < @stock.value.size
 
-  Laid { face: @stock.value[pin.design].face, turn: pin.turn }
+  Laid { face: @design_of(pin).face, turn: pin.turn }
 }
 
 // The tile that survived at this place, or that's pinned there.
@@ -235,7 +241,7 @@ pub fn Board.joints_that(self, wanted: Verdict, gap: Place, pin: Pin) -> List<Jo
   var found = List<JointCells>()
   for side in Side.all {
     neighbor = gap.neighbor(side) else continue
-    count = count_on(@stock.value[pin.design].face, pin.turn, border, side, wanted)
+    count = count_on(@design_of(pin).face, pin.turn, border, side, wanted)
     if count > 0 { found.push(JointCells { side, neighbor, count }) }
   }
 
@@ -354,7 +360,7 @@ pub fn Board.pin(edit self, gap: Place, pin: Pin) {
 
   if not @panel.is_gap(gap) { fail Refusal.not_a_gap }
   if @shortage(pin.design, gap) is some(shortage) { fail Refusal.no_copy(shortage) }
-  if score(@stock.value[pin.design].face, pin.turn, @border(gap)) is none { fail Refusal.clashes }
+  if score(@design_of(pin).face, pin.turn, @border(gap)) is none { fail Refusal.clashes }
 
   prove every side: Side, other: Place, along: Size {
     if is_beside(gap, side, other) and along < @panel.grid_size {

@@ -118,7 +118,7 @@ fn list_and_details(edit app: App, listing: Listing, rows: Size) {
 
 fn cell(app: App, row: Row, column: Column) {
   (text, is_doubtful) = match (column, row) {
-    (:design, _) => (app.board.stock.value[row.pin().design].name, false)
+    (:design, _) => (app.board.design_of(row.pin()).name, false)
     (:turn, _) => ("{row.pin().turn.degrees}°", false)
     (:edge, :candidate(tile)) if tile.drifting == 0 => ("{tile.agreeing}", tile.agreeing == 0)
     (:edge, :candidate(tile)) => ("{tile.agreeing}~{tile.drifting}", tile.agreeing == 0)
@@ -154,7 +154,7 @@ fn used_up_note(count: Int) {
 }
 
 fn describe_tile(app: App, pin: Pin) {
-  design = app.board.stock.value[pin.design]
+  design = app.board.design_of(pin)
   ui.label(design.name, style: Style { bold: true })
   ui.label("{design.dimensions.turned(pin.turn).text()} mm, {design.glaze.name}")
 

@@ -18,7 +18,7 @@ pub fn pin_line(board: Board, gap: Place) -> Text {
   }
 
   pin = board.pins.get(gap) else return ""
-  "pin {gap.name()} {pin.turn.degrees} {board.stock.value[pin.design].name}\n"
+  "pin {gap.name()} {pin.turn.degrees} {board.design_of(pin).name}\n"
 }
 
 // What's written for each gap. An open one keeps its comments.

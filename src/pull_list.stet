@@ -109,7 +109,7 @@ fn cautions(board: Board, gap: Place, pin: Pin) -> Cautions {
     }
 
   proof pins_stay_allowed(board, gap, pin)
-  design = board.stock.value[pin.design]
+  design = board.design_of(pin)
   size = design.dimensions.turned(pin.turn)
   hole = board.panel.gap_size(gap)
   Cautions {
@@ -152,7 +152,7 @@ fn setting_rows(board: Board) -> List<List<Text>> {
 
   board.pinned_gaps().map(each => [
     each.gap.name(),
-    board.stock.value[each.pin.design].name,
+    board.design_of(each.pin).name,
     "{each.pin.turn.degrees}°",
     cautions(board, each.gap, each.pin).text(),
   ])

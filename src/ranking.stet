@@ -219,7 +219,7 @@ pub fn row_of_pin(board: Board, gap: Place, listed: [Candidate]) -> Size? {
   }
 
   pin = try board.pins.get(gap)
-  design = board.stock.value[pin.design]
+  design = board.design_of(pin)
   listed.find_where(
     each => each.pin.design == pin.design and design.is_alike(each.pin.turn, pin.turn)
   )

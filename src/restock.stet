@@ -28,7 +28,7 @@ fn pins_in(board: Board, stock: [Design]) -> Map<Place, Pin> {
 
   var found = Map<Place, Pin>()
   for gap, pin in board.pins {
-    name = board.stock.value[pin.design].name
+    name = board.design_of(pin).name
     design = stock.find_where(other => other.name == name) else continue
     found[gap] = Pin { design, turn: pin.turn }
   }
@@ -79,7 +79,7 @@ pub fn restocked(before: Board, take stock: List<Design>, grid_size: Size) -> Bo
 
     invariant every place, _ in board.pins { before.pins.has(place) }
 
-    (gap, design_name) = (each.gap, before.stock.value[each.pin.design].name)
+    (gap, design_name) = (each.gap, before.design_of(each.pin).name)
     pin = carried.get(gap) else fail LostPin { gap, design_name, loss: :no_design }
     if loss_of(board, finished, gap, pin) is some(loss) { fail LostPin { gap, design_name, loss } }
     board.pin(gap, pin) catch _ { panic("it has a copy, and clashes with nothing") }

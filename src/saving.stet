@@ -23,14 +23,12 @@ type NamedPins = Map<Place, (Text, Turn)>
 
 fn named_pins(board: Board) -> Frozen<NamedPins> {
   var named = NamedPins()
-  for gap, pin in board.pins { named[gap] = (board.stock.value[pin.design].name, pin.turn) }
+  for gap, pin in board.pins { named[gap] = (board.design_of(pin).name, pin.turn) }
   Frozen.of(named)
 }
 
 fn has_pin(named: NamedPins, board: Board, gap: Place, pin: Pin) -> Bool {
-  named.get(gap) is some((name, turn))
-    and name == board.stock.value[pin.design].name
-    and turn == pin.turn
+  named.get(gap) is some((name, turn)) and name == board.design_of(pin).name and turn == pin.turn
 }
 
 type LastSave =

@@ -74,7 +74,7 @@ fn status(app: App) -> Text {
 fn describe_cursor(app: App) -> Text {
   name = app.cursor.name()
   if app.board.pins.get(app.cursor) is some(pin) {
-    return "{name} is pinned: {app.board.stock.value[pin.design].name}, turned {pin.turn.degrees}°."
+    return "{name} is pinned: {app.board.design_of(pin).name}, turned {pin.turn.degrees}°."
   }
 
   match app.board.panel.slots.get(app.cursor) {
@@ -86,7 +86,7 @@ fn describe_cursor(app: App) -> Text {
 
 fn gap_row(edit app: App, gap: Place) {
   (summary, color) = if app.board.pins.get(gap) is some(pin) {
-    ("✓ {app.board.stock.value[pin.design].name}", Color.cyan)
+    ("✓ {app.board.design_of(pin).name}", Color.cyan)
   } else {
     match app.choice_count(gap) {
       0 => ("nothing fits", Color.red)
