@@ -1,7 +1,7 @@
 // The state of the interface, and what the restorer can do to it. It knows nothing about the
 // screen.
 import ./board { Board, Pin }
-import ./face { Side }
+import ./face { Palette, Side }
 import ./near_miss { NearMiss, near_misses }
 import ./panel { Panel, Place }
 import ./picture { Zoom }
@@ -9,7 +9,6 @@ import ./pull_list
 import ./ranking { Candidate, Narrowing }
 import ./restock { have_same_pins, restocked }
 import ./stock { Design }
-import ./stock_file { Palette }
 
 // The candidates for the gap at the cursor. No pin changes while they're shown, so they can't go
 // out of date.

@@ -1,7 +1,10 @@
 // A tile's painted face, and the four ways that it can be turned. Nothing here can mirror one.
+import colors
 
 // A color is known by the letter that stands for it in the files.
 pub type Cell = painted(Char) | unknown
+
+pub type Palette = Map<Char, colors.Color>
 
 // Turns are clockwise.
 pub table Turn   | degrees: Int {

@@ -1,10 +1,10 @@
 // Builds the tests' tiles, panels and boards from text.
 import ./board { Board }
-import ./face { Cell, Face }
+import ./face { Cell, Face, Palette }
 import ./panel { Panel, Place, Slot }
 import ./panel_file
 import ./stock { Design, Dimensions, Glaze }
-import ./stock_file { Palette }
+import ./stock_file
 
 pub const sample_stock: Str = embed "../samples/stock.txt"
 pub const sample_panel: Str = embed "../samples/panel.txt"

@@ -1,10 +1,10 @@
 // Reads a panel file, which README.md describes.
-import ./face { Face, Turn }
+import ./face { Face, Palette, Turn }
 import ./joint { Drift }
 import ./outline { Line, Mistake, Section, setting }
 import ./panel { Panel, Place, Slot }
 import ./stock { Dimensions }
-import ./stock_file { Palette, read_dimensions }
+import ./tile_format { add_colors, read_dimensions, read_face, read_glaze }
 
 type Survivors = Map<Text, Frozen<Face>>
 
@@ -37,7 +37,7 @@ fn read_survivors(sections: [Section], palette: Palette, grid_size: Size) -> Sur
     }
 
     if survivors.has(name) { fail heading.mistake("another tile has this name") }
-    survivors[name] = Frozen.of(stock_file.read_face(heading, section.body, palette, grid_size))
+    survivors[name] = Frozen.of(read_face(heading, section.body, palette, grid_size))
   }
 
   survivors
@@ -94,11 +94,11 @@ pub fn read(text: Str, edit palette: Palette, grid_size: Size) -> Panel {
   )
   headings = sections.map(section => section.heading)
   title = required(headings, "title").rest
-  glaze = stock_file.read_glaze(required(headings, "glaze"))
+  glaze = read_glaze(required(headings, "glaze"))
   size = required(headings, "size")
   gap_size = read_dimensions(size, size.rest)
   drift = read_drift(headings)
-  stock_file.add_colors(edit palette, sections)
+  add_colors(edit palette, sections)
   survivors = read_survivors(sections, palette, grid_size)
 
   rows = layout_rows(sections)

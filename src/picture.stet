@@ -2,10 +2,9 @@
 // for the joint on each side of it. Only the dots that are on the screen are looked at.
 import extra/tui { Color, Frame, Style }
 import ./board { Board, Laid, Pin }
-import ./face { Cell, Side }
+import ./face { Cell, Palette, Side }
 import ./joint { Border, Verdict }
 import ./panel { Place, column_name }
-import ./stock_file { Palette }
 
 const grout = Color.rgb(0xb4, 0xae, 0xa2)
 const mortar = Color.rgb(0x26, 0x22, 0x20)

@@ -1,6 +1,8 @@
+import colors
 import server/scenarios { write_file }
 import ./helpers { design_of, face_of, sample_stock, with_line }
 import ./machine_helpers { complaint, with_pins, with_samples }
+import ./stock { Dimensions, Glaze }
 
 const sample = """
   # Colors
