@@ -3,6 +3,7 @@ import ./board { Board }
 import ./face { Cell, Face, Palette }
 import ./panel { Panel, Place, Slot }
 import ./panel_file
+import ./reread { Sources }
 import ./stock { Design, Dimensions, Glaze }
 import ./stock_file
 
@@ -22,6 +23,9 @@ pub fn load_board(stock_text: Str, panel_text: Str) -> (Board, Palette) {
   wall = panel_file.read(panel_text, edit palette, salvage.grid_size)
   (Board.new(wall, salvage.designs), palette)
 }
+
+// For a view in which r is never pressed.
+pub const no_sources = Sources { stock: "none", panel: "none", panel_text: "" }
 
 pub fn cells(letters: Str) -> List<Cell> {
   letters.char_list().map(letter => if letter == '?' { Cell.unknown } else { Cell.painted(letter) })

@@ -312,7 +312,7 @@ fn expect_screens(model: Model, keys: [Key], edits: [Edit]) {
     screen.press(key)
     session.send_keys(key.typed, uses_alt: false)
     frame = session.render((edit provider) => with ui.View = edit provider {
-      view.show(edit app, (edit current) => sources.read_stock_again(edit current))
+      view.show(edit app, sources)
     })
 
     text = frame.text()

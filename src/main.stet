@@ -88,7 +88,7 @@ fn run_on_screen(edit state: State, sources: Sources) -> ui.Ending {
         edit state,
         options,
         (edit draft, edit provider) => with ui.View = edit provider {
-          view.show(edit draft.app, (edit app) => sources.read_stock_again(edit app))
+          view.show(edit draft.app, sources)
           saving.autosave(edit draft.saver, draft.app.board)
         },
       )

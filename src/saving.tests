@@ -3,7 +3,7 @@
 import system
 import unix
 import server/scenarios { becomes_true, read_file, wait, write_file }
-import ./helpers { at, design_of, load_board, panel_of, sample_panel, sample_stock }
+import ./helpers { at, design_of, load_board, no_sources, panel_of, sample_panel, sample_stock }
 import ./machine_helpers {
   complaint, expect_to_show, one_pin, pull_list_after, screen, start, two_pins, with_pins,
   with_samples,
@@ -52,7 +52,7 @@ test "however slow the keys are, none is handled while a pin has waited 250 ms" 
   var last_in_step = Clock.monotonic(), waits = List<Duration>()
   session.send_keys(keys, uses_alt: false)
   _ = session.render((edit provider) => with ui.View = edit provider {
-    view.show(edit app, (edit _) => {})
+    view.show(edit app, no_sources)
     autosave(edit saver, app.board)
     ui.intercept_keys(_ => {
       saved = Fs.files.get("p")?.utf8_lossy() else "panel Stair at Rua das Flores\n"

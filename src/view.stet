@@ -7,20 +7,19 @@ import ./chooser
 import ./panel { Place }
 import ./picture { Preview, Scene }
 import ./pull_list
+import ./reread { Sources }
 
 const gap_list_width = 30
 
 // A mistake may quote a line of any length, which mustn't push the panel off the screen.
 const most_status_rows = 3
 
-// `reread` is called for the key that reads the stock again.
-pub fn show(edit app: App, reread: fn(edit App)) {
+pub fn show(edit app: App, sources: Sources) {
   mode = app.mode
   match mode {
     :browsing => {
       beside_wall(edit app, (edit current) => gap_list(edit current))
-      browsing_keys(edit app)
-      if ui.is_pressed(:char('r'), help: "reread") { reread(edit app) }
+      browsing_keys(edit app, sources)
     }
     :choosing(choice) =>
       beside_wall(edit app, (edit current) => chooser.show(edit current, :candidates(choice)))
@@ -108,7 +107,7 @@ fn gap_list(edit app: App) {
   })
 }
 
-fn browsing_keys(edit app: App) {
+fn browsing_keys(edit app: App, sources: Sources) {
   if ui.is_pressed(:up) { app.move(:top) }
   if ui.is_pressed(:right) { app.move(:right) }
   if ui.is_pressed(:down) { app.move(:bottom) }
@@ -117,4 +116,5 @@ fn browsing_keys(edit app: App) {
   if ui.is_pressed(:char('u'), help: "unpin") { app.unpin() }
   if ui.is_pressed(:char('n'), help: "next gap") { app.go_to_next_open_gap() }
   if ui.is_pressed(:char('p'), help: "pull list") { app.show_pull_list() }
+  if ui.is_pressed(:char('r'), help: "reread") { sources.read_stock_again(edit app) }
 }

@@ -1,6 +1,6 @@
 // A Session runs the view with no terminal, on the files in samples/.
 import unicode
-import ./helpers { lined_panel, lined_stock, load_board, sample_panel, sample_stock }
+import ./helpers { lined_panel, lined_stock, load_board, no_sources, sample_panel, sample_stock }
 import ./ranking
 import ./screen_helpers { down, end_key, escape, left, listed, right, status_line, up }
 
@@ -9,11 +9,8 @@ fn app_of(stock_text: Str, panel_text: Str) -> App {
   App.new(board, palette)
 }
 
-// No test here presses r, which needs files.
 fn frame_of(edit session: ui.Session, edit app: App) -> tui.Frame {
-  session.render((edit provider) => with ui.View = edit provider {
-    show(edit app, (edit _) => {})
-  })
+  session.render((edit provider) => with ui.View = edit provider { show(edit app, no_sources) })
 }
 
 fn render(edit session: ui.Session, edit app: App) -> Text {
