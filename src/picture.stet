@@ -40,8 +40,15 @@ pub data Preview { pin: Pin, border: Border }
 
 pub data Scene { board: read Board, palette: read Palette, cursor: Place, preview: Preview? = none }
 
-// A `checked` dot is in the joint between a cell of the preview and the cell that it touches.
-type Dot = blank | joint(Color) | checked(Verdict) | open_gap | cell(Cell)
+type Dot =
+  | blank
+  | plain_joint
+  | cursor_frame
+  | pin_frame
+  // In the joint between a cell of the preview and the cell that it touches.
+  | checked(Verdict)
+  | open_gap
+  | cell(Cell)
 
 // The distance from one tile to the next, in dots.
 fn Scene.pitch(self) -> Int { @board.panel.grid_size + 1 }
@@ -80,9 +87,9 @@ fn Scene.joint_dot(self, x: Size, y: Size) -> Dot {
   }
 
   touching = @places_at(x, y)
-  if touching.has(@cursor) { return :joint(cursor_color) }
-  if touching.any(place => @board.pins.has(place)) { return :joint(pin_color) }
-  if touching.any(place => @board.panel.slots.has(place)) { :joint(grout) } else { :blank }
+  if touching.has(@cursor) { return :cursor_frame }
+  if touching.any(place => @board.pins.has(place)) { return :pin_frame }
+  if touching.any(place => @board.panel.slots.has(place)) { :plain_joint } else { :blank }
 }
 
 fn Scene.dot(self, x: Size, y: Size) -> Dot {
@@ -102,7 +109,9 @@ fn Scene.paint(self, letter: Char) -> Color {
 fn Scene.color_at(self, x: Size, y: Size) -> Color {
   match @dot(x, y) {
     :blank => :usual
-    :joint(color) => color
+    :plain_joint => grout
+    :cursor_frame => cursor_color
+    :pin_frame => pin_color
     :checked(verdict) => verdict_color(verdict)
     :open_gap => mortar
     :cell(:painted(letter)) => @paint(letter)
@@ -135,8 +144,8 @@ fn ink_on(background: Color) -> Color {
 
 fn label(dot: Dot) -> Text {
   match dot {
-    :joint(color) if color == cursor_color => "::"
-    :blank | :joint(_) => "  "
+    :cursor_frame => "::"
+    :blank | :plain_joint | :pin_frame => "  "
     :checked(verdict) => verdict_mark(verdict).repeat(2)
     :open_gap => "· "
     :cell(:painted(letter)) => "{letter} "
@@ -161,10 +170,6 @@ fn first_dot(cursor: Size, tiles: Size, pitch: Int, room: Int) -> Size {
   max(min(centered, tiles * pitch + 1 - room), 0)
 }
 
-fn heading_style(is_at_cursor: Bool) -> Style {
-  Style { bold: is_at_cursor, dim: not is_at_cursor }
-}
-
 const narrowest_margin = 2
 
 // The columns for the rows' numbers. Long numbers give way, if a whole tile and its joints then
@@ -175,41 +180,74 @@ fn Scene.margin(self, columns: Int, zoom: Zoom) -> Int {
   if beside_tile >= narrowest_margin { min(wanted, beside_tile) } else { wanted }
 }
 
+// The part of the picture that's on the screen. It starts at the dot `left`, `top`, and has a row
+// of headings above it and `margin` columns beside it.
+data Viewport { zoom: Zoom, margin: Int, columns: Int, rows: Int, left: Size, top: Size }
+
+// Scrolls to the cursor. Returns none if the headings leave no room.
+fn Scene.viewport(self, frame: Frame, zoom: Zoom) -> Viewport? {
+  margin = @margin(frame.columns, zoom)
+  (columns, rows) = (frame.columns - margin, frame.rows - 1)
+  if columns <= 0 or rows <= 0 { return none }
+
+  left = first_dot(@cursor.column, @board.panel.columns, @pitch(), columns / zoom.columns_per_dot)
+  top = first_dot(@cursor.row, @board.panel.rows, @pitch(), rows * zoom.dots_per_row)
+  Viewport { zoom, margin, columns, rows, left, top }
+}
+
+fn Scene.draw_dots(self, edit frame: Frame, viewport: Viewport) {
+  var dots = Frame.new((viewport.columns, viewport.rows))
+  match viewport.zoom {
+    :overview => @draw_overview(edit dots, viewport.left, viewport.top)
+    :close_up => @draw_close_up(edit dots, viewport.left, viewport.top)
+  }
+
+  frame.put_frame(viewport.margin, 1, dots)
+}
+
+fn heading_style(is_at_cursor: Bool) -> Style {
+  Style { bold: is_at_cursor, dim: not is_at_cursor }
+}
+
+// The dot in the middle of this row or column of tiles, where its heading goes.
+fn Scene.middle_dot(self, tile: Size) -> Int { tile * @pitch() + @pitch() / 2 }
+
+fn Scene.draw_column_letters(self, edit frame: Frame, viewport: Viewport) {
+  for column in 0..@board.panel.columns {
+    across = @middle_dot(column) - viewport.left
+    if across < 0 { continue }
+
+    x = viewport.margin + across * viewport.zoom.columns_per_dot
+    frame.put(x, 0, column_name(column), heading_style(column == @cursor.column))
+  }
+}
+
+// Writes nothing if the number would be cut short, or would run into the one `spacing` lines below.
+fn write_downward(edit frame: Frame, line: Int, number: Str, spacing: Int, style: Style) {
+  if number.size >= spacing or line + number.size > frame.rows { return }
+  for at, digit in number.char_list() { frame.put(0, line + at, "{digit}", style) }
+}
+
+fn Scene.draw_row_numbers(self, edit frame: Frame, viewport: Viewport) {
+  dots_per_row = viewport.zoom.dots_per_row
+  for row in 0..@board.panel.rows {
+    down = @middle_dot(row) - viewport.top
+    if down < 0 { continue }
+
+    (number, line) = ("{row + 1}", 1 + down / dots_per_row)
+    style = heading_style(row == @cursor.row)
+    if number.size <= viewport.margin {
+      frame.put(0, line, number, style)
+    } else {
+      write_downward(edit frame, line, number, @pitch() / dots_per_row, style)
+    }
+  }
+}
+
 // Draws the tiles around the cursor, with the columns' letters above and the rows' numbers beside.
 pub fn Scene.draw(self, edit frame: Frame, zoom: Zoom) {
-  wall = @board.panel.value
-  pitch = @pitch()
-  margin = @margin(frame.columns, zoom)
-  if frame.columns <= margin or frame.rows <= 1 { return }
-
-  var dots = Frame.new((frame.columns - margin, frame.rows - 1))
-  left = first_dot(@cursor.column, wall.columns, pitch, dots.columns / zoom.columns_per_dot)
-  top = first_dot(@cursor.row, wall.rows, pitch, dots.rows * zoom.dots_per_row)
-  match zoom {
-    :overview => @draw_overview(edit dots, left, top)
-    :close_up => @draw_close_up(edit dots, left, top)
-  }
-
-  frame.put_frame(margin, 1, dots)
-
-  for column in 0..wall.columns {
-    x = (column * pitch + pitch / 2 - left) * zoom.columns_per_dot
-    if x >= 0 {
-      frame.put(margin + x, 0, column_name(column), heading_style(column == @cursor.column))
-    }
-  }
-
-  for row in 0..wall.rows {
-    y = row * pitch + pitch / 2 - top
-    if y < 0 { continue }
-
-    (number, line) = ("{row + 1}", 1 + y / zoom.dots_per_row)
-    style = heading_style(row == @cursor.row)
-    if number.size <= margin {
-      frame.put(0, line, number, style)
-    } else if number.size < pitch / zoom.dots_per_row and line + number.size <= frame.rows {
-      // It's written downward, and only if it can't be cut short or run into the next.
-      for at, digit in number.char_list() { frame.put(0, line + at, "{digit}", style) }
-    }
-  }
+  viewport = @viewport(frame, zoom) else return
+  @draw_dots(edit frame, viewport)
+  @draw_column_letters(edit frame, viewport)
+  @draw_row_numbers(edit frame, viewport)
 }
