@@ -4,7 +4,7 @@ import ./helpers { sample_stock }
 import ./machine_helpers {
   complaint, one_pin, press, pull_list_after, screen, start, with_pins, with_samples, without_pins,
 }
-import ./screen_helpers { ctrl_c, side_rows, status_line }
+import ./screen_helpers { ctrl_c, down, side_rows, status_line }
 
 test "q prints the pull list, and nothing else" with scenarios {
   with_samples(() => {
@@ -14,6 +14,16 @@ test "q prints the pull list, and nothing else" with scenarios {
     expect program.wait_for_exit(1s) == 0
     expect program.stdout()
       == "Pull list: Stair at Rua das Flores\n0 of 5 gaps pinned\n\nStill open: B2, C2, B3, C3, E3\n"
+  })
+}
+
+const readme: Str = embed "../README.md"
+
+test "the example in README.md prints what it shows" with scenarios {
+  with_samples(() => {
+    printed = pull_list_after(start(), "\r\rn\r" + down + "\r")
+    shown = printed.lines().map(line => "    {line}".trim_end() + "\n").join("")
+    expect readme.contains("prints this:\n\n{shown}\nOnly q")
   })
 }
 
