@@ -48,7 +48,8 @@ These are the ones that neither SPEC.md nor README.md gives.
   was typed, in lower case. An invisible character, such as a zero-width space, makes another glaze.
 - In a stock's tile, `copies`, `size`, `glaze` or `location` by itself is refused as needing a value,
   unless its letters are colors and the grid has room for it as a row.
-- A panel refuses `drift 01` and `drift +1`, and a tile whose name begins with `#`.
+- A panel refuses `drift 01` and `drift +1`, and a tile whose name begins with `#`, since a row of
+  the layout that begins that way is a comment.
 
 ### Reading the stock again
 - Copies go to pins in reading order, and a pin that's left without one is refused for that, even if

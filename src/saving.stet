@@ -99,8 +99,6 @@ fn Saver.is_due(self, board: Board) -> Bool {
     or not board.pins.all((gap, pin) => has_pin(@saved.value, board, gap, pin))
 }
 
-// The work goes on after a save fails, since the pull list can still be printed, and the save is
-// tried again.
 pub fn Saver.save_if_due(edit self, board: Board) {
   if @is_due(board) { @save(board) }
 }
@@ -176,6 +174,8 @@ pub fn Saver.finish(edit self, app: App) {
 
 // Where to save, and how
 
+// The work goes on after a save fails, since the pull list can still be printed, and the save is
+// tried again.
 fn Saver.save(edit self, board: Board) {
   @store(board) catch e {
     @last_save = :failed(match e {
