@@ -324,6 +324,8 @@ pub proof fn pins_stay_allowed(board: Board, gap: Place, pin: Pin) {
   // Its own copy counts as spare, so what's left to show is that it meets each of its neighbors.
   pins_meet_their_borders(board, gap, pin, :top)
   pins_meet_their_borders(board, gap, pin, :right)
+
+  // The prover can do without these two, but a reader would wonder where they had gone.
   pins_meet_their_borders(board, gap, pin, :bottom)
   pins_meet_their_borders(board, gap, pin, :left)
 }
